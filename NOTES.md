@@ -1,0 +1,27 @@
+# Notes
+
+## Open questions
+SPEC.md is a brief, so these were decided here. Each takes the safer reading.
+
+- **What does the provider's workflow language look like?** The brief gives no syntax, so README.md
+  defines one. If a real one exists, src/tokens.stet and src/syntax.stet are what to replace.
+- **Is a checkpoint written once, atomically?** It's assumed so: the first attempt to reach it
+  wins, and every attempt goes on with that value. An engine that overwrites checkpoints, or lets
+  two overlapping attempts both win, would make a "safe" verdict wrong.
+- **Does a partner answer a duplicate as it answered the original?** It's assumed that it may not,
+  so an answer is changeable until it's saved.
+- **May calls to different partners, or on opposite branches, share a key?** The brief says
+  "never", so they may not. Nor may calls in different handlers, or for different requests.
+- **Is a changeable argument under a stable key an error?** It can't repeat an effect, so it's only
+  a warning. But the retry may believe that it sent an amount that the partner never saw.
+
+## Rules that must always hold
+1. Nobody is paid twice: if a handler is called safe, each retry sends each call with the same key.
+2. A value from the clock, randomness or the outside world is never called stable, unless it was
+   durably saved before it's used.
+3. If a handler is called safe, a retry never takes a different branch to or around a call.
+4. No payment is dropped as a duplicate of another: if handlers are called safe, different calls,
+   items and requests never share a key.
+5. Each report that a retry could send twice or branch differently names a crash point that leads
+   to it.
+6. A file that can't be read or understood is never called safe.
