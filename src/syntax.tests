@@ -1,0 +1,61 @@
+fn in_handler(body: Str) -> Text { "handler h(r) \{\n{body}\n\}" }
+
+fn first_action(body: Str) -> Action { parse(in_handler(body))[0].body[0].action }
+
+fn refusal(text: Str) -> Text {
+  _ = parse(text) catch e { return "{e.place.line}:{e.place.column}: {e.message}" }
+  "accepted"
+}
+
+test "a file holds handlers, and a request may have a unique field" {
+  handlers = parse(`handler pay(order unique id) {} handler ping(r) { return }`)
+  expect handlers.map(handler => (handler.name.text, handler.request.unique_field))
+    == [("pay", "id"), ("ping", none)]
+}
+
+test "a call has arguments, a key and an answer" {
+  :call(call, some((storage, name))) =
+    first_action(`save a = call bank.pay(r.x, 2,) key ("p", key)`) else panic("not a call")
+  expect (call.partner, call.operation, call.arguments.size) == ("bank", "pay", 2)
+  expect call.key.map(part => part.form) == [:label("p"), :name("key")]
+  expect storage == :checkpoint and name.text == "a"
+}
+
+test "an expression keeps every operand, and its text on one line" {
+  :define(_, _, value) =
+    first_action("let a = not r.x   # why\n  and (1 + now()) > -2.5") else panic("not a definition")
+  expect value.text == "not r.x and (1 + now()) > -2.5"
+  :computed(operands) = value.form else panic("not computed")
+  expect operands.map(operand => operand.text) == ["not r.x", "1 + now()", "-2.5"]
+}
+
+test "else if is a branch inside the else" {
+  :branch(_, _, [inner]) =
+    first_action(`if r.a {} else if r.b {} else { save r }`) else panic("not a branch")
+  expect inner.action is :branch(_, [], [_])
+}
+
+test "a loop may name its position and a unique field" {
+  :repeat(found) = first_action(`for n, item in r.items unique id {}`) else panic("not a loop")
+  expect found.position?.text == "n" and found.item.name.text == "item"
+  expect found.item.unique_field == "id" and found.list.text == "r.items"
+}
+
+test "a mistake is refused with its place" {
+  expect refusal("# empty") == "1:1: expected `handler`, but found the end of the file"
+  expect refusal(`handler h(r) {`)
+    == "1:15: expected a statement or `\}`, but found the end of the file"
+  expect refusal(in_handler("let a")) == "3:1: expected `=`, but found `\}`"
+  expect refusal(in_handler("let if = 1")) == "2:5: expected a name, but found `if`"
+  expect refusal(in_handler("let a = 1 + call b.c()")) == "2:13: expected a value, but found `call`"
+  expect refusal(in_handler("call b.c(1 2)")) == "2:12: expected `,` or `)`, but found `2`"
+  expect refusal(in_handler("call b.c() key ()")) == "2:16: a key needs at least one part"
+  expect refusal(in_handler("let a = uuid(1)")) == "2:9: `uuid` takes no arguments"
+  expect refusal(in_handler("let a = lookup()")) == "2:9: `lookup` takes at least one argument"
+  expect refusal(in_handler("let a = today()")).starts_with("2:9: there's no function `today`")
+}
+
+test "deep nesting is refused, and doesn't overflow the stack" {
+  expect refusal(in_handler("let a = " + "(".repeat(5000))) == "2:1009: this is nested too deeply"
+  expect refusal(in_handler("if r \{\n".repeat(5000))) == "1002:1: this is nested too deeply"
+}

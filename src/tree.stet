@@ -1,0 +1,49 @@
+// The syntax tree of a workflow file.
+import ./source { Place }
+
+pub data Handler { name: Name, request: Subject, body: List<Statement> }
+
+pub data Name { text: Text, place: Place }
+
+// A request, or a loop's item. Its author promises that no two have the same `unique_field`.
+pub data Subject { name: Name, unique_field: Text? }
+
+pub data Statement { action: Action, place: Place }
+
+pub type Action =
+  | define(Storage, Name, Expression)
+  | store(Storage, Name)  // `save x`, of a value that already has a name
+  | call(Call, answer: (Storage, Name)?)
+  | branch(condition: Expression, if_true: List<Statement>, if_false: List<Statement>)
+  | repeat(Loop)
+  | stop(reply: Expression?)
+
+// Where a named value is kept. Only a checkpoint is sure to outlast a crash.
+pub table Storage | keyword: Str {
+  memory          | "let"
+  checkpoint      | "save"
+  cache           | "cache"
+}
+
+pub data Call {
+  partner: Text,
+  operation: Text,
+  arguments: List<Expression>,
+  key: List<Expression>,  // This is empty if the call has no key.
+  place: Place,
+}
+
+pub data Loop { position: Name?, item: Subject, list: Expression, body: List<Statement> }
+
+pub data Expression { form: Form, text: Text, place: Place }
+
+// Nothing is ever evaluated, so the tree keeps an operator's operands and not the operator.
+pub type Form =
+  | label(Text)  // a text or a whole number, as it's spelled in a key
+  | name(Text)
+  | fields(of: Expression, names: List<Text>)
+  | outside(Source, arguments: List<Expression>)
+  | computed(operands: List<Expression>)
+
+// Where a value can come from, other than the request. Each may differ on a retry.
+pub type Source = clock | random | uuid | lookup | answer
