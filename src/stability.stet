@@ -24,6 +24,8 @@ pub type Graph { pub readonly recipes: List<Recipe> = [], pub readonly causes: L
     }
   }
 
+pub fn Graph.new() -> Graph { Graph {} }
+
 pub fn Graph.add(edit self, take recipe: Recipe) -> ValueId {
   require if recipe is :derived(inputs) { inputs.all(input => input < @recipes.size) }
   claim result == (old @recipes).size and @recipes == old @recipes + [old recipe]

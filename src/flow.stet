@@ -1,0 +1,47 @@
+// What the handlers do, with each name traced to its value. The rules work on this.
+import ./source { Place }
+import ./stability { Graph, ValueId }
+import ./tree { Storage }
+
+// Positions in the lists of a Flow.
+pub type HandlerId = Size
+pub type CallId = Size
+pub type DecisionId = Size
+
+// One Flow holds the handlers of all the files, since their keys mustn't collide either.
+pub data Flow {
+  graph: Graph = Graph(),
+  values: List<Value> = [],  // There's one for each value in the graph.
+  handlers: List<Handler> = [],
+  calls: List<Call> = [],
+  decisions: List<Decision> = [],
+}
+
+pub data Value {
+  text: Text,  // its name, or else its expression
+  place: Place,
+  storage: Storage?,  // This is none unless `let`, `save` or `cache` named the value.
+}
+
+pub data Handler { name: Text, file: Text, place: Place, entries: List<Entry> = [] }
+
+// Something in a handler that's classified for the reader.
+pub type Entry = request(ValueId) | value(ValueId) | decision(DecisionId) | key(CallId)
+
+pub data Call {
+  handler: HandlerId,
+  partner: Text,
+  operation: Text,
+  place: Place,
+  arguments: List<ValueId>,
+  key: List<ValueId>,  // This is empty if the call has no key.
+}
+
+// What steers an attempt: the condition of an `if`, or the list of a `for`.
+pub data Decision { kind: DecisionKind, value: ValueId, place: Place }
+pub type DecisionKind = condition | list
+
+pub fn Flow.key_text(self, call: Call) -> Text {
+  parts = call.key.map(part => @values[part].text).join(", ")
+  "({parts})"
+}

@@ -1,0 +1,178 @@
+// Builds a Flow from source text, by following each name to the value that it stands for.
+//
+// A name is never assigned again, and ends with its block. So no value depends on which branch
+// was taken, and a value's inputs are all that it depends on.
+import ./flow { Call, Decision, DecisionId, DecisionKind, Entry, Flow, Handler, HandlerId, Value }
+import ./source { Mistake, Place }
+import ./stability { Recipe, ValueId }
+import ./syntax
+import ./tree { Expression, Name, Statement, Storage }
+
+type Tracer {
+  flow: Flow,
+  handler: HandlerId = 0,
+  names: Map<Text, ValueId> = Map(),
+  // What each name stood for before an open block bound it, oldest first.
+  hidden: List<(Text, ValueId?)> = [],
+}
+
+// Returns the flow with a file's handlers added.
+pub fn add_file(take before: Flow, file: Str, text: Str) -> Flow {
+  var tracer = Tracer { flow: before }
+  for handler in syntax.parse(text) { tracer.trace_handler(file, handler) }
+  tracer.flow
+}
+
+fn Tracer.trace_handler(edit self, file: Str, handler: tree.Handler) {
+  Name { text: name, place } = handler.name
+  if @flow.handlers.first_where(other => other.name == name) is some(other) {
+    message = "there's already a handler `{name}`, at {other.file}:{other.place.line}"
+    fail Mistake { place, message }
+  }
+
+  @handler = @flow.handlers.size
+  @flow.handlers.push(Handler { name, file, place })
+  request = @define(handler.request.name, :request, none)
+  @list(:request(request))
+  @trace_block(handler.body)
+  @forget_names(0)
+}
+
+fn Tracer.trace_block(edit self, statements: [Statement]) {
+  outer_names = @hidden.size
+  for statement in statements { @trace_statement(statement) }
+  @forget_names(outer_names)
+}
+
+fn Tracer.trace_statement(edit self, statement: Statement) {
+  match statement.action {
+    :define(storage, name, expression) => {
+      input = @trace_value(expression)
+      @define_stored(storage, name, input)
+    }
+    :store(storage, name) => {
+      input = @find(name.text, name.place)
+      stored = @bind(name, recipe_for(storage, input), storage)
+      @list(:value(stored))
+    }
+    :call(call, answer) => {
+      @trace_call(call)
+      if answer is some((storage, name)) {
+        text = "{call.partner}.{call.operation}"
+        input = @add(:outside(:answer), Value { text, place: call.place, storage: none })
+        @define_stored(storage, name, input)
+      }
+    }
+    :branch(condition, if_true, if_false) => {
+      _ = @trace_decision(:condition, condition, statement.place)
+      @trace_block(if_true)
+      @trace_block(if_false)
+    }
+    :repeat(each_item) => @trace_loop(each_item, statement.place)
+    :stop(reply) => if reply is some(expression) { _ = @trace_value(expression) }
+  }
+}
+
+fn Tracer.trace_call(edit self, call: tree.Call) {
+  arguments = @trace_values(call.arguments)
+  key = @trace_values(call.key)
+  tree.Call { partner, operation, place, .. } = call
+  @list(:key(@flow.calls.size))
+  @flow.calls.push(Call { handler: @handler, partner, operation, place, arguments, key })
+}
+
+fn Tracer.trace_decision(
+  edit self,
+  kind: DecisionKind,
+  on: Expression,
+  place: Place,
+) -> DecisionId {
+  value = @trace_value(on)
+  id = @flow.decisions.size
+  @flow.decisions.push(Decision { kind, value, place })
+  @list(:decision(id))
+  id
+}
+
+fn Tracer.trace_loop(edit self, each_item: tree.Loop, place: Place) {
+  decision = @trace_decision(:list, each_item.list, place)
+  list = @flow.decisions[decision].value
+  outer_names = @hidden.size
+  if each_item.position is some(name) {
+    position = @define(name, :derived([list]), none)
+    @list(:value(position))
+  }
+
+  item = @define(each_item.item.name, :derived([list]), none)
+  @list(:value(item))
+  @trace_block(each_item.body)
+  @forget_names(outer_names)
+}
+
+fn Tracer.trace_value(edit self, expression: Expression) -> ValueId {
+  recipe: Recipe = match expression.form {
+    :name(name) => return @find(name, expression.place)
+    :label(_) => :derived([])
+    :fields(base, _) => :derived([@trace_value(base)])
+    :computed(operands) => :derived(@trace_values(operands))
+    :outside(origin, arguments) => {
+      _ = @trace_values(arguments)
+      :outside(origin)
+    }
+  }
+
+  @add(recipe, Value { text: expression.text, place: expression.place, storage: none })
+}
+
+fn Tracer.trace_values(edit self, expressions: [Expression]) -> List<ValueId> {
+  var ids = List<ValueId>()
+  for expression in expressions { ids.push(@trace_value(expression)) }
+  ids
+}
+
+fn recipe_for(storage: Storage, input: ValueId) -> Recipe {
+  match storage {
+    :checkpoint => :saved(input)
+    :memory | :cache => :derived([input])
+  }
+}
+
+fn Tracer.define_stored(edit self, storage: Storage, name: Name, input: ValueId) {
+  id = @define(name, recipe_for(storage, input), storage)
+  @list(:value(id))
+}
+
+fn Tracer.define(edit self, name: Name, recipe: Recipe, storage: Storage?) -> ValueId {
+  if @names.get(name.text) is some(other) {
+    message = "`{name.text}` already has a value, from line {@flow.values[other].place.line}"
+    fail Mistake { place: name.place, message }
+  }
+
+  @bind(name, recipe, storage)
+}
+
+fn Tracer.bind(edit self, name: Name, recipe: Recipe, storage: Storage?) -> ValueId {
+  id = @add(recipe, Value { text: name.text, place: name.place, storage })
+  @hidden.push((name.text, @names.get(name.text)))
+  @names[name.text] = id
+  id
+}
+
+fn Tracer.find(self, name: Str, place: Place) -> ValueId {
+  @names.get(name) else fail Mistake { place, message: "nothing is named `{name}` here" }
+}
+
+// Undoes all but the first `kept` bindings.
+fn Tracer.forget_names(edit self, kept: Size) {
+  forgotten = @hidden.split_off(kept)
+  for (name, earlier) in reverse forgotten {
+    if earlier is some(id) { @names[name] = id } else { _ = @names.swap_remove(name) }
+  }
+}
+
+fn Tracer.add(edit self, recipe: Recipe, take value: Value) -> ValueId {
+  @flow.values.push(value)
+  @flow.graph.add(recipe)
+}
+
+fn Tracer.list(edit self, entry: Entry) { @flow.handlers[@handler].entries.push(entry) }

@@ -1,0 +1,61 @@
+import ./helpers { flow_of }
+
+// Says whether `x` is stable at the end of the body.
+fn is_x_stable(body: Str) -> Bool {
+  traced = flow_of(body + "\ncall p.op(x)")
+  call = traced.calls.last() else panic("a call was added")
+  traced.graph.is_stable(call.arguments[0])
+}
+
+fn refusal(body: Str) -> Text {
+  _ = flow_of(body) catch e { return "{e.place.line}:{e.place.column}: {e.message}" }
+  "accepted"
+}
+
+test "what's computed from the request and constants is stable" {
+  expect is_x_stable(`let x = if r.a.b > 1.5 then hash(r, "a") else -size(r.items)`)
+}
+
+test "an outside value is changeable, however it's used, until it's saved" {
+  outside = each("now()", "random()", "uuid()", `lookup("rates", r.id)`)
+  use = each("_", "r.a + _", "not _", "(_).field", "max(1, _)", "if _ then 1 else 2")
+  value = use.replace("_", outside)
+  expect not is_x_stable("let x = {value}")
+  expect not is_x_stable("cache x = {value}")
+  expect not is_x_stable("let x = {value} cache x")
+  expect is_x_stable("save x = {value}")
+  expect is_x_stable("let x = {value} save x")
+  expect is_x_stable("save x = {value} cache x")
+}
+
+test "a partner's answer is changeable until it's saved" {
+  expect not is_x_stable(`let x = call bank.quote() key ("q", r.id)`)
+  expect is_x_stable(`save x = call bank.quote() key ("q", r.id)`)
+}
+
+test "a save doesn't reach back to earlier uses, or out of its block" {
+  expect not is_x_stable(`let t = now() let x = t + 1 save t`)
+  expect not is_x_stable(`let x = now() if r.a { save x }`)
+  expect not is_x_stable(`let x = now() for item in r.items { save x }`)
+}
+
+test "an item and its position are as stable as their list" {
+  traced = flow_of(`for i, a in r.items { for j, b in lookup("b") { call p.op(i, a, j, b) } }`)
+  expect traced.calls[0].arguments.map(id => traced.graph.is_stable(id))
+    == [true, true, false, false]
+}
+
+test "a name has one value, and ends with its block" {
+  expect refusal("let a = 1\nsave a = 2") == "3:6: `a` already has a value, from line 2"
+  expect refusal("let a = a") == "2:9: nothing is named `a` here"
+  expect refusal("save a") == "2:6: nothing is named `a` here"
+  expect refusal("let a = lookup(b)") == "2:16: nothing is named `b` here"
+  expect refusal("if r \{ let a = 1 \}\nreturn a") == "3:8: nothing is named `a` here"
+  expect refusal("for a in r \{\}\nreturn a") == "3:8: nothing is named `a` here"
+  expect refusal(`if r { let a = 1 } else { let a = 2 } let a = 3`) == "accepted"
+}
+
+test "handlers have different names, and don't see each other's values" {
+  expect refusal("\} handler h(r) \{") == "2:11: there's already a handler `h`, at t.flow:1"
+  expect refusal("\} handler g(s) \{ return r") == "2:25: nothing is named `r` here"
+}
