@@ -42,8 +42,7 @@ fn row_for(flow: Flow, entry: Entry) -> Row {
     }
     :key(id) => {
       call = flow.calls[id]
-      name = "{call.partner}.{call.operation}"
-      text = if call.key.is_empty() { name } else { "{name} {flow.key_text(call)}" }
+      text = if call.key.is_empty() { call.name() } else { "{call.name()} {flow.key_text(call)}" }
       Row { line: call.place.line, kind: "key", text, values: call.key }
     }
   }

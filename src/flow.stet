@@ -20,7 +20,9 @@ pub data Flow {
 pub data Value {
   text: Text,  // its name, or else its expression
   place: Place,
-  storage: Storage?,  // This is none unless `let`, `save` or `cache` named the value.
+  is_named: Bool = false,
+  storage: Storage? = none,  // This is none unless `let`, `save` or `cache` named the value.
+  saved_at: Place? = none,   // where a `save` makes a stable copy of it
 }
 
 pub data Handler { name: Text, file: Text, place: Place, entries: List<Entry> = [] }
@@ -36,6 +38,8 @@ pub data Call {
   arguments: List<ValueId>,
   key: List<ValueId>,  // This is empty if the call has no key.
 }
+
+pub fn Call.name(self) -> Text { "{@partner}.{@operation}" }
 
 // What steers an attempt: the condition of an `if`, or the list of a `for`.
 pub data Decision { kind: DecisionKind, value: ValueId, place: Place }

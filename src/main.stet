@@ -5,19 +5,23 @@ import cli
 import io
 import printf
 import system
-import ./classes
 import ./flow { Flow }
+import ./report
 import ./tracing
 
+const exit_unsafe: u8 = 1
 const exit_bad_input: u8 = 2
 const exit_output_lost: u8 = 3
 
 // Checks that retrying a payment handler can't repeat an outside effect.
-data Options { files: Files }
+data Options {
+  files: Files,
+  quiet: Bool,  // leave out the list of values
+}
 
 type Files = List<cli.File> where it.size > 0
 
-Options is cli.Cli { files as "FILE" }
+Options is cli.Cli { files as "FILE", quiet as "-q --quiet" }
 
 data BadInput { message: Text }
 
@@ -40,15 +44,10 @@ fn main() -> u8 {
     return io.report(exit_bad_input, system.unquoted_line(e.message))
   }
 
-  var output = ""
-  for handler in traced.handlers {
-    output.add("{handler.file}:{handler.place.line}: handler {handler.name}\n")
-    output.add(classes.table_of(traced, handler))
-  }
-
-  io.write_stdout(output) catch e {
+  checked = report.check(traced, lists_values: not options.quiet)
+  io.write_stdout(checked.text) catch e {
     return io.report(exit_output_lost, "retrycheck: the report is incomplete: {e}")
   }
 
-  0
+  if checked.is_safe { 0 } else { exit_unsafe }
 }

@@ -11,15 +11,35 @@ fn with_tool(scene: fn()) {
   scenarios.run(main, autostart: false, files: [("safe.flow", safe)], scene)
 }
 
-test "a handler's values are classified" with scenarios {
+test "a safe handler exits with 0, and its values are classified" with scenarios {
   with_tool(() => {
     expect run_command("safe.flow") == CommandResult {
       stdout: `
-        safe.flow:1: handler pay
+        safe.flow:1: handler pay is safe to retry
              1  stable      request    order
              2  stable      key        bank.debit ("debit", order.id)
 
         `,
+    }
+  })
+}
+
+test "one unsafe handler exits with 1, and --quiet leaves out the values" with scenarios {
+  with_tool(() => {
+    write_file("sms.flow", `handler notify(r) { call sms.send(r.phone) }`)
+    expect run_command("--quiet safe.flow sms.flow") == CommandResult {
+      exit_code: 1,
+      stdout: """
+        safe.flow:1: handler pay is safe to retry
+
+        sms.flow:1: handler notify is NOT safe to retry
+
+        sms.flow:1:21: error: sms.send could be sent twice, because it has no key
+          crash: after sms.send on line 1, once sms has accepted the call, and before the handler replies
+          retry: sends it again, and sms can't tell that it's a duplicate
+          fix:   add `key (...)`, with a label for this call and the request's unique field
+
+        """,
     }
   })
 }

@@ -59,7 +59,7 @@ fn Tracer.trace_statement(edit self, statement: Statement) {
       @trace_call(call)
       if answer is some((storage, name)) {
         text = "{call.partner}.{call.operation}"
-        input = @add(:outside(:answer), Value { text, place: call.place, storage: none })
+        input = @add(:outside(:answer), Value { text, place: call.place })
         @define_stored(storage, name, input)
       }
     }
@@ -121,7 +121,7 @@ fn Tracer.trace_value(edit self, expression: Expression) -> ValueId {
     }
   }
 
-  @add(recipe, Value { text: expression.text, place: expression.place, storage: none })
+  @add(recipe, Value { text: expression.text, place: expression.place })
 }
 
 fn Tracer.trace_values(edit self, expressions: [Expression]) -> List<ValueId> {
@@ -152,7 +152,8 @@ fn Tracer.define(edit self, name: Name, recipe: Recipe, storage: Storage?) -> Va
 }
 
 fn Tracer.bind(edit self, name: Name, recipe: Recipe, storage: Storage?) -> ValueId {
-  id = @add(recipe, Value { text: name.text, place: name.place, storage })
+  id = @add(recipe, Value { text: name.text, place: name.place, is_named: true, storage })
+  if recipe is :saved(input) { @flow.values[input].saved_at = name.place }
   @hidden.push((name.text, @names.get(name.text)))
   @names[name.text] = id
   id

@@ -1,0 +1,90 @@
+// Words each finding: what's wrong, the crash that shows it, and how to mend it.
+import ./classes { cause_of }
+import ./flow { Call, Flow }
+import ./rules { Finding }
+import ./source { Place }
+import ./stability { ValueId }
+
+// A longer trace skips from here to its cause.
+const max_trace_names = 8
+
+pub data Explanation { place: Place, summary: Text, details: List<Detail> }
+pub data Detail { label: Text, text: Text }
+
+fn detail(label: Str, text: Str) -> Detail { Detail { label, text } }
+
+pub fn finding(flow: Flow, found: Finding) -> Explanation {
+  call = flow.calls[found.call]
+  match found.problem {
+    :no_key => no_key(call)
+    :changeable_key => changeable_key(flow, call)
+  }
+}
+
+fn no_key(call: Call) -> Explanation {
+  Explanation {
+    place: call.place,
+    summary: "{call.name()} could be sent twice, because it has no key",
+    details: [
+      crash_after(call),
+      detail("retry", "sends it again, and {call.partner} can't tell that it's a duplicate"),
+      detail("fix", "add `key (...)`, with a label for this call and the request's unique field"),
+    ],
+  }
+}
+
+fn changeable_key(flow: Flow, call: Call) -> Explanation {
+  parts = call.key.filter(part => not flow.graph.is_stable(part))
+  var details: List<Detail> = [detail("key", flow.key_text(call))]
+  for part in parts { details += trace(flow, part, call.place) }
+  details += [
+    crash_after(call),
+    detail("retry", "makes a different key, so {call.partner} acts on the call a second time"),
+    save_first(flow, parts[0]),
+  ]
+
+  summary = "{call.name()} could be sent twice, because its key can change on a retry"
+  Explanation { place: call.place, summary, details }
+}
+
+// Every attempt starts from the top, so a crash at any later point does the same harm.
+fn crash_after(call: Call) -> Detail {
+  moment = "once {call.partner} has accepted the call, and before the handler replies"
+  detail("crash", "after {call.name()} on line {call.place.line}, {moment}")
+}
+
+// Follows a changeable value back to its cause, and says why any save on the way didn't help.
+fn trace(flow: Flow, start: ValueId, used: Place) -> List<Detail> {
+  var hops = List<Text>(), notes = List<Detail>(), id = start
+  while flow.graph.recipes[id] is :derived(inputs) {
+    if hops.size == max_trace_names {
+      hops.push("...")
+      break
+    }
+
+    value = flow.values[id]
+    if id == start or value.is_named { hops.push("{value.text} on line {value.place.line}") }
+    if value.storage == :cache {
+      notes.push(detail("note", "{value.text} is only cached, and a crash can lose a cache"))
+    }
+
+    if value.saved_at is some(saved) {
+      why = if saved.is_after(used) { "that's too late" } else { "this uses it without that save" }
+      notes.push(detail("note", "{value.text} is saved on line {saved.line}, but {why}"))
+    }
+
+    id = flow.graph.first_changeable(inputs) else panic("a changeable value has a changeable input")
+  }
+
+  hops.push(cause_of(flow, start))
+  notes.insert(0, detail("trace", hops.join(" <- ")))
+  notes
+}
+
+fn save_first(flow: Flow, id: ValueId) -> Detail {
+  cause = flow.graph.causes[id] else panic("the value is changeable")
+  value = flow.values[cause]
+  is_answer = flow.graph.recipes[cause] == :outside(:answer)
+  example = "save NAME = " + if is_answer { "call {value.text}(...)" } else { value.text }
+  detail("fix", "save the value from line {value.place.line} before it's used, as in `{example}`")
+}

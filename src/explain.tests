@@ -1,0 +1,50 @@
+import ./helpers { flow_of }
+
+// Returns the summary and the details of the body's first error.
+fn explained(body: Str) -> List<Text> {
+  traced = flow_of(body)
+  explanation = finding(traced, rules.errors(traced)[0])
+  var lines: List<Text> = [explanation.summary]
+  lines + explanation.details.map(line => "{line.label}: {line.text}")
+}
+
+test "a changeable key is traced to its cause, with the crash point" {
+  body = `
+    let started = now()
+    let nonce = hash(r.id, started)
+    call bank.pay(r.amount) key (r.id, nonce)
+    save nonce
+    `
+  expect explained(body) == [
+    "bank.pay could be sent twice, because its key can change on a retry",
+    "key: (r.id, nonce)",
+    "trace: nonce on line 3 <- started on line 2 <- now() on line 2 reads the clock",
+    "note: nonce is saved on line 5, but that's too late",
+    "crash: after bank.pay on line 4, once bank has accepted the call, and before the handler replies",
+    "retry: makes a different key, so bank acts on the call a second time",
+    "fix: save the value from line 2 before it's used, as in `save NAME = now()`",
+  ]
+}
+
+test "a cache, or a save that the key doesn't go through, is pointed out" {
+  expect explained("cache k = uuid()\ncall p.op() key (k)")
+    .has("note: k is only cached, and a crash can lose a cache")
+  expect explained("let t = now()\nlet k = t\nsave t\ncall p.op() key (r.id, k)")
+    .has("note: t is saved on line 4, but this uses it without that save")
+}
+
+test "every changeable part is traced" {
+  lines = explained("let a = call p.quote() key (r.id)\ncall p.op() key (a.code, r.id, random())")
+  expect lines.filter(line => line.starts_with("trace") or line.starts_with("fix")) == [
+    "trace: a.code on line 3 <- a on line 2 <- p.quote on line 2 may answer a retry differently",
+    "trace: random() on line 3 is random",
+    "fix: save the value from line 2 before it's used, as in `save NAME = call p.quote(...)`",
+  ]
+}
+
+test "a long trace is cut short, and still ends at its cause" {
+  var body = "let v0 = now()\n"
+  for n in 1..=20 { body.add("let v{n} = v{n - 1}\n") }
+  expect explained(body + "call p.op() key (r.id, v20)")[2]
+    .ends_with("<- v13 on line 15 <- ... <- now() on line 2 reads the clock")
+}
