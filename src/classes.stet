@@ -22,7 +22,8 @@ pub fn table_of(flow: Flow, handler: Handler) -> Text {
       "changeable"
     }
 
-    reason = if changeable is some(id) { cause_of(flow, id) } else { row.remark }
+    cause = changeable.map(id => cause_of(flow, id)) else ""
+    reason = [cause, row.remark].filter(text => not text.is_empty()).join("; ")
     start = "{row.line}".pad_start(6) + "  {class.pad_end(10)}  {row.kind.pad_end(9)}"
     lines.add("{start}  {row.text.pad_end(width)}  {reason}".trim_end())
     lines.add("\n")
@@ -38,7 +39,14 @@ fn row_for(flow: Flow, entry: Entry) -> Row {
     :decision(id) => {
       decision = flow.decisions[id]
       text = flow.values[decision.value].text
-      Row { line: decision.place.line, kind: decision.kind.name, text, values: [decision.value] }
+      remark = if decision.guard is some(guard) {
+        "guards {flow.calls[guard.call].name()}"
+      } else {
+        "guards no call"
+      }
+
+      kind = decision.kind.name
+      Row { line: decision.place.line, kind, text, values: [decision.value], remark }
     }
     :key(id) => {
       call = flow.calls[id]

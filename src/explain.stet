@@ -1,6 +1,6 @@
 // Words each finding: what's wrong, the crash that shows it, and how to mend it.
 import ./classes { cause_of }
-import ./flow { Call, Flow }
+import ./flow { Call, Decision, Flow }
 import ./rules { Finding }
 import ./source { Place }
 import ./stability { ValueId }
@@ -18,6 +18,7 @@ pub fn finding(flow: Flow, found: Finding) -> Explanation {
   match found.problem {
     :no_key => no_key(call)
     :changeable_key => changeable_key(flow, call)
+    :changeable_guard(id) => changeable_guard(flow, flow.decisions[id])
   }
 }
 
@@ -45,6 +46,42 @@ fn changeable_key(flow: Flow, call: Call) -> Explanation {
 
   summary = "{call.name()} could be sent twice, because its key can change on a retry"
   Explanation { place: call.place, summary, details }
+}
+
+fn changeable_guard(flow: Flow, decision: Decision) -> Explanation {
+  guard = decision.guard else panic("only a guard is reported")
+  call = flow.calls[guard.call]
+  text = flow.values[decision.value].text
+  var details = trace(flow, decision.value, decision.place)
+  summary = match decision.kind {
+    :condition => {
+      instead = if guard.otherwise is some(other) {
+        "may also send {flow.calls[other].name()} on line {flow.calls[other].place.line}"
+      } else {
+        "may carry on as if {call.name()} had never been sent"
+      }
+
+      details += [
+        detail("first", "finds it {guard.outcome}, and goes on to send {call.name()}"),
+        crash_after(call),
+        detail("retry", "finds it {not guard.outcome}, and {instead}"),
+      ]
+      "a retry could take a different branch, because `{text}` can change"
+    }
+    :list => {
+      details += [
+        crash_after(call),
+        detail(
+          "retry",
+          "gets another list, and may not send {call.name()} as the first attempt did",
+        ),
+      ]
+      "a retry could loop over different items, because `{text}` can change"
+    }
+  }
+
+  details.push(save_first(flow, decision.value))
+  Explanation { place: decision.place, summary, details }
 }
 
 // Every attempt starts from the top, so a crash at any later point does the same harm.

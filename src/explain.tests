@@ -48,3 +48,29 @@ test "a long trace is cut short, and still ends at its cause" {
   expect explained(body + "call p.op() key (r.id, v20)")[2]
     .ends_with("<- v13 on line 15 <- ... <- now() on line 2 reads the clock")
 }
+
+test "a changeable condition shows both ways" {
+  body = `
+    if random() < 0.5 {
+      call a.pay() key ("a", r.id)
+    } else {
+      call b.pay() key ("b", r.id)
+    }
+    `
+  expect explained(body) == [
+    "a retry could take a different branch, because `random() < 0.5` can change",
+    "trace: random() < 0.5 on line 2 <- random() on line 2 is random",
+    "first: finds it true, and goes on to send a.pay",
+    "crash: after a.pay on line 3, once a has accepted the call, and before the handler replies",
+    "retry: finds it false, and may also send b.pay on line 5",
+    "fix: save the value from line 2 before it's used, as in `save NAME = random()`",
+  ]
+}
+
+test "an early return, and a changeable list, show the call that's at stake" {
+  expect explained(`if now() > r.deadline { return "expired" } call a.pay() key (r.id)`)
+    .has("retry: finds it true, and may carry on as if a.pay had never been sent")
+  lines = explained(`for x in lookup(1) { call a.pay() key (r.id) }`)
+  expect lines[0] == "a retry could loop over different items, because `lookup(1)` can change"
+  expect lines.has("retry: gets another list, and may not send a.pay as the first attempt did")
+}

@@ -42,8 +42,11 @@ pub data Call {
 pub fn Call.name(self) -> Text { "{@partner}.{@operation}" }
 
 // What steers an attempt: the condition of an `if`, or the list of a `for`.
-pub data Decision { kind: DecisionKind, value: ValueId, place: Place }
+pub data Decision { kind: DecisionKind, value: ValueId, place: Place, guard: Guard? = none }
 pub type DecisionKind = condition | list
+
+// A call that depends on a decision. The opposite outcome may skip it, and send another.
+pub data Guard { call: CallId, outcome: Bool, otherwise: CallId? }
 
 pub fn Flow.key_text(self, call: Call) -> Text {
   parts = call.key.map(part => @values[part].text).join(", ")

@@ -7,7 +7,7 @@ import ./rules
 pub data Report { text: Text, is_safe: Bool }
 
 pub fn check(flow: Flow, lists_values: Bool) -> Report {
-  claim result.is_safe == rules.has_stable_keys(flow)
+  claim result.is_safe == rules.is_safe(flow)
 
   errors = rules.errors(flow)
   Report { text: write(flow, errors, lists_values), is_safe: errors.is_empty() }

@@ -20,3 +20,12 @@ test "a key from the clock or randomness has to be saved durably, before the cal
 test "saving a call's answer doesn't make up for its key" {
   expect problems(`save receipt = call bank.pay() key (uuid())`) == [:changeable_key]
 }
+
+test "a changeable condition or list is an error only if it guards a call" {
+  call = `call bank.pay() key (r.id)`
+  expect problems("if now() < r.deadline \{ {call} \}") == [:changeable_guard(0)]
+  expect problems("if lookup(r.id) \{ return \} {call}") == [:changeable_guard(0)]
+  expect problems("for x in lookup(1) \{ return \} {call}") == [:changeable_guard(0)]
+  expect problems("{call} if now() > r.deadline \{ return \}") == []
+  expect problems("save t = now() if t < r.deadline \{ {call} \}") == []
+}

@@ -2,7 +2,10 @@
 //
 // A name is never assigned again, and ends with its block. So no value depends on which branch
 // was taken, and a value's inputs are all that it depends on.
-import ./flow { Call, Decision, DecisionId, DecisionKind, Entry, Flow, Handler, HandlerId, Value }
+import ./control { Block, Step }
+import ./flow {
+  Call, CallId, Decision, DecisionId, DecisionKind, Entry, Flow, Handler, HandlerId, Value,
+}
 import ./source { Mistake, Place }
 import ./stability { Recipe, ValueId }
 import ./syntax
@@ -34,51 +37,69 @@ fn Tracer.trace_handler(edit self, file: Str, handler: tree.Handler) {
   @flow.handlers.push(Handler { name, file, place })
   request = @define(handler.request.name, :request, none)
   @list(:request(request))
-  @trace_block(handler.body)
+  body = @trace_block(handler.body)
+  for (decision, guard) in control.guards(body) { @flow.decisions[decision].guard = guard }
   @forget_names(0)
 }
 
-fn Tracer.trace_block(edit self, statements: [Statement]) {
+fn Tracer.trace_block(edit self, statements: [Statement]) -> Block {
   outer_names = @hidden.size
-  for statement in statements { @trace_statement(statement) }
+  var block = Block()
+  for statement in statements {
+    if not block.may_finish {
+      fail Mistake { place: statement.place, message: "this can never run, because of a `return`" }
+    }
+
+    if @trace_statement(statement) is some(step) { block.push(step) }
+  }
+
   @forget_names(outer_names)
+  block
 }
 
-fn Tracer.trace_statement(edit self, statement: Statement) {
+// Returns none for a statement that neither calls nor steers.
+fn Tracer.trace_statement(edit self, statement: Statement) -> Step? {
   match statement.action {
     :define(storage, name, expression) => {
       input = @trace_value(expression)
       @define_stored(storage, name, input)
+      none
     }
     :store(storage, name) => {
       input = @find(name.text, name.place)
       stored = @bind(name, recipe_for(storage, input), storage)
       @list(:value(stored))
+      none
     }
     :call(call, answer) => {
-      @trace_call(call)
+      id = @trace_call(call)
       if answer is some((storage, name)) {
-        text = "{call.partner}.{call.operation}"
-        input = @add(:outside(:answer), Value { text, place: call.place })
+        input = @add(:outside(:answer), Value { text: @flow.calls[id].name(), place: call.place })
         @define_stored(storage, name, input)
       }
+
+      :call(id)
     }
     :branch(condition, if_true, if_false) => {
-      _ = @trace_decision(:condition, condition, statement.place)
-      @trace_block(if_true)
-      @trace_block(if_false)
+      decision = @trace_decision(:condition, condition, statement.place)
+      :branch(decision, @trace_block(if_true), @trace_block(if_false))
     }
     :repeat(each_item) => @trace_loop(each_item, statement.place)
-    :stop(reply) => if reply is some(expression) { _ = @trace_value(expression) }
+    :stop(reply) => {
+      if reply is some(expression) { _ = @trace_value(expression) }
+      :stop
+    }
   }
 }
 
-fn Tracer.trace_call(edit self, call: tree.Call) {
+fn Tracer.trace_call(edit self, call: tree.Call) -> CallId {
   arguments = @trace_values(call.arguments)
   key = @trace_values(call.key)
   tree.Call { partner, operation, place, .. } = call
-  @list(:key(@flow.calls.size))
+  id = @flow.calls.size
   @flow.calls.push(Call { handler: @handler, partner, operation, place, arguments, key })
+  @list(:key(id))
+  id
 }
 
 fn Tracer.trace_decision(
@@ -94,7 +115,7 @@ fn Tracer.trace_decision(
   id
 }
 
-fn Tracer.trace_loop(edit self, each_item: tree.Loop, place: Place) {
+fn Tracer.trace_loop(edit self, each_item: tree.Loop, place: Place) -> Step {
   decision = @trace_decision(:list, each_item.list, place)
   list = @flow.decisions[decision].value
   outer_names = @hidden.size
@@ -105,8 +126,9 @@ fn Tracer.trace_loop(edit self, each_item: tree.Loop, place: Place) {
 
   item = @define(each_item.item.name, :derived([list]), none)
   @list(:value(item))
-  @trace_block(each_item.body)
+  body = @trace_block(each_item.body)
   @forget_names(outer_names)
+  :repeat(decision, body)
 }
 
 fn Tracer.trace_value(edit self, expression: Expression) -> ValueId {

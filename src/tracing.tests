@@ -59,3 +59,10 @@ test "handlers have different names, and don't see each other's values" {
   expect refusal("\} handler h(r) \{") == "2:11: there's already a handler `h`, at t.flow:1"
   expect refusal("\} handler g(s) \{ return r") == "2:25: nothing is named `r` here"
 }
+
+test "code that can never run is refused" {
+  expect refusal("return 1\ncall p.op()") == "3:1: this can never run, because of a `return`"
+  expect refusal("if r \{ return \} else \{ return \}\ncall p.op()")
+    == "3:1: this can never run, because of a `return`"
+  expect refusal(`for a in r { return } call p.op()`) == "accepted"
+}
