@@ -19,6 +19,7 @@ pub fn finding(flow: Flow, found: Finding) -> Explanation {
     :no_key => no_key(call)
     :changeable_key => changeable_key(flow, call)
     :changeable_guard(id) => changeable_guard(flow, flow.decisions[id])
+    :same_key_in_scope(depth) => same_key_in_scope(flow, call, depth)
   }
 }
 
@@ -82,6 +83,30 @@ fn changeable_guard(flow: Flow, decision: Decision) -> Explanation {
 
   details.push(save_first(flow, decision.value))
   Explanation { place: decision.place, summary, details }
+}
+
+fn same_key_in_scope(flow: Flow, call: Call, depth: Size) -> Explanation {
+  scope = call.scopes[depth]
+  subjects = if depth == 0 { "requests" } else { "items of the loop on line {scope.place.line}" }
+  identity = if scope.unique_field is some(field) {
+    "add {scope.subject}.{field}"
+  } else if scope.position is some(position) {
+    "add {position}"
+  } else if depth == 0 {
+    "declare `{scope.subject} unique FIELD`, and add that field"
+  } else {
+    "declare `unique FIELD` after the list, and add that field of {scope.subject}"
+  }
+
+  Explanation {
+    place: call.place,
+    summary: "{call.name()} could use one key for different {subjects}",
+    details: [
+      detail("key", flow.key_text(call)),
+      detail("harm", "{call.partner} ignores the later one as a duplicate, even with no crash"),
+      detail("fix", "{identity} to the key, as a part of its own"),
+    ],
+  }
 }
 
 // Every attempt starts from the top, so a crash at any later point does the same harm.

@@ -74,3 +74,15 @@ test "an early return, and a changeable list, show the call that's at stake" {
   expect lines[0] == "a retry could loop over different items, because `lookup(1)` can change"
   expect lines.has("retry: gets another list, and may not send a.pay as the first attempt did")
 }
+
+test "a key that repeats in a loop says what to add" {
+  expect explained(`for x in r.items unique code { call a.pay() key (r.id) }`) == [
+    "a.pay could use one key for different items of the loop on line 2",
+    "key: (r.id)",
+    "harm: a ignores the later one as a duplicate, even with no crash",
+    "fix: add x.code to the key, as a part of its own",
+  ]
+  expect explained(`for n, x in r.items { call a.pay() key (r.id) }`)[3].starts_with("fix: add n ")
+  expect explained(`for x in r.items { call a.pay() key (r.id) }`)[3].starts_with("fix: declare")
+  expect explained(`call a.pay() key (1)`)[0] == "a.pay could use one key for different requests"
+}

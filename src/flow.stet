@@ -1,4 +1,5 @@
 // What the handlers do, with each name traced to its value. The rules work on this.
+import ./keys { Role }
 import ./source { Place }
 import ./stability { Graph, ValueId }
 import ./tree { Storage }
@@ -20,6 +21,7 @@ pub data Flow {
 pub data Value {
   text: Text,  // its name, or else its expression
   place: Place,
+  role: Role = :unknown,
   is_named: Bool = false,
   storage: Storage? = none,  // This is none unless `let`, `save` or `cache` named the value.
   saved_at: Place? = none,   // where a `save` makes a stable copy of it
@@ -36,8 +38,13 @@ pub data Call {
   operation: Text,
   place: Place,
   arguments: List<ValueId>,
-  key: List<ValueId>,  // This is empty if the call has no key.
+  key: List<ValueId>,   // This is empty if the call has no key.
+  roles: List<Role>,    // There's one for each part of the key.
+  scopes: List<Scope>,  // the request, and then each loop around the call
 }
+
+// Something that a call is repeated for: each request, or each item of a list.
+pub data Scope { subject: Text, place: Place, unique_field: Text?, position: Text? }
 
 pub fn Call.name(self) -> Text { "{@partner}.{@operation}" }
 

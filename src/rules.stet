@@ -1,19 +1,26 @@
 // Decides whether handlers are safe to retry, and finds each reason why not.
 import ./flow { Call, CallId, Decision, DecisionId, Flow }
+import ./keys
 import ./stability { Graph, ValueId, agree, are_retries }
 
 // A problem, and the call at which it shows.
 pub data Finding { call: CallId, problem: Problem }
 
-pub type Problem = no_key | changeable_key | changeable_guard(DecisionId)
+pub type Problem =
+  | no_key
+  | changeable_key
+  | changeable_guard(DecisionId)
+  | same_key_in_scope(depth: Size)
 
 pub fn errors(flow: Flow) -> List<Finding> {
   claim result.is_empty() == is_safe(flow)
 
-  key_changes(flow) + guard_changes(flow)
+  key_changes(flow) + guard_changes(flow) + keys_repeated_in_scope(flow)
 }
 
-pub spec fn is_safe(flow: Flow) -> Bool { has_stable_keys(flow) and has_stable_guards(flow) }
+pub spec fn is_safe(flow: Flow) -> Bool {
+  has_stable_keys(flow) and has_stable_guards(flow) and separates_subjects(flow)
+}
 
 spec fn is_stable(graph: Graph, id: ValueId) -> Bool {
   id < graph.causes.size and graph.causes[id] is none
@@ -59,6 +66,28 @@ fn guard_changes(flow: Flow) -> List<Finding> {
   found
 }
 
+spec fn separates_subjects(flow: Flow) -> Bool {
+  every call in flow.calls {
+    call.key.size == 0 or every depth in 0..call.scopes.size { keys.tells_apart(call.roles, depth) }
+  }
+}
+
+fn keys_repeated_in_scope(flow: Flow) -> List<Finding> {
+  claim result.is_empty() == separates_subjects(flow)
+
+  var found = List<Finding>()
+  for id, call in flow.calls {
+    if call.key.is_empty() { continue }
+    for depth in 0..call.scopes.size {
+      if not keys.tells_apart(call.roles, depth) {
+        found.push(Finding { call: id, problem: :same_key_in_scope(depth) })
+      }
+    }
+  }
+
+  found
+}
+
 // Nobody is paid twice: each part of each key is the same on every attempt.
 pub proof fn retries_reuse_keys(flow: Flow, attempts: [List<Int>], call: Call, part: ValueId) {
   require is_safe(flow), are_retries(flow.graph.recipes, attempts)
@@ -75,4 +104,16 @@ pub proof fn retries_decide_alike(flow: Flow, attempts: [List<Int>], decision: D
   claim agree(attempts, decision.value)
 
   stability.stable_values_never_change(flow.graph, attempts, decision.value)
+}
+
+// No payment is dropped as a duplicate of another request's, or another item's.
+pub proof fn items_have_own_keys(flow: Flow, call: Call, a: keys.Sending, b: keys.Sending) {
+  require is_safe(flow), flow.calls.has(call)
+  require keys.fits(a, call.roles),
+    keys.fits(b, call.roles),
+    keys.identities_differ(call.roles, a, b)
+  require a.path.size == call.scopes.size, b.path.size == call.scopes.size, a.path != b.path
+  claim a.parts != b.parts
+
+  keys.subjects_never_share(call.roles, a, b)
 }

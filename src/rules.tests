@@ -29,3 +29,33 @@ test "a changeable condition or list is an error only if it guards a call" {
   expect problems("{call} if now() > r.deadline \{ return \}") == []
   expect problems("save t = now() if t < r.deadline \{ {call} \}") == []
 }
+
+test "a key has to tell requests apart" {
+  blind = each(`"pay"`, "r.amount", "r", "r.id.bank", "r.order.id", "r.id % 10", "t", "dice")
+  expect problems("save t = now() save dice = random() call bank.pay() key ({blind})")
+    == [:same_key_in_scope(0)]
+  expect problems(`let order = r save id = order.id call bank.pay() key (id)`) == []
+  expect problems(`save k = uuid() call bank.pay() key (k)`) == []
+}
+
+test "a key in a loop has to tell items apart" {
+  head = `save k = uuid() for n, x in r.items unique code { save own = uuid() `
+  blind = each("r.id", "k", "r.id, x", "r.id, x.id", "r.id, x.amount", "r.id, n * 0")
+  expect problems(head + "call bank.pay() key ({blind}) \}") == [:same_key_in_scope(1)]
+  sound = each("r.id, n", "k, x.code", "own")
+  expect problems(head + "call bank.pay() key ({sound}) \}") == []
+  expect problems(head + "call bank.pay() key (x.code) \}") == [:same_key_in_scope(0)]
+}
+
+test "a uuid from outside a loop is the same for each item, even if it's saved inside" {
+  expect problems(`save k = uuid() for x in r.items { save k call bank.pay() key (k) }`)
+    == [:same_key_in_scope(1)]
+}
+
+test "nested loops each need a part of the key" {
+  head = `for i, a in r.items { for j, b in a.splits { call bank.pay() key `
+  expect problems(head + `(r.id, i, j) } }`) == []
+  expect problems(head + `(r.id, j) } }`) == [:same_key_in_scope(1)]
+  expect problems(head + `(r.id, i) } }`) == [:same_key_in_scope(2)]
+  expect problems(head + `(r.id, i + j) } }`) == [:same_key_in_scope(1), :same_key_in_scope(2)]
+}

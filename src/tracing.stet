@@ -4,16 +4,18 @@
 // was taken, and a value's inputs are all that it depends on.
 import ./control { Block, Step }
 import ./flow {
-  Call, CallId, Decision, DecisionId, DecisionKind, Entry, Flow, Handler, HandlerId, Value,
+  Call, CallId, Decision, DecisionId, DecisionKind, Entry, Flow, Handler, HandlerId, Scope, Value,
 }
+import ./keys { Role }
 import ./source { Mistake, Place }
 import ./stability { Recipe, ValueId }
 import ./syntax
-import ./tree { Expression, Name, Statement, Storage }
+import ./tree { Expression, Name, Statement, Storage, Subject }
 
 type Tracer {
   flow: Flow,
   handler: HandlerId = 0,
+  scopes: List<Scope> = [],
   names: Map<Text, ValueId> = Map(),
   // What each name stood for before an open block bound it, oldest first.
   hidden: List<(Text, ValueId?)> = [],
@@ -35,11 +37,17 @@ fn Tracer.trace_handler(edit self, file: Str, handler: tree.Handler) {
 
   @handler = @flow.handlers.size
   @flow.handlers.push(Handler { name, file, place })
-  request = @define(handler.request.name, :request, none)
+  @scopes = [scope_for(handler.request, none)]
+  request = @define(handler.request.name, :request, :subject(0), none)
   @list(:request(request))
   body = @trace_block(handler.body)
   for (decision, guard) in control.guards(body) { @flow.decisions[decision].guard = guard }
   @forget_names(0)
+}
+
+fn scope_for(subject: Subject, position: Name?) -> Scope {
+  Subject { name, unique_field } = subject
+  Scope { subject: name.text, place: name.place, unique_field, position: position?.text }
 }
 
 fn Tracer.trace_block(edit self, statements: [Statement]) -> Block {
@@ -67,7 +75,7 @@ fn Tracer.trace_statement(edit self, statement: Statement) -> Step? {
     }
     :store(storage, name) => {
       input = @find(name.text, name.place)
-      stored = @bind(name, recipe_for(storage, input), storage)
+      stored = @bind(name, recipe_for(storage, input), @role(input), storage)
       @list(:value(stored))
       none
     }
@@ -96,8 +104,19 @@ fn Tracer.trace_call(edit self, call: tree.Call) -> CallId {
   arguments = @trace_values(call.arguments)
   key = @trace_values(call.key)
   tree.Call { partner, operation, place, .. } = call
+  roles = key.map(part => @role(part))
   id = @flow.calls.size
-  @flow.calls.push(Call { handler: @handler, partner, operation, place, arguments, key })
+  @flow.calls.push(Call {
+    handler: @handler,
+    partner,
+    operation,
+    place,
+    arguments,
+    key,
+    roles,
+    scopes: @scopes,
+  })
+
   @list(:key(id))
   id
 }
@@ -119,31 +138,50 @@ fn Tracer.trace_loop(edit self, each_item: tree.Loop, place: Place) -> Step {
   decision = @trace_decision(:list, each_item.list, place)
   list = @flow.decisions[decision].value
   outer_names = @hidden.size
+  depth = @scopes.size
+  @scopes.push(scope_for(each_item.item, each_item.position))
   if each_item.position is some(name) {
-    position = @define(name, :derived([list]), none)
+    position = @define(name, :derived([list]), :identity(depth), none)
     @list(:value(position))
   }
 
-  item = @define(each_item.item.name, :derived([list]), none)
+  item = @define(each_item.item.name, :derived([list]), :subject(depth), none)
   @list(:value(item))
   body = @trace_block(each_item.body)
   @forget_names(outer_names)
+  @scopes.truncate(depth)
   :repeat(decision, body)
 }
 
 fn Tracer.trace_value(edit self, expression: Expression) -> ValueId {
+  var role = Role.unknown
   recipe: Recipe = match expression.form {
     :name(name) => return @find(name, expression.place)
-    :label(_) => :derived([])
-    :fields(base, _) => :derived([@trace_value(base)])
+    :label(text) => {
+      role = :label(text)
+      :derived([])
+    }
+    :fields(base, names) => {
+      input = @trace_value(base)
+      role = @role_of_fields(input, names)
+      :derived([input])
+    }
     :computed(operands) => :derived(@trace_values(operands))
     :outside(origin, arguments) => {
       _ = @trace_values(arguments)
+      if origin == :uuid { role = :fresh(@flow.values.size, @scopes.size - 1) }
       :outside(origin)
     }
   }
 
-  @add(recipe, Value { text: expression.text, place: expression.place })
+  @add(recipe, Value { text: expression.text, place: expression.place, role })
+}
+
+fn Tracer.role(self, id: ValueId) -> Role { @flow.values[id].role }
+
+fn Tracer.role_of_fields(self, base: ValueId, names: [Text]) -> Role {
+  :subject(depth) = @role(base) else return :unknown
+  if names is [name] and @scopes[depth].unique_field == name { :identity(depth) } else { :unknown }
 }
 
 fn Tracer.trace_values(edit self, expressions: [Expression]) -> List<ValueId> {
@@ -160,21 +198,21 @@ fn recipe_for(storage: Storage, input: ValueId) -> Recipe {
 }
 
 fn Tracer.define_stored(edit self, storage: Storage, name: Name, input: ValueId) {
-  id = @define(name, recipe_for(storage, input), storage)
+  id = @define(name, recipe_for(storage, input), @role(input), storage)
   @list(:value(id))
 }
 
-fn Tracer.define(edit self, name: Name, recipe: Recipe, storage: Storage?) -> ValueId {
+fn Tracer.define(edit self, name: Name, recipe: Recipe, role: Role, storage: Storage?) -> ValueId {
   if @names.get(name.text) is some(other) {
     message = "`{name.text}` already has a value, from line {@flow.values[other].place.line}"
     fail Mistake { place: name.place, message }
   }
 
-  @bind(name, recipe, storage)
+  @bind(name, recipe, role, storage)
 }
 
-fn Tracer.bind(edit self, name: Name, recipe: Recipe, storage: Storage?) -> ValueId {
-  id = @add(recipe, Value { text: name.text, place: name.place, is_named: true, storage })
+fn Tracer.bind(edit self, name: Name, recipe: Recipe, role: Role, storage: Storage?) -> ValueId {
+  id = @add(recipe, Value { text: name.text, place: name.place, role, is_named: true, storage })
   if recipe is :saved(input) { @flow.values[input].saved_at = name.place }
   @hidden.push((name.text, @names.get(name.text)))
   @names[name.text] = id

@@ -1,0 +1,78 @@
+// Decides whether keys are sure to differ, from what's known about each of their parts.
+//
+// A depth names a scope around a call: 0 is the request, 1 its outermost loop, and so on.
+import ./stability { ValueId }
+
+// What a value is known to be. Naming, saving or caching it keeps that, and computing loses it.
+pub type Role =
+  | label(Text)
+  | subject(depth: Size)                 // the request or the item itself
+  | identity(depth: Size)                // its unique field, or its position in the list
+  | fresh(origin: ValueId, depth: Size)  // a uuid(), drawn once for each subject at that depth
+  | unknown
+
+// Says whether the key separates the subjects at a depth, when those further out are the same.
+pub fn tells_apart(key: [Role], depth: Int) -> Bool {
+  key.any(part => match part {
+    :identity(of) => of == depth
+    :fresh(_, drawn_at) => drawn_at >= depth
+    :label(_) | :subject(_) | :unknown => false
+  })
+}
+
+// One sending of a call. Its path has a number for the request, and then its position in each loop.
+pub data Sending { path: List<Int>, parts: List<Part> }
+
+// A uuid is assumed never to repeat, so it can stand for where and when it was drawn.
+pub type Part = text(Text) | uuid(origin: ValueId, path: List<Int>)
+
+// A part with any other role may be anything at all, even a copy of some uuid.
+pub spec fn fits(sending: Sending, key: [Role]) -> Bool {
+  sending.parts.size == key.size and every at in 0..key.size {
+    match key[at] {
+      :label(label) => sending.parts[at] is :text(text) and text == label
+      :fresh(origin, depth) => sending.parts[at] is :uuid(drawn_by, path)
+        and drawn_by == origin
+        and depth < sending.path.size
+        and path == sending.path[..depth + 1]
+      :subject(_) | :identity(_) | :unknown => true
+    }
+  }
+}
+
+// What `unique` promises: two requests, or two items of one list, differ in that field.
+pub spec fn identities_differ(key: [Role], a: Sending, b: Sending) -> Bool {
+  every at in 0..key.size {
+    if key[at] is :identity(depth) and first_differ_at(a.path, b.path, depth) {
+      a.parts.get(at) != b.parts.get(at)
+    }
+  }
+}
+
+pub spec fn first_differ_at(a: [Int], b: [Int], depth: Int) -> Bool {
+  0 <= depth < min(a.size, b.size)
+    and a[depth] != b[depth]
+    and every outer in 0..depth { a[outer] == b[outer] }
+}
+
+// A key that tells subjects apart at every depth is never sent for two requests, or two items.
+pub proof fn subjects_never_share(key: [Role], a: Sending, b: Sending) {
+  require fits(a, key), fits(b, key), identities_differ(key, a, b)
+  require a.path.size == b.path.size, a.path != b.path
+  require every depth in 0..a.path.size { tells_apart(key, depth) }
+  claim a.parts != b.parts
+
+  spec depth = first_difference(a.path, b.path, 0)
+  prove first_differ_at(a.path, b.path, depth) and tells_apart(key, depth)
+}
+
+spec fn first_difference(a: [Int], b: [Int], from: Int) -> Int {
+  claim if 0 <= from <= a.size {
+    from <= result <= a.size and every at in from..result { a.get(at) == b.get(at) }
+  }
+
+  claim result >= a.size or a.get(result) != b.get(result)
+  decreases a.size - from
+
+  if from >= a.size or a.get(from) != b.get(from) { from } else { first_difference(a, b, from + 1) }
+}
