@@ -20,6 +20,7 @@ pub fn finding(flow: Flow, found: Finding) -> Explanation {
     :changeable_key => changeable_key(flow, call)
     :changeable_guard(id) => changeable_guard(flow, flow.decisions[id])
     :same_key_in_scope(depth) => same_key_in_scope(flow, call, depth)
+    :shared_key(other) => shared_key(flow, call, flow.calls[other])
   }
 }
 
@@ -105,6 +106,26 @@ fn same_key_in_scope(flow: Flow, call: Call, depth: Size) -> Explanation {
       detail("key", flow.key_text(call)),
       detail("harm", "{call.partner} ignores the later one as a duplicate, even with no crash"),
       detail("fix", "{identity} to the key, as a part of its own"),
+    ],
+  }
+}
+
+fn shared_key(flow: Flow, call: Call, other: Call) -> Explanation {
+  handler = flow.handlers[other.handler]
+  whereabouts = if other.handler == call.handler {
+    "on line {other.place.line}"
+  } else {
+    "in handler {handler.name}, at {handler.file}:{other.place.line}"
+  }
+
+  Explanation {
+    place: call.place,
+    summary: "{call.name()} could share its key with {other.name()} {whereabouts}",
+    details: [
+      detail("key", flow.key_text(call)),
+      detail("other", flow.key_text(other)),
+      detail("harm", "whichever is sent second can be ignored as a duplicate, even with no crash"),
+      detail("fix", "start each key with a label that no other call uses"),
     ],
   }
 }

@@ -86,3 +86,8 @@ test "a key that repeats in a loop says what to add" {
   expect explained(`for x in r.items { call a.pay() key (r.id) }`)[3].starts_with("fix: declare")
   expect explained(`call a.pay() key (1)`)[0] == "a.pay could use one key for different requests"
 }
+
+test "a shared key names the other call" {
+  expect explained("let k = r.id\ncall a.pay() key (k)\ncall b.pay() key (r.id)")[..3]
+    == ["b.pay could share its key with a.pay on line 3", "key: (r.id)", "other: (k)"]
+}

@@ -20,6 +20,31 @@ pub fn tells_apart(key: [Role], depth: Int) -> Bool {
   })
 }
 
+// Says whether the keys of two different calls might be equal, for any requests and items.
+pub fn may_match(a: [Role], b: [Role]) -> Bool {
+  claim result == not are_apart(a, b)
+
+  if a.size != b.size { return false }
+  for at, part in a {
+    if never_equal(part, b[at]) { return false }
+  }
+
+  true
+}
+
+pub spec fn are_apart(a: [Role], b: [Role]) -> Bool {
+  a.size != b.size or any at in 0..a.size { never_equal(a[at], b[at]) }
+}
+
+// A request or an answer can hold anything, even a label or the uuid of an earlier payment.
+fn never_equal(a: Role, b: Role) -> Bool {
+  match a {
+    :label(text) => b is :fresh(_, _) or (b is :label(other) and other != text)
+    :fresh(origin, _) => b is :label(_) or (b is :fresh(other, _) and other != origin)
+    :subject(_) | :identity(_) | :unknown => false
+  }
+}
+
 // One sending of a call. Its path has a number for the request, and then its position in each loop.
 pub data Sending { path: List<Int>, parts: List<Part> }
 

@@ -44,6 +44,20 @@ test "one unsafe handler exits with 1, and --quiet leaves out the values" with s
   })
 }
 
+test "a key that's shared across files makes both handlers unsafe" with scenarios {
+  with_tool(() => {
+    write_file("twin.flow", safe.replace("pay", "charge"))
+    checked = run_command("-q safe.flow twin.flow")
+    expect checked.exit_code == 1
+    expect checked.stdout.lines().filter(line => line.contains(".flow")) == [
+      "safe.flow:1: handler pay is NOT safe to retry",
+      "safe.flow:2:3: error: bank.debit could share its key with bank.debit in handler charge, at twin.flow:2",
+      "twin.flow:1: handler charge is NOT safe to retry",
+      "twin.flow:2:3: error: bank.debit could share its key with bank.debit in handler pay, at safe.flow:2",
+    ]
+  })
+}
+
 test "a file that can't be read or understood exits with 2, and nothing is reported"
     with scenarios {
   with_tool(() => {

@@ -11,15 +11,19 @@ pub type Problem =
   | changeable_key
   | changeable_guard(DecisionId)
   | same_key_in_scope(depth: Size)
+  | shared_key(other: CallId)
 
 pub fn errors(flow: Flow) -> List<Finding> {
   claim result.is_empty() == is_safe(flow)
 
-  key_changes(flow) + guard_changes(flow) + keys_repeated_in_scope(flow)
+  key_changes(flow) + guard_changes(flow) + keys_repeated_in_scope(flow) + shared_keys(flow.calls)
 }
 
 pub spec fn is_safe(flow: Flow) -> Bool {
-  has_stable_keys(flow) and has_stable_guards(flow) and separates_subjects(flow)
+  has_stable_keys(flow)
+    and has_stable_guards(flow)
+    and separates_subjects(flow)
+    and separates_calls(flow.calls)
 }
 
 spec fn is_stable(graph: Graph, id: ValueId) -> Bool {
@@ -88,6 +92,45 @@ fn keys_repeated_in_scope(flow: Flow) -> List<Finding> {
   found
 }
 
+spec fn separates_calls(calls: [Call]) -> Bool {
+  every id in 0..calls.size { not has_rival(calls, id) }
+}
+
+spec fn has_rival(calls: [Call], id: Int) -> Bool {
+  0 <= id < calls.size and calls[id].key.size > 0 and any other in 0..calls.size {
+    (other < id or calls[other].handler != calls[id].handler)
+      and not keys.are_apart(calls[id].roles, calls[other].roles)
+  }
+}
+
+fn shared_keys(calls: [Call]) -> List<Finding> {
+  claim result.is_empty() == separates_calls(calls)
+
+  var found = List<Finding>()
+  for id in 0..calls.size {
+    if find_rival(calls, id) is some(other) {
+      found.push(Finding { call: id, problem: :shared_key(other) })
+    }
+  }
+
+  found
+}
+
+// Within a handler, only the later call is blamed. Across handlers both are, since neither is safe.
+fn find_rival(calls: [Call], id: CallId) -> CallId? {
+  claim (result is not none) == has_rival(calls, id)
+
+  call = calls[id]
+  if call.key.is_empty() { return none }
+  for other, rival in calls {
+    if (other < id or rival.handler != call.handler) and keys.may_match(call.roles, rival.roles) {
+      return other
+    }
+  }
+
+  none
+}
+
 // Nobody is paid twice: each part of each key is the same on every attempt.
 pub proof fn retries_reuse_keys(flow: Flow, attempts: [List<Int>], call: Call, part: ValueId) {
   require is_safe(flow), are_retries(flow.graph.recipes, attempts)
@@ -116,4 +159,19 @@ pub proof fn items_have_own_keys(flow: Flow, call: Call, a: keys.Sending, b: key
   claim a.parts != b.parts
 
   keys.subjects_never_share(call.roles, a, b)
+}
+
+// No payment is dropped as a duplicate of another call, in any handler and for any requests.
+pub proof fn calls_have_own_keys(
+  flow: Flow,
+  first: CallId,
+  second: CallId,
+  a: keys.Sending,
+  b: keys.Sending,
+) {
+  require is_safe(flow), first < second < flow.calls.size
+  require keys.fits(a, flow.calls[first].roles), keys.fits(b, flow.calls[second].roles)
+  claim a.parts != b.parts
+
+  prove not has_rival(flow.calls, second)
 }

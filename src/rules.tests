@@ -59,3 +59,26 @@ test "nested loops each need a part of the key" {
   expect problems(head + `(r.id, i) } }`) == [:same_key_in_scope(2)]
   expect problems(head + `(r.id, i + j) } }`) == [:same_key_in_scope(1), :same_key_in_scope(2)]
 }
+
+fn problems_of_keys(first: Str, second: Str) -> List<Problem> {
+  problems("save k = uuid() save j = uuid() call a.pay() key {first} call b.pay() key {second}")
+}
+
+test "two calls may not share a key, even to different partners" {
+  expect problems_of_keys(`("x", r.id)`, `("x", r.id)`) == [:shared_key(0)]
+  expect problems_of_keys(`(k)`, `(k)`) == [:shared_key(0)]
+  expect problems_of_keys(`(1, r.id)`, `("1", r.id)`) == [:shared_key(0)]
+  expect problems_of_keys(`("x", r.id)`, `(r.kind, r.id)`) == [:shared_key(0)]
+  expect problems_of_keys(`("x", r.id)`, `("y", r.id)`) == []
+  expect problems_of_keys(`(k)`, `(j)`) == []
+  expect problems_of_keys(`(k, 1)`, `(k, 2)`) == []
+}
+
+test "calls on opposite branches may not share a key" {
+  expect problems(`if r.a { call a.pay() key (r.id) } else { call a.refund() key (r.id) }`)
+    == [:shared_key(0)]
+}
+
+test "calls with no key aren't also said to share one" {
+  expect problems(`call a.pay() call b.pay()`) == [:no_key, :no_key]
+}
