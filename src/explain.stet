@@ -8,7 +8,14 @@ import ./stability { ValueId }
 // A longer trace skips from here to its cause.
 const max_trace_names = 8
 
-pub data Explanation { place: Place, summary: Text, details: List<Detail> }
+pub data Explanation {
+  place: Place,
+  severity: Severity = :error,
+  summary: Text,
+  details: List<Detail>,
+}
+
+pub type Severity = error | warning
 pub data Detail { label: Text, text: Text }
 
 fn detail(label: Str, text: Str) -> Detail { Detail { label, text } }
@@ -128,6 +135,22 @@ fn shared_key(flow: Flow, call: Call, other: Call) -> Explanation {
       detail("fix", "start each key with a label that no other call uses"),
     ],
   }
+}
+
+pub fn changeable_arguments(flow: Flow, call: Call) -> Explanation {
+  arguments = call.arguments.filter(argument => not flow.graph.is_stable(argument))
+  var details = arguments.flat_map(argument => trace(flow, argument, call.place))
+  details += [
+    crash_after(call),
+    detail(
+      "retry",
+      "is ignored as a duplicate, and goes on with values that {call.partner} didn't use",
+    ),
+    save_first(flow, arguments[0]),
+  ]
+
+  summary = "a retry could send {call.name()} with other arguments, under the same key"
+  Explanation { place: call.place, severity: :warning, summary, details }
 }
 
 // Every attempt starts from the top, so a crash at any later point does the same harm.

@@ -19,10 +19,17 @@ fn write(flow: Flow, errors: [rules.Finding], lists_values: Bool) -> Text {
     by_handler[flow.calls[found.call].handler].push(explain.finding(flow, found))
   }
 
+  for call in flow.calls {
+    if rules.has_changeable_arguments(flow.graph, call) {
+      by_handler[call.handler].push(explain.changeable_arguments(flow, call))
+    }
+  }
+
   var sections = List<Text>()
   for id, handler in flow.handlers {
     explanations = by_handler[id].sorted_by(one => (one.place.line, one.place.column))
-    verdict = if explanations.is_empty() { "is safe to retry" } else { "is NOT safe to retry" }
+    has_error = explanations.any(one => one.severity == :error)
+    verdict = if has_error { "is NOT safe to retry" } else { "is safe to retry" }
     var section = "{handler.file}:{handler.place.line}: handler {handler.name} {verdict}\n"
     if lists_values { section.add(classes.table_of(flow, handler)) }
     sections.push(section)
@@ -33,8 +40,8 @@ fn write(flow: Flow, errors: [rules.Finding], lists_values: Bool) -> Text {
 }
 
 fn paragraph(handler: Handler, explanation: Explanation) -> Text {
-  Explanation { place, summary, details } = explanation
-  var text = "{handler.file}:{place.line}:{place.column}: error: {summary}\n"
+  Explanation { place, severity, summary, details } = explanation
+  var text = "{handler.file}:{place.line}:{place.column}: {severity.name}: {summary}\n"
   for detail in details {
     text.add("  {(detail.label + ":").pad_end(7)}{detail.text}\n")
   }

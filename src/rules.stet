@@ -19,6 +19,13 @@ pub fn errors(flow: Flow) -> List<Finding> {
   key_changes(flow) + guard_changes(flow) + keys_repeated_in_scope(flow) + shared_keys(flow.calls)
 }
 
+// The partner ignores the retry of such a call, so nothing repeats. But the retry goes on with
+// arguments that the partner never acted on.
+pub fn has_changeable_arguments(graph: Graph, call: Call) -> Bool {
+  has_stable_key = not call.key.is_empty() and graph.first_changeable(call.key) is none
+  has_stable_key and graph.first_changeable(call.arguments) is not none
+}
+
 pub spec fn is_safe(flow: Flow) -> Bool {
   has_stable_keys(flow)
     and has_stable_guards(flow)

@@ -1,0 +1,32 @@
+import ./helpers { flow_of }
+
+test "a changeable argument under a stable key is only a warning" {
+  body = `
+    let rate = lookup("rate")
+    call bank.pay(r.amount * rate) key (r.id)
+    `
+  report = check(flow_of(body), lists_values: false)
+  expect report.is_safe
+  expect report.text.lines() == [
+    "t.flow:1: handler h is safe to retry",
+    "",
+    "t.flow:3:1: warning: a retry could send bank.pay with other arguments, under the same key",
+    `  trace: r.amount * rate on line 3 <- rate on line 2 <- lookup("rate") on line 2 reads data that others can change`,
+    "  crash: after bank.pay on line 3, once bank has accepted the call, and before the handler replies",
+    "  retry: is ignored as a duplicate, and goes on with values that bank didn't use",
+    "  fix:   save the value from line 2 before it's used, as in `save NAME = lookup(\"rate\")`",
+  ]
+}
+
+test "findings come in the order of their lines, and a changeable key hides the warning" {
+  body = `
+    call a.pay(now()) key (r.id)
+    if random() > 0.5 {
+      call b.pay(now()) key (r.id, now())
+    }
+    `
+  report = check(flow_of(body), lists_values: false)
+  expect not report.is_safe
+  expect report.text.lines().filter(line => line.starts_with("t.flow")).map(line => line[..19])
+    == ["t.flow:1: handler h", "t.flow:2:1: warning", "t.flow:3:1: error: ", "t.flow:4:3: error: "]
+}
