@@ -1,0 +1,133 @@
+// A plain workflow engine, which really runs a sample, crashes it and retries it. It's written
+// from README.md's account of an attempt, and shares nothing with the checker.
+import fnv
+import ./samples { Statement, Term }
+
+// Where an attempt is: its position in each loop, and the id of the item there.
+pub data Spot { line: Int, positions: List<Int> = [], ids: List<Int> = [] }
+
+pub data Sent { spot: Spot, key: List<Int> }
+pub data Decided { spot: Spot, outcome: Int }
+
+pub data Engine {
+  world: Int,       // This seeds the requests, and what the operators do.
+  is_coarse: Bool,  // Coarse values are often equal by chance, which makes keys collide.
+  checkpoints: Map<Text, Value> = Map(),
+  cache: Map<Text, Value> = Map(),
+}
+
+pub data Value { content: Int, id: Int? = none }
+
+// An attempt crashes when it runs out of steps, or right after its nth sending of one call. Its
+// number fixes what it draws, so running it again for more steps resumes it.
+pub data Attempt {
+  request: Int,
+  number: Int,
+  steps_left: Int = 1_000_000,
+  crash_line: Int = 0,
+  crash_sending: Int = 1,
+  has_crashed: Bool = false,
+  draws: Int = 0,
+  sent: List<Sent> = [],
+  decided: List<Decided> = [],
+}
+
+pub fn Engine.run(edit self, body: [Statement], take plan: Attempt) -> Attempt {
+  var attempt = plan
+  request = Value { content: @mix("request {attempt.request}"), id: attempt.request }
+  _ = @block(body, Map.of_pairs([("r", request)]), Spot { line: 0 }, edit attempt)
+  attempt
+}
+
+fn Engine.hash(self, text: Str) -> Int { Int(fnv.hash_64("{text} in {@world}.") >> 20) }
+
+fn Engine.mix(self, text: Str) -> Int {
+  if @is_coarse { @hash(text) % 3 } else { @hash(text) }
+}
+
+// Returns false if the attempt has ended.
+fn Engine.block(
+  edit self,
+  body: [Statement],
+  take outer: Map<Text, Value>,
+  around: Spot,
+  edit attempt: Attempt,
+) -> Bool {
+  var names = outer
+  for statement in body {
+    attempt.steps_left -= 1
+    if attempt.steps_left < 0 { attempt.has_crashed = true }
+    if attempt.has_crashed { return false }
+    spot = Spot { ..around, line: statement.line }
+    match statement.action {
+      :define(keyword, name, term) => {
+        value = @evaluate(term, names, spot, edit attempt)
+        slot = "{attempt.request} {spot.line} {spot.positions}"
+        names[name] = match keyword {
+          "save" => @checkpoints.get_or_insert(slot, value)
+          "cache" => @cache.get_or_insert(slot, value)
+          else => value
+        }
+      }
+      :call(terms) => {
+        var key = List<Int>()
+        for term in terms { key.push(@evaluate(term, names, spot, edit attempt).content) }
+        attempt.sent.push(Sent { spot, key })
+        sendings = attempt.sent.count(sent => sent.spot.line == attempt.crash_line)
+        if sendings == attempt.crash_sending { attempt.has_crashed = true }
+      }
+      :branch(term, yes, no) => {
+        value = @evaluate(term, names, spot, edit attempt)
+        outcome = @hash("{value.content} > {spot.line}") % 2
+        attempt.decided.push(Decided { spot, outcome })
+        if not @block(if outcome == 1 { yes } else { no }, names, spot, edit attempt) {
+          return false
+        }
+      }
+      :repeat(term, inner) => {
+        value = @evaluate(term, names, spot, edit attempt)
+        list = @hash("list {value.content} at {spot.line}")
+        attempt.decided.push(Decided { spot, outcome: list })
+        for position in 0..list % 4 {
+          id = (list / 4 + position) % 3
+          names["n{spot.line}"] = Value { content: position }
+          names["x{spot.line}"] = Value { content: @mix("item {position} of {list}"), id }
+          var within = copy spot
+          within.positions.push(position)
+          within.ids.push(id)
+          if not @block(inner, names, within, edit attempt) { return false }
+        }
+      }
+      :stop => return false
+    }
+  }
+
+  true
+}
+
+fn Engine.evaluate(
+  self,
+  term: Term,
+  names: Map<Text, Value>,
+  spot: Spot,
+  edit attempt: Attempt,
+) -> Value {
+  match term {
+    :number(n) => Value { content: n }
+    :name(name) => names[name]
+    :field(name, field) => {
+      if field == "id" and names[name].id is some(id) { return Value { content: id } }
+      Value { content: @mix("{field} of {names[name].content}") }
+    }
+    :draw(function) => {
+      attempt.draws += 1
+      moment = "draw {attempt.draws} {spot} of attempt {attempt.number} at {attempt.request}"
+      Value { content: if function == "uuid()" { @hash(moment) } else { @mix(moment) } }
+    }
+    :sum(a, b) => {
+      left = @evaluate(a, names, spot, edit attempt)
+      right = @evaluate(b, names, spot, edit attempt)
+      Value { content: @mix("{left.content} + {right.content}") }
+    }
+  }
+}

@@ -1,0 +1,57 @@
+// Tests the checker's verdicts on random handlers, against what the model engine really does.
+import random
+import ./flow { Flow }
+import ./model { Attempt, Engine, Sent }
+import ./rules
+import ./samples { Sample }
+import ./tracing
+
+fn traced(sample: Sample) -> Flow { tracing.add_file(Flow {}, "t.flow", sample.text) }
+
+// Runs a few requests, each with attempts that overlap and crash, and returns the harm done.
+fn harm_in(sample: Sample, world: Int) -> Text? {
+  var engine = Engine { world, is_coarse: world % 2 == 0 }, rng = random.new(world)
+  var accepted = Set<List<Int>>()
+  for request in 0..3 {
+    var earlier = List<List<Sent>>()
+    for turn in 1..=4 {
+      plan = Attempt { request, number: rng.below(3), steps_left: rng.below(8 * turn) }
+      earlier.push(engine.run(sample.body, plan).sent)
+      if rng.chance(0.5) { engine.cache.clear() }
+    }
+
+    whole = engine.run(sample.body, Attempt { request, number: 3 }).sent
+    if earlier.any(sent => sent != whole.first_items(sent.size)) {
+      return "attempts sent different calls or keys"
+    }
+
+    for sent in whole {
+      if sent.key.is_empty() { return "line {sent.spot.line} can be sent twice" }
+      if accepted.has(sent.key) { return "line {sent.spot.line} was dropped as a duplicate" }
+      accepted.add(sent.key)
+    }
+  }
+
+  none
+}
+
+test "a handler that's called safe does no harm, wherever it crashes" {
+  set_time_limit(120s)
+  var safe_with_calls = 0
+  for seed in 0..4000 {
+    sample = samples.make(seed)
+    found = traced(sample)
+    if found.calls.is_empty() or not rules.errors(found).is_empty() { continue }
+    safe_with_calls += 1
+    for world in 0..12 {
+      if harm_in(sample, world) is some(harm) { panic("{harm}, in world {world}:\n{sample.text}") }
+    }
+  }
+
+  expect safe_with_calls > 800
+}
+
+test "the same holds for other seeds" (seed: u32, world: u16) {
+  sample = samples.make(seed)
+  if rules.errors(traced(sample)).is_empty() { expect harm_in(sample, world) is none }
+}
