@@ -23,5 +23,5 @@ SPEC.md is a brief, so these were decided here. Each takes the safer reading.
 4. No payment is dropped as a duplicate of another: if handlers are called safe, different calls,
    items and requests never share a key.
 5. Each report that a retry could send twice or branch differently names a crash point that leads
-   to it.
+   to it, supposing that any condition can go either way.
 6. A file that can't be read or understood is never called safe.

@@ -82,7 +82,7 @@ fn changeable_guard(flow: Flow, decision: Decision) -> Explanation {
         crash_after(call),
         detail(
           "retry",
-          "gets another list, and may not send {call.name()} as the first attempt did",
+          "finds items added, gone or moved, so {call.name()} may be repeated or skipped",
         ),
       ]
       "a retry could loop over different items, because `{text}` can change"

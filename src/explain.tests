@@ -72,7 +72,7 @@ test "an early return, and a changeable list, show the call that's at stake" {
     .has("retry: finds it true, and may carry on as if a.pay had never been sent")
   lines = explained(`for x in lookup(1) { call a.pay() key (r.id) }`)
   expect lines[0] == "a retry could loop over different items, because `lookup(1)` can change"
-  expect lines.has("retry: gets another list, and may not send a.pay as the first attempt did")
+  expect lines.has("retry: finds items added, gone or moved, so a.pay may be repeated or skipped")
 }
 
 test "a key that repeats in a loop says what to add" {

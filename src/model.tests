@@ -3,8 +3,8 @@
 import fnv
 import ./samples { Statement, Term }
 
-// Where an attempt is: its position in each loop, and the id of the item there.
-pub data Spot { line: Int, positions: List<Int> = [], ids: List<Int> = [] }
+// Where an attempt is: its line, and its position in each loop.
+pub data Spot { line: Int, positions: List<Int> = [] }
 
 pub data Sent { spot: Spot, key: List<Int> }
 pub data Decided { spot: Spot, outcome: Int }
@@ -12,6 +12,8 @@ pub data Decided { spot: Spot, outcome: Int }
 pub data Engine {
   world: Int,       // This seeds the requests, and what the operators do.
   is_coarse: Bool,  // Coarse values are often equal by chance, which makes keys collide.
+  // Lets a decision on one value go differently in each pass of a loop, so any path can be taken.
+  takes_any_path: Bool = false,
   checkpoints: Map<Text, Value> = Map(),
   cache: Map<Text, Value> = Map(),
 }
@@ -43,6 +45,10 @@ fn Engine.hash(self, text: Str) -> Int { Int(fnv.hash_64("{text} in {@world}.") 
 
 fn Engine.mix(self, text: Str) -> Int {
   if @is_coarse { @hash(text) % 3 } else { @hash(text) }
+}
+
+fn Engine.salt(self, spot: Spot) -> Text {
+  if @takes_any_path { "{spot}" } else { "{spot.line}" }
 }
 
 // Returns false if the attempt has ended.
@@ -78,7 +84,7 @@ fn Engine.block(
       }
       :branch(term, yes, no) => {
         value = @evaluate(term, names, spot, edit attempt)
-        outcome = @hash("{value.content} > {spot.line}") % 2
+        outcome = @hash("{value.content} > {@salt(spot)}") % 2
         attempt.decided.push(Decided { spot, outcome })
         if not @block(if outcome == 1 { yes } else { no }, names, spot, edit attempt) {
           return false
@@ -86,7 +92,7 @@ fn Engine.block(
       }
       :repeat(term, inner) => {
         value = @evaluate(term, names, spot, edit attempt)
-        list = @hash("list {value.content} at {spot.line}")
+        list = @hash("list {value.content} at {@salt(spot)}")
         attempt.decided.push(Decided { spot, outcome: list })
         for position in 0..list % 4 {
           id = (list / 4 + position) % 3
@@ -94,7 +100,6 @@ fn Engine.block(
           names["x{spot.line}"] = Value { content: @mix("item {position} of {list}"), id }
           var within = copy spot
           within.positions.push(position)
-          within.ids.push(id)
           if not @block(inner, names, within, edit attempt) { return false }
         }
       }

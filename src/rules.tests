@@ -30,6 +30,13 @@ test "a changeable condition or list is an error only if it guards a call" {
   expect problems("save t = now() if t < r.deadline \{ {call} \}") == []
 }
 
+test "a position is no key for a list that can change" {
+  expect problems(`for n, x in lookup(1) { call bank.pay(x) key (r.id, n) }`)
+    == [:changeable_guard(0)]
+  expect problems(`for n, x in lookup(1) { call bank.pay(x) key (r.id, n) return }`)
+    == [:changeable_guard(0)]
+}
+
 test "a key has to tell requests apart" {
   blind = each(`"pay"`, "r.amount", "r", "r.id.bank", "r.order.id", "r.id % 10", "t", "dice")
   expect problems("save t = now() save dice = random() call bank.pay() key ({blind})")

@@ -141,7 +141,8 @@ fn Tracer.trace_loop(edit self, each_item: tree.Loop, place: Place) -> Step {
   depth = @scopes.size
   @scopes.push(scope_for(each_item.item, each_item.position))
   if each_item.position is some(name) {
-    position = @define(name, :derived([list]), :identity(depth), none)
+    // Every attempt counts 0, 1, 2. If an item can move, that's reported of the list.
+    position = @define(name, :derived([]), :identity(depth), none)
     @list(:value(position))
   }
 

@@ -39,10 +39,10 @@ test "a save doesn't reach back to earlier uses, or out of its block" {
   expect not is_x_stable(`let x = now() for item in r.items { save x }`)
 }
 
-test "an item and its position are as stable as their list" {
+test "an item is as stable as its list, and a position is always stable" {
   traced = flow_of(`for i, a in r.items { for j, b in lookup("b") { call p.op(i, a, j, b) } }`)
   expect traced.calls[0].arguments.map(id => traced.graph.is_stable(id))
-    == [true, true, false, false]
+    == [true, true, true, false]
 }
 
 test "a name has one value, and ends with its block" {
