@@ -7,6 +7,8 @@ const safe = `
   }
   `
 
+const examples = embed "../examples/"
+
 fn with_tool(scene: fn()) {
   scenarios.run(main, autostart: false, files: [("safe.flow", safe)], scene)
 }
@@ -54,6 +56,22 @@ test "a key that's shared across files makes both handlers unsafe" with scenario
       "safe.flow:2:3: error: bank.debit could share its key with bank.debit in handler charge, at twin.flow:2",
       "twin.flow:1: handler charge is NOT safe to retry",
       "twin.flow:2:3: error: bank.debit could share its key with bank.debit in handler pay, at safe.flow:2",
+    ]
+  })
+}
+
+test "each example gets the verdict that its comment describes" with scenarios {
+  with_tool(() => {
+    for (name, contents) in examples { write_file(name, contents) }
+    expect run_command("-q payout.flow")
+      == CommandResult { stdout: "payout.flow:2: handler pay_sellers is safe to retry\n" }
+    checked = run_command("-q late_save.flow mistakes.flow")
+    expect checked.exit_code == 1
+    expect checked.stdout.lines().filter(line => line.contains(": error: ")) == [
+      "late_save.flow:4:3: error: pix.refund could be sent twice, because its key can change on a retry",
+      "mistakes.flow:3:3: error: a retry could take a different branch, because `now() < order.cutoff` can change",
+      "mistakes.flow:13:5: error: pix.send could use one key for different items of the loop on line 12",
+      "mistakes.flow:21:3: error: bank.debit could share its key with bank.debit on line 20",
     ]
   })
 }

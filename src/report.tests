@@ -1,4 +1,6 @@
+import ./flow { Flow }
 import ./helpers { flow_of }
+import ./tracing
 
 test "a changeable argument under a stable key is only a warning" {
   body = `
@@ -29,4 +31,23 @@ test "findings come in the order of their lines, and a changeable key hides the 
   expect not report.is_safe
   expect report.text.lines().filter(line => line.starts_with("t.flow")).map(line => line[..19])
     == ["t.flow:1: handler h", "t.flow:2:1: warning", "t.flow:3:1: error: ", "t.flow:4:3: error: "]
+}
+
+const examples = embed "../examples/"
+
+test "a damaged example is refused or reported, and never panics" {
+  for (_, contents) in examples {
+    for at in 0..contents.size {
+      for patch in ["", "\n", `"`, `{`, `}`, "(", ")", ".", "#", "é", " return ", " now() "] {
+        text = concat([contents[..at], patch, contents[at + 1..]]).utf8_lossy()
+        traced = tracing.add_file(Flow {}, "t.flow", text) catch mistake {
+          expect 1 <= mistake.place.line <= text.count("\n") + 1
+          continue
+        }
+
+        report = check(traced, lists_values: true)
+        expect report.is_safe == not report.text.contains("is NOT safe to retry")
+      }
+    }
+  }
 }

@@ -60,7 +60,7 @@ fn Writer.action(edit self, line: Int, edit view: View) -> Action {
   keyword: Text = @pick(["let", "let", "save", "save", "cache"])
   match @rng.below(if view.depth < 3 { 11 } else { 7 }) {
     0..=2 => {
-      term = @term(view)
+      term = if @rng.chance(0.25) { Term.draw("uuid()") } else { @term(view) }
       @lines.push("{keyword} v{line} = {spelled(term)}")
       view.names.push("v{line}")
       :define(keyword, "v{line}", term)
@@ -114,7 +114,8 @@ fn Writer.term(edit self, view: View) -> Term {
 fn Writer.key(edit self, line: Int, view: View) -> List<Term> {
   match @rng.below(20) {
     0 => return []
-    1..=3 => return [:name(view.names[view.names.size - 1])]
+    1..=2 => return [:name(view.names[view.names.size - 1])]
+    3..=4 => return [:name(@pick(view.names))]
     else => {}
   }
 

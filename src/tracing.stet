@@ -234,7 +234,7 @@ fn Tracer.forget_names(edit self, kept: Size) {
 
 fn Tracer.add(edit self, recipe: Recipe, take value: Value) -> ValueId {
   @flow.values.push(value)
-  @flow.graph.add(recipe)
+  @flow.graph.add(recipe)  // allow(slow-guard): it only loops over this value's own inputs
 }
 
 fn Tracer.list(edit self, entry: Entry) { @flow.handlers[@handler].entries.push(entry) }

@@ -38,7 +38,7 @@ fn harm_in(sample: Sample, world: Int) -> Text? {
 test "a handler that's called safe does no harm, wherever it crashes" {
   set_time_limit(120s)
   var safe_with_calls = 0
-  for seed in 0..4000 {
+  for seed in 0..30_000 {
     sample = samples.make(seed)
     found = traced(sample)
     if found.calls.is_empty() or not rules.errors(found).is_empty() { continue }
@@ -48,7 +48,7 @@ test "a handler that's called safe does no harm, wherever it crashes" {
     }
   }
 
-  expect safe_with_calls > 800
+  expect safe_with_calls > 5000
 }
 
 test "the same holds for other seeds" (seed: u32, world: u16) {

@@ -22,6 +22,42 @@ echo 'handler h(r unique id) { let t = now() }' > in.flow
 expect_exit 0 "$PROGRAM" in.flow
 expect_text out 'now() on line 1 reads the clock'
 
+echo 'handler h(r unique id) { call bank.pay() key (uuid()) }' > twice.flow
+expect_exit 1 "$PROGRAM" twice.flow
+expect_text out 'crash: after bank.pay on line 1'
+
+# 10,000 handlers, in which only the first and the last share a key.
+awk 'BEGIN { for (n = 0; n < 10000; n++)
+  printf "handler h%d(r unique id) { call p.op() key (\"op%d\", r.id) }\n", n, n % 9999 }' > many.flow
+expect_exit 1 "$PROGRAM" --quiet many.flow
+[ "$(grep -c 'is safe to retry' out)" = 9998 ]
+expect_text out 'with p.op in handler h9999'
+
+# A key that's 100,000 names away from the clock.
+awk 'BEGIN { print "handler h(r unique id) { let v0 = now()"
+  for (n = 1; n <= 100000; n++) printf "let v%d = v%d\n", n, n - 1
+  print "call p.op() key (r.id, v100000) }" }' > long.flow
+expect_exit 1 "$PROGRAM" long.flow
+expect_text out '<- ... <- now() on line 1 reads the clock'
+
+# Writes a call inside $1 levels of statements, with an argument inside $1 levels of expressions.
+nested() {
+  awk -v levels="$1" 'BEGIN { print "handler h(r unique id) {"
+    for (n = 1; n < levels; n++) print "if r.a {"
+    printf "call p.op("
+    for (n = 1; n < levels; n++) printf "size("
+    printf "r"
+    for (n = 1; n < levels; n++) printf ")"
+    print ") key (r.id)"
+    for (n = 0; n < levels; n++) print "}" }' > deep.flow
+}
+
+nested 1000
+expect_exit 0 "$PROGRAM" deep.flow
+nested 1001
+expect_exit 2 "$PROGRAM" deep.flow
+expect_text err 'nested too deeply'
+
 expect_exit 2 "$PROGRAM" missing
 expect_text err 'no such file or folder'
 
