@@ -25,3 +25,13 @@ SPEC.md is a brief, so these were decided here. Each takes the safer reading.
 5. Each report that a retry could send twice or branch differently names a crash point that leads
    to it, supposing that any condition can go either way.
 6. A file that can't be read or understood is never called safe.
+
+## Other rules that a user would notice
+- Checking stops at the first file that can't be read or understood, and then nothing is reported.
+- A file with no handler is refused, and so are two handlers with one name, even in different files.
+- A number can't start with 0, an unknown function is refused, and a comment can't hold a lone CR.
+- Within a handler, a shared key is reported at the later call. Across handlers it's reported in
+  both. Each report names just the first call that it clashes with.
+- A condition or a list is reported once, with one of the calls that it guards.
+- A trace shows one cause for each changeable part, and at most eight names on the way to it.
+- A position is stable even in a changeable list. The list is what's reported.
