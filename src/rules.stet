@@ -179,6 +179,4 @@ pub proof fn calls_have_own_keys(
   require is_safe(flow), first < second < flow.calls.size
   require keys.fits(a, flow.calls[first].roles), keys.fits(b, flow.calls[second].roles)
   claim a.parts != b.parts
-
-  prove not has_rival(flow.calls, second)
 }
