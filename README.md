@@ -105,15 +105,15 @@ which conditions and lists guard a call. Given those, and the assumptions above:
 
 - A value that's classed as stable is the same on every attempt. One that's classed as changeable
   could differ, if nothing is known about its operators.
-- A run's verdict is safe exactly when none of the four errors applies.
-- If it's safe, every call has a key that's the same on every attempt, and so is each condition and
-  list that guards a call.
-- If it's safe, no two calls, requests or items share a key.
+- If a run is judged safe, every call has a key that's the same on every attempt, and so is each
+  condition and list that guards a call.
+- If a run is judged safe, no two calls, requests or items share a key.
 
 Parsing, tracing and finding the guards are only tested. So are the printed report, with its crash
-points, warnings and verdict for each handler, and the exit code. Besides examples, the tests run
-thousands of random handlers on a model engine. Those called safe must do no harm when attempts
-crash and overlap, and crashing at each reported point must be able to cause the reported harm.
+points, warnings and verdict for each handler, the exit code, and that well-chosen keys are
+accepted. Besides examples, the tests run thousands of random handlers on a model engine. Those
+called safe must do no harm when attempts crash and overlap. For each error with a crash point, a
+crash there must be able to cause that harm, if any path can be taken.
 
 Every pair of keys is compared, so time grows with the square of the calls. 20,000 take about two
 seconds.
