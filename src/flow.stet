@@ -49,7 +49,14 @@ pub data Scope { subject: Text, place: Place, unique_field: Text?, position: Tex
 pub fn Call.name(self) -> Text { "{@partner}.{@operation}" }
 
 // What steers an attempt: the condition of an `if`, or the list of a `for`.
-pub data Decision { kind: DecisionKind, value: ValueId, place: Place, guard: Guard? = none }
+pub data Decision {
+  handler: HandlerId,
+  kind: DecisionKind,
+  value: ValueId,
+  place: Place,
+  guard: Guard? = none,
+}
+
 pub type DecisionKind = condition | list
 
 // A call that depends on a decision. The opposite outcome may skip it, and send another.

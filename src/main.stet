@@ -45,7 +45,7 @@ fn main() -> u8 {
   }
 
   checked = report.check(traced, lists_values: not options.quiet)
-  io.write_stdout(checked.text) catch e {
+  io.write_stdout(checked.text()) catch e {
     return io.report(exit_output_lost, "retrycheck: the report is incomplete: {e}")
   }
 

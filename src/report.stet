@@ -4,39 +4,73 @@ import ./explain { Explanation }
 import ./flow { Flow, Handler }
 import ./rules
 
-pub data Report { text: Text, is_safe: Bool }
+// There's a section for each handler.
+pub data Report { sections: List<Text>, is_safe: Bool }
+
+pub fn Report.text(self) -> Text { @sections.join("\n") }
 
 pub fn check(flow: Flow, lists_values: Bool) -> Report {
   claim result.is_safe == rules.is_safe(flow)
-
-  errors = rules.errors(flow)
-  Report { text: write(flow, errors, lists_values), is_safe: errors.is_empty() }
-}
-
-fn write(flow: Flow, errors: [rules.Finding], lists_values: Bool) -> Text {
-  var by_handler = List.filled(flow.handlers.size, List<Explanation>())
-  for found in errors {
-    by_handler[flow.calls[found.call].handler].push(explain.finding(flow, found))
+  claim result.sections.size == flow.handlers.size
+  claim every id, handler in flow.handlers {
+    gives_verdict(result.sections[id], handler, rules.is_handler_safe(flow, id))
   }
 
+  errors = rules.errors(flow)
+  is_safe = verdicts(flow.handlers.size, errors)
+  by_handler = explanations(flow, errors)
+  var sections = List<Text>()
+  for id, handler in flow.handlers {
+    sections.push(heading(handler, is_safe[id]) + body(flow, handler, by_handler[id], lists_values))
+  }
+
+  Report { sections, is_safe: errors.is_empty() }
+}
+
+pub spec fn gives_verdict(section: [u8], handler: Handler, is_safe: Bool) -> Bool {
+  start = "{handler.file}:{handler.place.line}: handler {handler.name}"
+  if is_safe {
+    "{start} is safe to retry\n".bytes.is_prefix_of(section)
+  } else {
+    "{start} is NOT safe to retry\n".bytes.is_prefix_of(section)
+  }
+}
+
+// Says whether each handler is safe. How an error is worded has no say in that.
+fn verdicts(handler_count: Size, errors: [rules.Finding]) -> List<Bool> {
+  claim result.size == handler_count
+  claim every id, is_safe in result { is_safe == rules.clears(errors, id) }
+
+  var is_safe = List.filled(handler_count, true)
+  for found in errors { is_safe[found.handler] = false }
+  is_safe
+}
+
+fn heading(handler: Handler, is_safe: Bool) -> Text {
+  verdict = if is_safe { "is safe to retry" } else { "is NOT safe to retry" }
+  "{handler.file}:{handler.place.line}: handler {handler.name} {verdict}\n"
+}
+
+// Returns each handler's errors and warnings.
+fn explanations(flow: Flow, errors: [rules.Finding]) -> List<List<Explanation>> {
+  var by_handler = List.filled(flow.handlers.size, List<Explanation>())
+  for found in errors { by_handler[found.handler].push(explain.finding(flow, found)) }
   for call in flow.calls {
     if rules.has_changeable_arguments(flow.graph, call) {
       by_handler[call.handler].push(explain.changeable_arguments(flow, call))
     }
   }
 
-  var sections = List<Text>()
-  for id, handler in flow.handlers {
-    explanations = by_handler[id].sorted_by(one => (one.place.line, one.place.column))
-    has_error = explanations.any(one => one.severity == :error)
-    verdict = if has_error { "is NOT safe to retry" } else { "is safe to retry" }
-    var section = "{handler.file}:{handler.place.line}: handler {handler.name} {verdict}\n"
-    if lists_values { section.add(classes.table_of(flow, handler)) }
-    sections.push(section)
-    for explanation in explanations { sections.push(paragraph(handler, explanation)) }
+  by_handler
+}
+
+fn body(flow: Flow, handler: Handler, explained: [Explanation], lists_values: Bool) -> Text {
+  var text = if lists_values { classes.table_of(flow, handler) } else { "" }
+  for explanation in explained.sorted_by(one => (one.place.line, one.place.column)) {
+    text.add("\n{paragraph(handler, explanation)}")
   }
 
-  sections.join("\n")
+  text
 }
 
 fn paragraph(handler: Handler, explanation: Explanation) -> Text {

@@ -9,7 +9,7 @@ test "a changeable argument under a stable key is only a warning" {
     `
   report = check(flow_of(body), lists_values: false)
   expect report.is_safe
-  expect report.text.lines() == [
+  expect report.text().lines() == [
     "t.flow:1: handler h is safe to retry",
     "",
     "t.flow:3:1: warning: a retry could send bank.pay with other arguments, under the same key",
@@ -29,8 +29,30 @@ test "findings come in the order of their lines, and a changeable key hides the 
     `
   report = check(flow_of(body), lists_values: false)
   expect not report.is_safe
-  expect report.text.lines().filter(line => line.starts_with("t.flow")).map(line => line[..19])
+  expect report.text().lines().filter(line => line.starts_with("t.flow")).map(line => line[..19])
     == ["t.flow:1: handler h", "t.flow:2:1: warning", "t.flow:3:1: error: ", "t.flow:4:3: error: "]
+}
+
+test "each handler gets its own verdict, whichever kind of error its neighbor has" {
+  mistake = each(
+    `call p.op()`,
+    `call p.op() key ("b", r.id, now())`,
+    `if now() { return } call p.op() key ("b", r.id)`,
+    `call p.op() key ("b")`,
+    `call p.op() key ("b", r.id) call p.op() key ("b", r.id)`,
+  )
+  text = """
+    handler a(r unique id) \{ call p.op(now()) key ("a", r.id) \}
+    handler b(r unique id) \{ {mistake} \}
+    handler c(r) \{\}
+    """
+  report = check(tracing.add_file(Flow {}, "t.flow", text), lists_values: false)
+  expect not report.is_safe
+  expect report.sections.map(section => section.cut('\n').0) == [
+    "t.flow:1: handler a is safe to retry",
+    "t.flow:2: handler b is NOT safe to retry",
+    "t.flow:3: handler c is safe to retry",
+  ]
 }
 
 const examples = embed "../examples/"
@@ -46,7 +68,7 @@ test "a damaged example is refused or reported, and never panics" {
         }
 
         report = check(traced, lists_values: true)
-        expect report.is_safe == not report.text.contains("is NOT safe to retry")
+        expect report.is_safe == not report.text().contains("is NOT safe to retry")
       }
     }
   }

@@ -1,10 +1,10 @@
 // Decides whether handlers are safe to retry, and finds each reason why not.
-import ./flow { Call, CallId, Decision, DecisionId, Flow }
+import ./flow { Call, CallId, Decision, DecisionId, Flow, HandlerId }
 import ./keys
 import ./stability { Graph, ValueId, agree, are_retries }
 
-// A problem, and the call at which it shows.
-pub data Finding { call: CallId, problem: Problem }
+// A problem, the handler that it makes unsafe, and the call at which it shows.
+pub data Finding { handler: HandlerId, call: CallId, problem: Problem }
 
 pub type Problem =
   | no_key
@@ -15,6 +15,7 @@ pub type Problem =
 
 pub fn errors(flow: Flow) -> List<Finding> {
   claim result.is_empty() == is_safe(flow)
+  claim every handler: HandlerId { clears(result, handler) == is_handler_safe(flow, handler) }
 
   key_changes(flow) + guard_changes(flow) + keys_repeated_in_scope(flow) + shared_keys(flow.calls)
 }
@@ -27,80 +28,102 @@ pub fn has_changeable_arguments(graph: Graph, call: Call) -> Bool {
 }
 
 pub spec fn is_safe(flow: Flow) -> Bool {
-  has_stable_keys(flow)
-    and has_stable_guards(flow)
-    and separates_subjects(flow)
-    and separates_calls(flow.calls)
+  every handler: HandlerId { is_handler_safe(flow, handler) }
+}
+
+pub spec fn is_handler_safe(flow: Flow, handler: Int) -> Bool {
+  has_stable_keys(flow, handler)
+    and has_stable_guards(flow, handler)
+    and separates_subjects(flow, handler)
+    and separates_calls(flow.calls, handler)
+}
+
+pub spec fn clears(findings: [Finding], handler: Int) -> Bool {
+  every found in findings { found.handler != handler }
 }
 
 spec fn is_stable(graph: Graph, id: ValueId) -> Bool {
   id < graph.causes.size and graph.causes[id] is none
 }
 
-spec fn has_stable_keys(flow: Flow) -> Bool {
+spec fn has_stable_keys(flow: Flow, handler: Int) -> Bool {
   every call in flow.calls {
-    call.key.size > 0 and every part in call.key { is_stable(flow.graph, part) }
+    if call.handler == handler {
+      call.key.size > 0 and every part in call.key { is_stable(flow.graph, part) }
+    }
   }
 }
 
 fn key_changes(flow: Flow) -> List<Finding> {
-  claim result.is_empty() == has_stable_keys(flow)
+  claim every handler: HandlerId { clears(result, handler) == has_stable_keys(flow, handler) }
 
   var found = List<Finding>()
   for id, call in flow.calls {
     if call.key.is_empty() {
-      found.push(Finding { call: id, problem: :no_key })
+      found.push(Finding { handler: call.handler, call: id, problem: :no_key })
     } else if flow.graph.first_changeable(call.key) is not none {
-      found.push(Finding { call: id, problem: :changeable_key })
+      found.push(Finding { handler: call.handler, call: id, problem: :changeable_key })
     }
   }
 
   found
 }
 
-spec fn has_stable_guards(flow: Flow) -> Bool {
+spec fn has_stable_guards(flow: Flow, handler: Int) -> Bool {
   every decision in flow.decisions {
-    decision.guard is none or is_stable(flow.graph, decision.value)
+    if decision.handler == handler and decision.guard is not none {
+      is_stable(flow.graph, decision.value)
+    }
   }
 }
 
 fn guard_changes(flow: Flow) -> List<Finding> {
-  claim result.is_empty() == has_stable_guards(flow)
+  claim every handler: HandlerId { clears(result, handler) == has_stable_guards(flow, handler) }
 
   var found = List<Finding>()
   for id, decision in flow.decisions {
     if decision.guard is some(guard) and not flow.graph.is_stable(decision.value) {
-      found.push(Finding { call: guard.call, problem: :changeable_guard(id) })
+      problem = Problem.changeable_guard(id)
+      found.push(Finding { handler: decision.handler, call: guard.call, problem })
     }
   }
 
   found
 }
 
-spec fn separates_subjects(flow: Flow) -> Bool {
-  every call in flow.calls {
-    call.key.size == 0 or every depth in 0..call.scopes.size { keys.tells_apart(call.roles, depth) }
-  }
+spec fn separates_subjects(flow: Flow, handler: Int) -> Bool {
+  every call in flow.calls { call.handler != handler or tells_subjects_apart(call) }
+}
+
+spec fn tells_subjects_apart(call: Call) -> Bool {
+  call.key.size == 0 or every depth in 0..call.scopes.size { keys.tells_apart(call.roles, depth) }
 }
 
 fn keys_repeated_in_scope(flow: Flow) -> List<Finding> {
-  claim result.is_empty() == separates_subjects(flow)
+  claim every handler: HandlerId { clears(result, handler) == separates_subjects(flow, handler) }
 
   var found = List<Finding>()
-  for id, call in flow.calls {
-    if call.key.is_empty() { continue }
-    for depth in 0..call.scopes.size {
-      if not keys.tells_apart(call.roles, depth) {
-        found.push(Finding { call: id, problem: :same_key_in_scope(depth) })
-      }
+  for id, call in flow.calls { found += blind_spots(id, call) }
+  found
+}
+
+fn blind_spots(id: CallId, call: Call) -> List<Finding> {
+  claim result.is_empty() == tells_subjects_apart(call)
+  claim every found in result { found.handler == call.handler }
+
+  var found = List<Finding>()
+  if call.key.is_empty() { return found }
+  for depth in 0..call.scopes.size {
+    if not keys.tells_apart(call.roles, depth) {
+      found.push(Finding { handler: call.handler, call: id, problem: :same_key_in_scope(depth) })
     }
   }
 
   found
 }
 
-spec fn separates_calls(calls: [Call]) -> Bool {
-  every id in 0..calls.size { not has_rival(calls, id) }
+spec fn separates_calls(calls: [Call], handler: Int) -> Bool {
+  every id in 0..calls.size { calls[id].handler != handler or not has_rival(calls, id) }
 }
 
 spec fn has_rival(calls: [Call], id: Int) -> Bool {
@@ -111,12 +134,12 @@ spec fn has_rival(calls: [Call], id: Int) -> Bool {
 }
 
 fn shared_keys(calls: [Call]) -> List<Finding> {
-  claim result.is_empty() == separates_calls(calls)
+  claim every handler: HandlerId { clears(result, handler) == separates_calls(calls, handler) }
 
   var found = List<Finding>()
   for id in 0..calls.size {
     if find_rival(calls, id) is some(other) {
-      found.push(Finding { call: id, problem: :shared_key(other) })
+      found.push(Finding { handler: calls[id].handler, call: id, problem: :shared_key(other) })
     }
   }
 
@@ -140,7 +163,7 @@ fn find_rival(calls: [Call], id: CallId) -> CallId? {
 
 // Nobody is paid twice: each part of each key is the same on every attempt.
 pub proof fn retries_reuse_keys(flow: Flow, attempts: [List<Int>], call: Call, part: ValueId) {
-  require is_safe(flow), are_retries(flow.graph.recipes, attempts)
+  require is_handler_safe(flow, call.handler), are_retries(flow.graph.recipes, attempts)
   require flow.calls.has(call), call.key.has(part)
   claim agree(attempts, part)
 
@@ -149,7 +172,7 @@ pub proof fn retries_reuse_keys(flow: Flow, attempts: [List<Int>], call: Call, p
 
 // No retry goes another way: what guards a call is the same on every attempt.
 pub proof fn retries_decide_alike(flow: Flow, attempts: [List<Int>], decision: Decision) {
-  require is_safe(flow), are_retries(flow.graph.recipes, attempts)
+  require is_handler_safe(flow, decision.handler), are_retries(flow.graph.recipes, attempts)
   require flow.decisions.has(decision), decision.guard is not none
   claim agree(attempts, decision.value)
 
@@ -158,7 +181,7 @@ pub proof fn retries_decide_alike(flow: Flow, attempts: [List<Int>], decision: D
 
 // No payment is dropped as a duplicate of another request's, or another item's.
 pub proof fn items_have_own_keys(flow: Flow, call: Call, a: keys.Sending, b: keys.Sending) {
-  require is_safe(flow), flow.calls.has(call)
+  require is_handler_safe(flow, call.handler), flow.calls.has(call)
   require keys.fits(a, call.roles),
     keys.fits(b, call.roles),
     keys.identities_differ(call.roles, a, b)
@@ -168,7 +191,7 @@ pub proof fn items_have_own_keys(flow: Flow, call: Call, a: keys.Sending, b: key
   keys.subjects_never_share(call.roles, a, b)
 }
 
-// No payment is dropped as a duplicate of another call, in any handler and for any requests.
+// No payment is dropped as a duplicate of another call, even in a handler that isn't safe.
 pub proof fn calls_have_own_keys(
   flow: Flow,
   first: CallId,
@@ -176,7 +199,8 @@ pub proof fn calls_have_own_keys(
   a: keys.Sending,
   b: keys.Sending,
 ) {
-  require is_safe(flow), first < second < flow.calls.size
+  require first < flow.calls.size, second < flow.calls.size, first != second
+  require is_handler_safe(flow, flow.calls[first].handler)
   require keys.fits(a, flow.calls[first].roles), keys.fits(b, flow.calls[second].roles)
   claim a.parts != b.parts
 }

@@ -129,7 +129,7 @@ fn Tracer.trace_decision(
 ) -> DecisionId {
   value = @trace_value(on)
   id = @flow.decisions.size
-  @flow.decisions.push(Decision { kind, value, place })
+  @flow.decisions.push(Decision { handler: @handler, kind, value, place })
   @list(:decision(id))
   id
 }
