@@ -7,6 +7,7 @@ import printf
 import system
 import ./flow { Flow }
 import ./report
+import ./rules
 import ./tracing
 
 const exit_unsafe: u8 = 1
@@ -26,6 +27,14 @@ Options is cli.Cli { files as "FILE", quiet as "-q --quiet" }
 data BadInput { message: Text }
 
 fn read_flow(files: [cli.File]) -> Flow {
+  // No file is skipped, and one that can't be read or understood stops the run.
+  claim if succeeds {
+    io.read_text.calls.size == files.size
+      and tracing.add_file.calls.size == files.size
+      and io.read_text never failed
+      and tracing.add_file never failed
+  }
+
   var traced = Flow {}
   for file in files {
     name = printf.replace_control_chars(file.text())
@@ -39,7 +48,23 @@ fn read_flow(files: [cli.File]) -> Flow {
 }
 
 fn main() -> u8 {
+  claim every check_files(_) returned code { result == code }
+
   options = cli.read<Options>("retrycheck") catch e { return cli.report(e) }
+  check_files(options)
+}
+
+fn check_files(options: Options) -> u8 {
+  claim before io.write_stdout(_) { read_flow returned _ }
+  claim if read_flow failed _ { result == exit_bad_input }
+  claim if result == 0 or result == exit_unsafe {
+    any report.check(flow, _) returned checked {
+      read_flow returned flow
+        and io.printed() == checked.text()
+        and (result == 0) == rules.is_safe(flow)
+    }
+  }
+
   traced = read_flow(options.files) catch e {
     return io.report(exit_bad_input, system.unquoted_line(e.message))
   }
