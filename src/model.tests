@@ -1,24 +1,26 @@
 // A plain workflow engine, which really runs a sample, crashes it and retries it. It's written
 // from README.md's account of an attempt, and shares nothing with the checker.
 import fnv
-import ./samples { Statement, Term }
+import ./samples { Handler, Statement, Term }
 
 // Where an attempt is: its line, and its position in each loop.
 pub data Spot { line: Int, positions: List<Int> = [] }
 
-pub data Sent { spot: Spot, key: List<Int> }
+pub data Sent { spot: Spot, key: List<Int>, arguments: List<Int> }
 pub data Decided { spot: Spot, outcome: Int }
 
 pub data Engine {
   world: Int,       // This seeds the requests, and what the operators do.
   is_coarse: Bool,  // Coarse values are often equal by chance, which makes keys collide.
   // Lets a decision on one value go differently in each pass of a loop, so any path can be taken.
+  // As for the checker, each operator's result then depends on all of its operands.
   takes_any_path: Bool = false,
   checkpoints: Map<Text, Value> = Map(),
   cache: Map<Text, Value> = Map(),
 }
 
-pub data Value { content: Int, id: Int? = none }
+// A request or an item may have a field that's promised to be unique.
+pub data Value { content: Int, unique_field: Text? = none, id: Int = 0 }
 
 // An attempt crashes when it runs out of steps, or right after its nth sending of one call. Its
 // number fixes what it draws, so running it again for more steps resumes it.
@@ -34,10 +36,11 @@ pub data Attempt {
   decided: List<Decided> = [],
 }
 
-pub fn Engine.run(edit self, body: [Statement], take plan: Attempt) -> Attempt {
+pub fn Engine.run(edit self, handler: Handler, take plan: Attempt) -> Attempt {
   var attempt = plan
-  request = Value { content: @mix("request {attempt.request}"), id: attempt.request }
-  _ = @block(body, Map.of_pairs([("r", request)]), Spot { line: 0 }, edit attempt)
+  content = @mix("request {attempt.request} of {handler.line}")
+  request = Value { content, unique_field: handler.unique_field, id: attempt.request }
+  _ = @block(handler.body, Map.of_pairs([("r", request)]), Spot { line: 0 }, edit attempt)
   attempt
 }
 
@@ -68,19 +71,25 @@ fn Engine.block(
     match statement.action {
       :define(keyword, name, term) => {
         value = @evaluate(term, names, spot, edit attempt)
-        slot = "{attempt.request} {spot.line} {spot.positions}"
-        names[name] = match keyword {
-          "save" => @checkpoints.get_or_insert(slot, value)
-          "cache" => @cache.get_or_insert(slot, value)
-          else => value
-        }
+        names[name] = @keep(keyword, value, spot, attempt)
       }
-      :call(terms) => {
-        var key = List<Int>()
-        for term in terms { key.push(@evaluate(term, names, spot, edit attempt).content) }
-        attempt.sent.push(Sent { spot, key })
-        sendings = attempt.sent.count(sent => sent.spot.line == attempt.crash_line)
-        if sendings == attempt.crash_sending { attempt.has_crashed = true }
+      :call(arguments, key, keyword) => {
+        sent = Sent {
+          spot,
+          arguments: @evaluate_all(arguments, names, spot, edit attempt),
+          key: @evaluate_all(key, names, spot, edit attempt),
+        }
+
+        attempt.sent.push(sent)
+        sendings = attempt.sent.count(one => one.spot.line == attempt.crash_line)
+        if sendings == attempt.crash_sending {
+          attempt.has_crashed = true
+          return false
+        }
+
+        if keyword is some(word) {
+          names["v{spot.line}"] = @keep(word, @answer(sent, attempt), spot, attempt)
+        }
       }
       :branch(term, yes, no) => {
         value = @evaluate(term, names, spot, edit attempt)
@@ -90,14 +99,15 @@ fn Engine.block(
           return false
         }
       }
-      :repeat(term, inner) => {
+      :repeat(term, unique_field, inner) => {
         value = @evaluate(term, names, spot, edit attempt)
         list = @hash("list {value.content} at {@salt(spot)}")
         attempt.decided.push(Decided { spot, outcome: list })
         for position in 0..list % 4 {
           id = (list / 4 + position) % 3
           names["n{spot.line}"] = Value { content: position }
-          names["x{spot.line}"] = Value { content: @mix("item {position} of {list}"), id }
+          content = @mix("item {position} of {list}")
+          names["x{spot.line}"] = Value { content, unique_field, id }
           var within = copy spot
           within.positions.push(position)
           if not @block(inner, names, within, edit attempt) { return false }
@@ -110,6 +120,37 @@ fn Engine.block(
   true
 }
 
+fn Engine.keep(edit self, keyword: Str, value: Value, spot: Spot, attempt: Attempt) -> Value {
+  slot = "{attempt.request} {spot.line} {spot.positions}"
+  match keyword {
+    "save" => @checkpoints.get_or_insert(slot, value)
+    "cache" => @cache.get_or_insert(slot, value)
+    else => value
+  }
+}
+
+// A partner may answer each attempt differently, and may hand back a part of the key.
+fn Engine.answer(self, sent: Sent, attempt: Attempt) -> Value {
+  moment = "answer at {sent.spot} to attempt {attempt.number} at {attempt.request}"
+  if @is_coarse and sent.key.get(@hash(moment) % 4) is some(part) { return Value { content: part } }
+  Value { content: @mix(moment) }
+}
+
+fn Engine.evaluate_all(
+  self,
+  terms: [Term],
+  names: Map<Text, Value>,
+  spot: Spot,
+  edit attempt: Attempt,
+) -> List<Int> {
+  var contents = List<Int>()
+  for term in terms {
+    contents.push(@evaluate(term, names, spot, edit attempt).content)
+  }
+
+  contents
+}
+
 fn Engine.evaluate(
   self,
   term: Term,
@@ -119,9 +160,10 @@ fn Engine.evaluate(
 ) -> Value {
   match term {
     :number(n) => Value { content: n }
+    :text(text) => Value { content: text.to_int() else @hash(text) }
     :name(name) => names[name]
     :field(name, field) => {
-      if field == "id" and names[name].id is some(id) { return Value { content: id } }
+      if names[name].unique_field == field { return Value { content: names[name].id } }
       Value { content: @mix("{field} of {names[name].content}") }
     }
     :draw(function) => {
@@ -133,6 +175,11 @@ fn Engine.evaluate(
       left = @evaluate(a, names, spot, edit attempt)
       right = @evaluate(b, names, spot, edit attempt)
       Value { content: @mix("{left.content} + {right.content}") }
+    }
+    :choice(condition, a, b) => {
+      parts = @evaluate_all([condition, a, b], names, spot, edit attempt)
+      if @takes_any_path { return Value { content: @mix("choice of {parts}") } }
+      Value { content: parts[1 + @hash("truth of {parts[0]}") % 2] }
     }
   }
 }

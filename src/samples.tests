@@ -1,37 +1,68 @@
-// Makes random handlers, both as source text and as a tree that model.tests can run. Most are
-// nearly right, since a handler with a single mistake is the one that could slip through.
+// Makes random files of handlers, both as source text and as a tree that model.tests can run. Most
+// are nearly right, since a handler with a single mistake is the one that could slip through.
 import random
 
 pub type Term =
   | number(Int)
+  | text(Text)
   | name(Text)
   | field(Text, Text)
   | draw(function: Text)
   | sum(Term, Term)
+  | choice(condition: Term, Term, Term)
 
 pub data Statement { line: Int, action: Action }
 
 pub type Action =
   | define(keyword: Text, name: Text, Term)
-  | call(key: List<Term>)
+  | call(arguments: List<Term>, key: List<Term>, keyword: Text?)  // A keyword names the answer.
   | branch(Term, List<Statement>, List<Statement>)
-  | repeat(Term, List<Statement>)  // Its names are n and x, followed by its line.
+  | repeat(Term, unique_field: Text?, List<Statement>)
   | stop
 
-pub data Sample { text: Text, body: List<Statement> }
+// What's made on line 7 is named h7, op7, v7 (a value or an answer), x7 (an item) or n7 (its
+// position). The request is r.
+pub data Handler { line: Int, unique_field: Text?, body: List<Statement> }
 
-type Writer { rng: random.Rng, lines: List<Text> }
+pub data Sample { text: Text, handlers: List<Handler> }
 
-// What a statement can see: every name, and the lines of the loops around it.
-type View { names: List<Text>, loops: List<Int> = [], depth: Int = 0 }
+type Writer { rng: random.Rng, lines: List<Text> = [] }
+
+// What a statement can see.
+type View {
+  names: List<Text>,
+  identities: List<Term>,  // what would tell the requests apart, and then each loop's items
+  uuids: List<Text> = [],  // the names that hold a uuid
+  depth: Int = 0,
+}
 
 pub fn make(seed: Int) -> Sample {
-  var writer = Writer { rng: random.new(seed), lines: [`handler h(r unique id) {`] }
-  body = writer.block(View { names: ["r"] })
-  Sample { text: writer.lines.join("\n") + "\n\}", body }
+  var writer = Writer { rng: random.new(seed) }, handlers = List<Handler>()
+  for _ in 0..writer.pick([1, 1, 2, 3]) { handlers.push(writer.handler()) }
+  Sample { text: writer.lines.join("\n"), handlers }
 }
 
 fn Writer.pick<T: Copy>(edit self, choices: [T]) -> T { choices[@rng.below(choices.size)] }
+
+fn Writer.handler(edit self) -> Handler {
+  line = @lines.size + 1
+  unique_field = @unique_field()
+  @lines.push("handler h{line}(r{promise(unique_field)}) \{")
+  body = @block(View { names: ["r"], identities: [:field("r", "id")] })
+  @lines.push(`}`)
+  Handler { line, unique_field, body }
+}
+
+// Keys mostly use `id`, whether or not that's the field that's promised to be unique.
+fn Writer.unique_field(edit self) -> Text? {
+  match @rng.below(12) {
+    0 => none
+    1 => "kind"
+    else => "id"
+  }
+}
+
+fn promise(unique_field: Text?) -> Text { unique_field.map(field => " unique {field}") else "" }
 
 fn Writer.block(edit self, take outer: View) -> List<Statement> {
   var view = outer, body = List<Statement>()
@@ -60,9 +91,13 @@ fn Writer.action(edit self, line: Int, edit view: View) -> Action {
   keyword: Text = @pick(["let", "let", "save", "save", "cache"])
   match @rng.below(if view.depth < 3 { 11 } else { 7 }) {
     0..=2 => {
-      term = if @rng.chance(0.25) { Term.draw("uuid()") } else { @term(view) }
+      term = if @rng.chance(0.35) { Term.draw("uuid()") } else { @term(view) }
       @lines.push("{keyword} v{line} = {spelled(term)}")
       view.names.push("v{line}")
+      if term == :draw("uuid()") or (term is :name(name) and view.uuids.has(name)) {
+        view.uuids.push("v{line}")
+      }
+
       :define(keyword, "v{line}", term)
     }
     3 => {
@@ -71,12 +106,7 @@ fn Writer.action(edit self, line: Int, edit view: View) -> Action {
       @lines.push("{keeper} {name}")
       :define(keeper, name, :name(name))
     }
-    4..=6 => {
-      key = @key(line, view)
-      clause = if key.is_empty() { "" } else { "key ({key.map(spelled).join(", ")})" }
-      @lines.push("call p.op{line}() {clause}")
-      :call(key)
-    }
+    4..=6 => @call(line, if @rng.chance(0.4) { keyword } else { none }, edit view)
     7..=8 => {
       term = @term(view)
       inner = View { ..view, depth: view.depth + 1 }
@@ -87,57 +117,91 @@ fn Writer.action(edit self, line: Int, edit view: View) -> Action {
       @lines.push(`}`)
       :branch(term, yes, no)
     }
-    else => {
-      term = @term(view)
-      @lines.push("for n{line}, x{line} in hash({spelled(term)}, {line}).items unique id \{")
-      var inner = View { ..view, depth: view.depth + 1 }
-      inner.names += ["n{line}", "x{line}"]
-      inner.loops.push(line)
-      body = @block(inner)
-      @lines.push(`}`)
-      :repeat(term, body)
-    }
+    else => @repeat(line, view)
   }
 }
 
+fn Writer.call(edit self, line: Int, keyword: Text?, edit view: View) -> Action {
+  var arguments = List<Term>()
+  for _ in 0..@rng.below(3) { arguments.push(@term(view)) }
+  key = @key(line, view)
+  naming = keyword.map(word => "{word} v{line} = ") else ""
+  clause = if key.is_empty() { "" } else { " key {listed(key)}" }
+  @lines.push("{naming}call p.op{line}{listed(arguments)}{clause}")
+  if keyword is not none { view.names.push("v{line}") }
+  :call(arguments, key, keyword)
+}
+
+fn Writer.repeat(edit self, line: Int, view: View) -> Action {
+  term = @term(view)
+  unique_field = @unique_field()
+  var inner = View { ..view, depth: view.depth + 1 }, names = "x{line}"
+  var identity = Term.field("x{line}", "id")
+  inner.names.push("x{line}")
+  if @rng.chance(0.7) {
+    names = "n{line}, x{line}"
+    inner.names.push("n{line}")
+    if @rng.chance(0.6) { identity = :name("n{line}") }
+  }
+
+  inner.identities.push(identity)
+  @lines.push("for {names} in hash({spelled(term)}, {line}).items{promise(unique_field)} \{")
+  body = @block(inner)
+  @lines.push(`}`)
+  :repeat(term, unique_field, body)
+}
+
 fn Writer.term(edit self, view: View) -> Term {
-  match @rng.below(12) {
-    0 => :number(@rng.below(3))
+  match @rng.below(14) {
+    0 => @label(@rng.below(3))
     1 => :draw("uuid()")
     2 => :draw(@pick(["now()", "random()", "uuid()", "lookup(1)"]))
     3..=4 => :field(@pick(view.names), @pick(["id", "kind"]))
     5 => :sum(@term(view), @term(view))
+    6 => :choice(@term(view), @term(view), @term(view))
     else => :name(@pick(view.names))
   }
 }
 
+// In a key, 1 and "1" are the same.
+fn Writer.label(edit self, n: Int) -> Term {
+  @pick([Term.number(n), :number(n), :text("{n}"), :text("pay-{n}")])
+}
+
 fn Writer.key(edit self, line: Int, view: View) -> List<Term> {
-  match @rng.below(20) {
+  match @rng.below(24) {
     0 => return []
-    1..=2 => return [:name(view.names[view.names.size - 1])]
-    3..=4 => return [:name(@pick(view.names))]
+    1 => return [:name(view.names[view.names.size - 1])]
+    2 => return [:name(@pick(view.names))]
+    3..=4 if not view.uuids.is_empty() => return [:name(@pick(view.uuids))]
     else => {}
   }
 
-  var key: List<Term> = [
-    :number(if @rng.chance(0.8) { line } else { @rng.below(3) }),
-    :field("r", "id"),
-  ]
-  for at in view.loops {
-    key.push(if @rng.chance(0.5) { :name("n{at}") } else { :field("x{at}", "id") })
+  var key: List<Term> = [@label(if @rng.chance(0.75) { line } else { @rng.below(2) })]
+  key += view.identities
+  at = @rng.below(key.size)
+  match @rng.below(12) {
+    0..=1 => key[at] = @term(view)
+    2 => key[at] = :choice(@term(view), key[at], @label(@rng.below(3)))
+    3..=6 if not view.uuids.is_empty() => key[at] = :name(@pick(view.uuids))
+    7 if at > 0 => key[at] = @pick(view.identities)
+    else => {}
   }
 
-  if @rng.chance(0.2) { key[@rng.below(key.size)] = @term(view) }
   if @rng.chance(0.3) { key.push(@term(view)) }
   key
 }
 
+fn listed(terms: [Term]) -> Text { "({terms.map(spelled).join(", ")})" }
+
 fn spelled(term: Term) -> Text {
   match term {
     :number(n) => "{n}"
+    :text(text) => "\"{text}\""
     :name(name) => name
     :field(name, field) => "{name}.{field}"
     :draw(function) => function
     :sum(a, b) => "({spelled(a)} + {spelled(b)})"
+    :choice(condition, a, b) => "(if {spelled(condition)} then {spelled(a)} else {spelled(b)})"
   }
 }

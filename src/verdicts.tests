@@ -1,59 +1,128 @@
 // Tests the checker's verdicts on random handlers, against what the model engine really does.
 import random
 import ./flow { Flow }
-import ./model { Attempt, Engine, Sent }
+import ./model { Attempt, Engine, Sent, Spot }
+import ./report
 import ./rules { Finding }
-import ./samples { Sample }
+import ./samples { Handler, Sample }
 import ./tracing
 
 fn traced(sample: Sample) -> Flow { tracing.add_file(Flow {}, "t.flow", sample.text) }
 
-// Runs a few requests, each with attempts that overlap and crash, and returns the harm done.
-fn harm_in(sample: Sample, world: Int) -> Text? {
-  var engine = Engine { world, is_coarse: world % 2 == 0 }, rng = random.new(world)
-  var accepted = Set<List<Int>>()
-  for request in 0..3 {
-    var earlier = List<List<Sent>>()
-    for turn in 1..=4 {
-      plan = Attempt { request, number: rng.below(3), steps_left: rng.below(8 * turn) }
-      earlier.push(engine.run(sample.body, plan).sent)
-      if rng.chance(0.5) { engine.cache.clear() }
-    }
+// What the printed report says of a handler.
+data Verdict { is_safe: Bool, has_warning: Bool }
 
-    whole = engine.run(sample.body, Attempt { request, number: 3 }).sent
-    if earlier.any(sent => sent != whole.first_items(sent.size)) {
-      return "attempts sent different calls or keys"
+fn verdicts_on(sample: Sample) -> List<Verdict> {
+  sections = report.check(traced(sample), lists_values: false).sections
+  sample.handlers.map(handler => {
+    start = "t.flow:{handler.line}: handler h{handler.line} is"
+    section = sections.first_where(one => one.starts_with(start)) else panic("there's no verdict")
+    Verdict {
+      is_safe: section.starts_with("{start} safe to retry\n"),
+      has_warning: section.contains(": warning: "),
     }
+  })
+}
 
-    for sent in whole {
-      if sent.key.is_empty() { return "line {sent.spot.line} can be sent twice" }
-      if accepted.has(sent.key) { return "line {sent.spot.line} was dropped as a duplicate" }
-      accepted.add(sent.key)
+// Returns what each attempt sent. They overlap and crash, until the last one runs to its end.
+fn attempts_at(
+  handler: Handler,
+  request: Int,
+  edit engine: Engine,
+  edit rng: random.Rng,
+) -> List<List<Sent>> {
+  var attempts = List<List<Sent>>()
+  for turn in 1..=4 {
+    plan = Attempt { request, number: rng.below(3), steps_left: rng.below(8 * turn) }
+    attempts.push(engine.run(handler, plan).sent)
+    if rng.chance(0.5) { engine.cache.clear() }
+  }
+
+  attempts.push(engine.run(handler, Attempt { request, number: 3 }).sent)
+  attempts
+}
+
+fn harm_from_retries(attempts: [List<Sent>], verdict: Verdict) -> Text? {
+  whole = attempts[attempts.size - 1]
+  for sendings in attempts {
+    for at, sent in sendings {
+      line = sent.spot.line
+      if sent.key.is_empty() { return "line {line} can be sent twice" }
+      if whole.get(at)?.spot != sent.spot { return "attempts differ over sending line {line}" }
+      if whole[at].key != sent.key { return "line {line} was sent with two keys" }
+      if whole[at].arguments != sent.arguments and not verdict.has_warning {
+        return "line {line} was sent with other arguments, with no warning"
+      }
     }
   }
 
   none
 }
 
-test "a handler that's called safe does no harm, wherever it crashes" {
-  set_time_limit(120s)
-  var safe_with_calls = 0
-  for seed in 0..30_000 {
-    sample = samples.make(seed)
-    found = traced(sample)
-    if found.calls.is_empty() or not rules.errors(found).is_empty() { continue }
-    safe_with_calls += 1
-    for world in 0..12 {
-      if harm_in(sample, world) is some(harm) { panic("{harm}, in world {world}:\n{sample.text}") }
+// One outside effect that's meant to happen.
+data Payment { request: Int, spot: Spot, is_called_safe: Bool }
+
+// Runs a few requests of every handler against one partner, and returns any harm that comes to a
+// handler that's called safe, or that one does to another.
+fn harm_in(sample: Sample, verdicts: [Verdict], world: Int) -> Text? {
+  var engine = Engine { world, is_coarse: world % 2 == 0 }, rng = random.new(world)
+  var accepted = Map<List<Int>, Payment>()
+  for id, handler in sample.handlers {
+    is_called_safe = verdicts[id].is_safe
+    for request in 0..3 {
+      attempts = attempts_at(handler, request, edit engine, edit rng)
+      if is_called_safe and harm_from_retries(attempts, verdicts[id]) is some(harm) { return harm }
+      for sent in attempts.flat_map(sendings => sendings) {
+        payment = Payment { request, spot: sent.spot, is_called_safe }
+        first = accepted.get_or_insert(sent.key, payment)
+        if first != payment and (is_called_safe or first.is_called_safe) {
+          return "line {sent.spot.line} was dropped as a duplicate of line {first.spot.line}"
+        }
+      }
     }
   }
 
-  expect safe_with_calls > 5000
+  none
+}
+
+fn has_calls(body: [samples.Statement]) -> Bool {
+  body.any(statement => match statement.action {
+    :call(_, _, _) => true
+    :branch(_, yes, no) => has_calls(yes) or has_calls(no)
+    :repeat(_, _, inner) => has_calls(inner)
+    :define(_, _, _) | :stop => false
+  })
+}
+
+test "a handler that's called safe does no harm, wherever it crashes" {
+  set_time_limit(120s)
+  first_seed = each(0..10) * 3000
+  var safe_with_calls = 0, with_neighbors = 0
+  for seed in first_seed..first_seed + 3000 {
+    sample = samples.make(seed)
+    verdicts = verdicts_on(sample)
+    var count = 0
+    for id, handler in sample.handlers {
+      if verdicts[id].is_safe and has_calls(handler.body) { count += 1 }
+    }
+
+    if count == 0 { continue }
+    safe_with_calls += count
+    if count > 1 { with_neighbors += count }
+    for world in 0..12 {
+      if harm_in(sample, verdicts, world) is some(harm) {
+        panic("{harm}, in world {world}:\n{sample.text}")
+      }
+    }
+  }
+
+  // Otherwise a checker that called nothing safe would pass.
+  expect safe_with_calls > 500 and with_neighbors > 50
 }
 
 test "the same holds for other seeds" (seed: u32, world: u16) {
   sample = samples.make(seed)
-  if rules.errors(traced(sample)).is_empty() { expect harm_in(sample, world) is none }
+  expect harm_in(sample, verdicts_on(sample), world) is none
 }
 
 // Crashes an attempt where the finding says, and sees whether the retry does what it says.
@@ -62,10 +131,11 @@ fn is_shown(sample: Sample, found: Flow, finding: Finding, world: Int) -> Bool {
   var engine = Engine { world, is_coarse: false, takes_any_path: true }
   crash_line = found.calls[finding.call].place.line
   plan = Attempt { request: 0, number: 0, crash_line, crash_sending: 1 + world % 2 }
-  first = engine.run(sample.body, plan)
+  handler = sample.handlers[finding.handler]
+  first = engine.run(handler, plan)
   if not first.has_crashed { return false }
   engine.cache.clear()
-  retry = engine.run(sample.body, Attempt { request: 0, number: 1 })
+  retry = engine.run(handler, Attempt { request: 0, number: 1 })
   last = first.sent[first.sent.size - 1]
   :changeable_guard(id) = finding.problem else return retry.sent.any(
     again => again.spot == last.spot and (again.key.is_empty() or again.key != last.key)
