@@ -7,14 +7,13 @@ import ./samples { Handler, Statement, Term }
 pub data Spot { line: Int, positions: List<Int> = [] }
 
 pub data Sent { spot: Spot, key: List<Int>, arguments: List<Int> }
-pub data Decided { spot: Spot, outcome: Int }
+
+// A loop decides before each pass whether there's another item.
+pub data Decided { spot: Spot, value: Int, outcome: Bool }
 
 pub data Engine {
   world: Int,       // This seeds the requests, and what the operators do.
   is_coarse: Bool,  // Coarse values are often equal by chance, which makes keys collide.
-  // Lets a decision on one value go differently in each pass of a loop, so any path can be taken.
-  // As for the checker, each operator's result then depends on all of its operands.
-  takes_any_path: Bool = false,
   checkpoints: Map<Text, Value> = Map(),
   cache: Map<Text, Value> = Map(),
 }
@@ -22,19 +21,24 @@ pub data Engine {
 // A request or an item may have a field that's promised to be unique.
 pub data Value { content: Int, unique_field: Text? = none, id: Int = 0 }
 
-// An attempt crashes when it runs out of steps, or right after its nth sending of one call. Its
-// number fixes what it draws, so running it again for more steps resumes it.
+// An attempt crashes when it runs out of steps, or right after it sends one call. Its number fixes
+// what it draws, so running it again for more steps resumes it.
 pub data Attempt {
   request: Int,
   number: Int,
   steps_left: Int = 1_000_000,
-  crash_line: Int = 0,
-  crash_sending: Int = 1,
-  has_crashed: Bool = false,
+  crash_after: Spot? = none,
+  // The outcome of each decision in turn. A steered attempt can take any path, and stops where its
+  // route runs out. As for the checker, each operator's result depends on all of its operands.
+  route: List<Bool>? = none,
+  stopped_at: Spot? = none,
   draws: Int = 0,
   sent: List<Sent> = [],
   decided: List<Decided> = [],
 }
+
+// Two passes are enough for a return to skip a later item.
+const max_steered_passes = 2
 
 pub fn Engine.run(edit self, handler: Handler, take plan: Attempt) -> Attempt {
   var attempt = plan
@@ -50,8 +54,12 @@ fn Engine.mix(self, text: Str) -> Int {
   if @is_coarse { @hash(text) % 3 } else { @hash(text) }
 }
 
-fn Engine.salt(self, spot: Spot) -> Text {
-  if @takes_any_path { "{spot}" } else { "{spot.line}" }
+// Returns none if the attempt's route has run out.
+fn Attempt.decide(edit self, spot: Spot, value: Int, unsteered: Bool) -> Bool? {
+  outcome = if @route is some(route) { route.get(@decided.size) } else { unsteered }
+  if outcome is none { @stopped_at = spot }
+  @decided.push(Decided { spot, value, outcome: try outcome })
+  outcome
 }
 
 // Returns false if the attempt has ended.
@@ -65,8 +73,7 @@ fn Engine.block(
   var names = outer
   for statement in body {
     attempt.steps_left -= 1
-    if attempt.steps_left < 0 { attempt.has_crashed = true }
-    if attempt.has_crashed { return false }
+    if attempt.steps_left < 0 { return false }
     spot = Spot { ..around, line: statement.line }
     match statement.action {
       :define(keyword, name, term) => {
@@ -81,35 +88,30 @@ fn Engine.block(
         }
 
         attempt.sent.push(sent)
-        sendings = attempt.sent.count(one => one.spot.line == attempt.crash_line)
-        if sendings == attempt.crash_sending {
-          attempt.has_crashed = true
-          return false
-        }
-
+        if attempt.crash_after == spot { return false }
         if keyword is some(word) {
           names["v{spot.line}"] = @keep(word, @answer(sent, attempt), spot, attempt)
         }
       }
       :branch(term, yes, no) => {
         value = @evaluate(term, names, spot, edit attempt)
-        outcome = @hash("{value.content} > {@salt(spot)}") % 2
-        attempt.decided.push(Decided { spot, outcome })
-        if not @block(if outcome == 1 { yes } else { no }, names, spot, edit attempt) {
-          return false
-        }
+        is_true = @hash("{value.content} > {spot.line}") % 2 == 1
+        outcome = attempt.decide(spot, value.content, is_true) else return false
+        if not @block(if outcome { yes } else { no }, names, spot, edit attempt) { return false }
       }
       :repeat(term, unique_field, inner) => {
         value = @evaluate(term, names, spot, edit attempt)
-        list = @hash("list {value.content} at {@salt(spot)}")
-        attempt.decided.push(Decided { spot, outcome: list })
-        for position in 0..list % 4 {
-          id = (list / 4 + position) % 3
-          names["n{spot.line}"] = Value { content: position }
-          content = @mix("item {position} of {list}")
-          names["x{spot.line}"] = Value { content, unique_field, id }
+        list = @hash("list {value.content} at {spot.line}")
+        is_steered = attempt.route is not none
+        for position in 0..if is_steered { max_steered_passes } else { 3 } {
           var within = copy spot
           within.positions.push(position)
+          has_item = attempt.decide(within, list, position < list % 4) else return false
+          if not has_item { break }
+          id = if is_steered { list + position } else { (list / 4 + position) % 3 }
+          content = @mix("item {position} of {list}")
+          names["x{spot.line}"] = Value { content, unique_field, id }
+          names["n{spot.line}"] = Value { content: position }
           if not @block(inner, names, within, edit attempt) { return false }
         }
       }
@@ -178,7 +180,7 @@ fn Engine.evaluate(
     }
     :choice(condition, a, b) => {
       parts = @evaluate_all([condition, a, b], names, spot, edit attempt)
-      if @takes_any_path { return Value { content: @mix("choice of {parts}") } }
+      if attempt.route is not none { return Value { content: @mix("choice of {parts}") } }
       Value { content: parts[1 + @hash("truth of {parts[0]}") % 2] }
     }
   }

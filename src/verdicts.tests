@@ -1,19 +1,14 @@
 // Tests the checker's verdicts on random handlers, against what the model engine really does.
 import random
-import ./flow { Flow }
+import ./helpers { sections_for }
 import ./model { Attempt, Engine, Sent, Spot }
-import ./report
-import ./rules { Finding }
 import ./samples { Handler, Sample }
-import ./tracing
-
-fn traced(sample: Sample) -> Flow { tracing.add_file(Flow {}, "t.flow", sample.text) }
 
 // What the printed report says of a handler.
 data Verdict { is_safe: Bool, has_warning: Bool }
 
 fn verdicts_on(sample: Sample) -> List<Verdict> {
-  sections = report.check(traced(sample), lists_values: false).sections
+  sections = sections_for(sample.text)
   sample.handlers.map(handler => {
     start = "t.flow:{handler.line}: handler h{handler.line} is"
     section = sections.first_where(one => one.starts_with(start)) else panic("there's no verdict")
@@ -123,54 +118,4 @@ test "a handler that's called safe does no harm, wherever it crashes" {
 test "the same holds for other seeds" (seed: u32, world: u16) {
   sample = samples.make(seed)
   expect harm_in(sample, verdicts_on(sample), world) is none
-}
-
-// Crashes an attempt where the finding says, and sees whether the retry does what it says.
-// The checker never rules a path out, so nor does this engine.
-fn is_shown(sample: Sample, found: Flow, finding: Finding, world: Int) -> Bool {
-  var engine = Engine { world, is_coarse: false, takes_any_path: true }
-  crash_line = found.calls[finding.call].place.line
-  plan = Attempt { request: 0, number: 0, crash_line, crash_sending: 1 + world % 2 }
-  handler = sample.handlers[finding.handler]
-  first = engine.run(handler, plan)
-  if not first.has_crashed { return false }
-  engine.cache.clear()
-  retry = engine.run(handler, Attempt { request: 0, number: 1 })
-  last = first.sent[first.sent.size - 1]
-  :changeable_guard(id) = finding.problem else return retry.sent.any(
-    again => again.spot == last.spot and (again.key.is_empty() or again.key != last.key)
-  )
-
-  decision = found.decisions[id]
-  guard = decision.guard else panic("only a guard is reported")
-  is_skipped = not retry.sent.any(again => again.spot == last.spot)
-  is_skipped
-    and first.decided.any(
-      before => before.spot.line == decision.place.line
-        and (decision.kind == :list or (before.outcome == 1) == guard.outcome)
-        and retry.decided.any(
-          after => before.spot == after.spot and before.outcome != after.outcome
-        )
-    )
-}
-
-test "crashing at each reported point can make the retry send twice, or go another way" {
-  set_time_limit(120s)
-  var shown = 0
-  for seed in 0..1500 {
-    sample = samples.make(seed)
-    found = traced(sample)
-    for finding in rules.errors(found) {
-      if finding.problem is :same_key_in_scope(_) | :shared_key(_) { continue }
-      var world = 0
-      while not is_shown(sample, found, finding, world) {
-        world += 1
-        if world == 500_000 { panic("no crash shows {finding}:\n{sample.text}") }
-      }
-
-      shown += 1
-    }
-  }
-
-  expect shown > 500
 }
