@@ -1,14 +1,17 @@
 // Decides whether keys are sure to differ, from what's known about each of their parts.
 //
 // A depth names a scope around a call: 0 is the request, 1 its outermost loop, and so on.
-import ./stability { ValueId }
+import ./source { Place }
+
+// Where a uuid() is written: in which of the run's handlers, and where in its file.
+pub data Origin { handler: Size, place: Place }
 
 // What a value is known to be. Naming, saving or caching it keeps that, and computing loses it.
 pub type Role =
   | label(Text)
-  | subject(depth: Size)                 // the request or the item itself
-  | identity(depth: Size)                // its unique field, or its position in the list
-  | fresh(origin: ValueId, depth: Size)  // a uuid(), drawn once for each subject at that depth
+  | subject(depth: Size)                // the request or the item itself
+  | identity(depth: Size)               // its unique field, or its position in the list
+  | fresh(origin: Origin, depth: Size)  // a uuid(), drawn once for each subject at that depth
   | unknown
 
 // Says whether the key separates the subjects at a depth, when those further out are the same.
@@ -49,7 +52,7 @@ fn never_equal(a: Role, b: Role) -> Bool {
 pub data Sending { path: List<Int>, parts: List<Part> }
 
 // A uuid is assumed never to repeat, so it can stand for where and when it was drawn.
-pub type Part = text(Text) | uuid(origin: ValueId, path: List<Int>)
+pub type Part = text(Text) | uuid(origin: Origin, path: List<Int>)
 
 // A part with any other role may be anything at all, even a copy of some uuid.
 pub spec fn fits(sending: Sending, key: [Role]) -> Bool {

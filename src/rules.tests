@@ -1,4 +1,5 @@
 import ./helpers { flow_of }
+import ./tracing
 
 fn problems(body: Str) -> List<Problem> { errors(flow_of(body)).map(found => found.problem) }
 
@@ -79,6 +80,13 @@ test "two calls may not share a key, even to different partners" {
   expect problems_of_keys(`("x", r.id)`, `("y", r.id)`) == []
   expect problems_of_keys(`(k)`, `(j)`) == []
   expect problems_of_keys(`(k, 1)`, `(k, 2)`) == []
+}
+
+test "two uuids differ, even on one line or at the same place in two files" {
+  expect problems_of_keys(`(k, r.id)`, `(j, r.id)`) == []
+  text = `handler a(r) { save k = uuid() call p.op() key (k) }`
+  first = tracing.add_file(Flow {}, "a.flow", text)
+  expect errors(tracing.add_file(first, "b.flow", text.replace(" a(", " b("))) == []
 }
 
 test "calls on opposite branches may not share a key" {

@@ -6,7 +6,7 @@ import ./control { Block, Step }
 import ./flow {
   Call, CallId, Decision, DecisionId, DecisionKind, Entry, Flow, Handler, HandlerId, Scope, Value,
 }
-import ./keys { Role }
+import ./keys { Origin, Role }
 import ./source { Mistake, Place }
 import ./stability { Recipe, ValueId }
 import ./syntax
@@ -168,10 +168,11 @@ fn Tracer.trace_value(edit self, expression: Expression) -> ValueId {
       :derived([input])
     }
     :computed(operands) => :derived(@trace_values(operands))
-    :outside(origin, arguments) => {
+    :outside(source, arguments) => {
       _ = @trace_values(arguments)
-      if origin == :uuid { role = :fresh(@flow.values.size, @scopes.size - 1) }
-      :outside(origin)
+      origin = Origin { handler: @handler, place: expression.place }
+      if source == :uuid { role = :fresh(origin, @scopes.size - 1) }
+      :outside(source)
     }
   }
 
