@@ -7,19 +7,13 @@ import ./flow {
   Call, CallId, Decision, DecisionId, DecisionKind, Entry, Flow, Handler, HandlerId, Scope, Value,
 }
 import ./keys { Origin, Role }
+import ./names { Names }
 import ./source { Mistake, Place }
 import ./stability { Recipe, ValueId }
 import ./syntax
 import ./tree { Expression, Name, Statement, Storage, Subject }
 
-type Tracer {
-  flow: Flow,
-  handler: HandlerId = 0,
-  scopes: List<Scope> = [],
-  names: Map<Text, ValueId> = Map(),
-  // What each name stood for before an open block bound it, oldest first.
-  hidden: List<(Text, ValueId?)> = [],
-}
+type Tracer { flow: Flow, handler: HandlerId = 0, scopes: List<Scope> = [], names: Names = Names() }
 
 // Returns the flow with a file's handlers added.
 pub fn add_file(take before: Flow, file: Str, text: Str) -> Flow {
@@ -42,7 +36,7 @@ fn Tracer.trace_handler(edit self, file: Str, handler: tree.Handler) {
   @list(:request(request))
   body = @trace_block(handler.body)
   for (decision, guard) in control.guards(body) { @flow.decisions[decision].guard = guard }
-  @forget_names(0)
+  @names.forget(0)
 }
 
 fn scope_for(subject: Subject, position: Name?) -> Scope {
@@ -51,7 +45,7 @@ fn scope_for(subject: Subject, position: Name?) -> Scope {
 }
 
 fn Tracer.trace_block(edit self, statements: [Statement]) -> Block {
-  outer_names = @hidden.size
+  outer_names = @names.count()
   var block = Block()
   for statement in statements {
     if not block.may_finish {
@@ -61,7 +55,7 @@ fn Tracer.trace_block(edit self, statements: [Statement]) -> Block {
     if @trace_statement(statement) is some(step) { block.push(step) }
   }
 
-  @forget_names(outer_names)
+  @names.forget(outer_names)
   block
 }
 
@@ -137,7 +131,7 @@ fn Tracer.trace_decision(
 fn Tracer.trace_loop(edit self, each_item: tree.Loop, place: Place) -> Step {
   decision = @trace_decision(:list, each_item.list, place)
   list = @flow.decisions[decision].value
-  outer_names = @hidden.size
+  outer_names = @names.count()
   depth = @scopes.size
   @scopes.push(scope_for(each_item.item, each_item.position))
   if each_item.position is some(name) {
@@ -149,7 +143,7 @@ fn Tracer.trace_loop(edit self, each_item: tree.Loop, place: Place) -> Step {
   item = @define(each_item.item.name, :derived([list]), :subject(depth), none)
   @list(:value(item))
   body = @trace_block(each_item.body)
-  @forget_names(outer_names)
+  @names.forget(outer_names)
   @scopes.truncate(depth)
   :repeat(decision, body)
 }
@@ -216,21 +210,12 @@ fn Tracer.define(edit self, name: Name, recipe: Recipe, role: Role, storage: Sto
 fn Tracer.bind(edit self, name: Name, recipe: Recipe, role: Role, storage: Storage?) -> ValueId {
   id = @add(recipe, Value { text: name.text, place: name.place, role, is_named: true, storage })
   if recipe is :saved(input) { @flow.values[input].saved_at = name.place }
-  @hidden.push((name.text, @names.get(name.text)))
-  @names[name.text] = id
+  @names.bind(name.text, id)
   id
 }
 
-fn Tracer.find(self, name: Str, place: Place) -> ValueId {
+fn Tracer.find(self, name: Text, place: Place) -> ValueId {
   @names.get(name) else fail Mistake { place, message: "nothing is named `{name}` here" }
-}
-
-// Undoes all but the first `kept` bindings.
-fn Tracer.forget_names(edit self, kept: Size) {
-  forgotten = @hidden.split_off(kept)
-  for (name, earlier) in reverse forgotten {
-    if earlier is some(id) { @names[name] = id } else { _ = @names.swap_remove(name) }
-  }
 }
 
 fn Tracer.add(edit self, recipe: Recipe, take value: Value) -> ValueId {
