@@ -29,6 +29,7 @@ pub fn Graph.new() -> Graph { Graph {} }
 pub fn Graph.add(edit self, take recipe: Recipe) -> ValueId {
   require if recipe is :derived(inputs) { inputs.all(input => input < @recipes.size) }
   claim result == (old @recipes).size and @recipes == old @recipes + [old recipe]
+  claim every id in 0..result { @causes[id] == (old @causes)[id] }
 
   id = @recipes.size
   cause: ValueId? = match recipe {

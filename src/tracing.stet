@@ -6,23 +6,77 @@ import ./control { Block, Step }
 import ./flow {
   Call, CallId, Decision, DecisionId, DecisionKind, Entry, Flow, Handler, HandlerId, Scope, Value,
 }
+import ./fidelity { describes, keeps_values }
 import ./keys { Origin, Role }
-import ./names { Names }
+import ./meaning { Binding, Context, Term, term_named, term_of }
+import ./names { Bound, Names, latest }
+import ./plain
 import ./source { Mistake, Place }
 import ./stability { Recipe, ValueId }
 import ./syntax
 import ./tree { Expression, Name, Statement, Storage, Subject }
 
-type Tracer { flow: Flow, handler: HandlerId = 0, scopes: List<Scope> = [], names: Names = Names() }
+type Tracer {
+  flow: Flow,
+  handler: HandlerId = 0,
+  scopes: List<Scope> = [],
+  names: Names = Names(),
+  bindings: ProofOnly<List<Binding>> = proof_only([]),  // what each of those names means
+}
+  claim @flow.values.size == @flow.graph.causes.size
+  claim @bindings.size == @names.bound.size
+  claim every at, binding in @bindings {
+    binding.name == @names.bound[at].name
+      and describes(@flow, @names.bound[at].value, binding.term)
+      and is_in_scope(binding.term, @scopes)
+  }
+
+spec fn Tracer.context(self) -> Context {
+  Context { handler: @handler, depth: @scopes.size - 1, bindings: @bindings }
+}
+
+spec fn Tracer.holds(self, id: ValueId, term: Term) -> Bool {
+  describes(@flow, id, term) and is_in_scope(term, @scopes)
+}
+
+// A request or an item is only seen inside its own scope.
+spec fn is_in_scope(term: Term, scopes: [Scope]) -> Bool {
+  subject = plain.as_subject(term) else return true
+  0 <= subject.depth < scopes.size and scopes[subject.depth].unique_field == subject.unique_field
+}
+
+spec fn Tracer.follows(self, before: Tracer) -> Bool {
+  keeps_values(before.flow, @flow) and @handler == before.handler and @scopes == before.scopes
+}
+
+spec fn Tracer.adds_values_to(self, before: Tracer) -> Bool {
+  @follows(before) and @bindings == before.bindings
+}
+
+proof fn finds_its_binding(bound: [Bound], bindings: [Binding], name: Text) {
+  require bound.size == bindings.size
+  require every at, binding in bindings { binding.name == bound[at].name }
+  claim if latest(bound, name) is some(id) {
+    any at, binding in bindings {
+      bound[at].value == id and binding.term == term_named(bindings, name)
+    }
+  }
+}
 
 // Returns the flow with a file's handlers added.
 pub fn add_file(take before: Flow, file: Str, text: Str) -> Flow {
+  proved require before.values.size == before.graph.causes.size
+  claim if succeeds { result.values.size == result.graph.causes.size }
+
   var tracer = Tracer { flow: before }
   for handler in syntax.parse(text) { tracer.trace_handler(file, handler) }
   tracer.flow
 }
 
 fn Tracer.trace_handler(edit self, file: Str, handler: tree.Handler) {
+  proved require @bindings.is_empty()
+  claim if succeeds { @bindings.is_empty() }
+
   Name { text: name, place } = handler.name
   if @flow.handlers.first_where(other => other.name == name) is some(other) {
     message = "there's already a handler `{name}`, at {other.file}:{other.place.line}"
@@ -32,11 +86,12 @@ fn Tracer.trace_handler(edit self, file: Str, handler: tree.Handler) {
   @handler = @flow.handlers.size
   @flow.handlers.push(Handler { name, file, place })
   @scopes = [scope_for(handler.request, none)]
-  request = @define(handler.request.name, :request, :subject(0), none)
+  request = @add(:request, named(handler.request.name, :subject(0)))
+  @define(handler.request.name, request, proof_only(:request(handler.request.unique_field)))
   @list(:request(request))
   body = @trace_block(handler.body)
   for (decision, guard) in control.guards(body) { @flow.decisions[decision].guard = guard }
-  @names.forget(0)
+  @forget_names(0)
 }
 
 fn scope_for(subject: Subject, position: Name?) -> Scope {
@@ -45,9 +100,14 @@ fn scope_for(subject: Subject, position: Name?) -> Scope {
 }
 
 fn Tracer.trace_block(edit self, statements: [Statement]) -> Block {
+  claim if succeeds { @adds_values_to(old self) }
+
   outer_names = @names.count()
   var block = Block()
-  for statement in statements {
+  for at, statement in statements {
+    invariant @follows(old self) and @context() == (old self).context().after_all(statements[..at])
+    invariant (old @bindings).is_prefix_of(@bindings)
+
     if not block.may_finish {
       fail Mistake { place: statement.place, message: "this can never run, because of a `return`" }
     }
@@ -55,29 +115,34 @@ fn Tracer.trace_block(edit self, statements: [Statement]) -> Block {
     if @trace_statement(statement) is some(step) { block.push(step) }
   }
 
-  @names.forget(outer_names)
+  @forget_names(outer_names)
   block
 }
 
 // Returns none for a statement that neither calls nor steers.
 fn Tracer.trace_statement(edit self, statement: Statement) -> Step? {
+  claim if succeeds {
+    @follows(old self) and @context() == (old self).context().after(statement)
+  }
+
   match statement.action {
     :define(storage, name, expression) => {
       input = @trace_value(expression)
-      @define_stored(storage, name, input)
+      @check_unused(name)
+      @store(storage, name, input, proof_only(term_of(expression, @context())))
       none
     }
     :store(storage, name) => {
       input = @find(name.text, name.place)
-      stored = @bind(name, recipe_for(storage, input), @role(input), storage)
-      @list(:value(stored))
+      @store(storage, name, input, proof_only(term_named(@bindings, name.text)))
       none
     }
     :call(call, answer) => {
       id = @trace_call(call)
       if answer is some((storage, name)) {
         input = @add(:outside(:answer), Value { text: @flow.calls[id].name(), place: call.place })
-        @define_stored(storage, name, input)
+        @check_unused(name)
+        @store(storage, name, input, proof_only(:outside(:answer, @context().site(call.place))))
       }
 
       :call(id)
@@ -95,6 +160,8 @@ fn Tracer.trace_statement(edit self, statement: Statement) -> Step? {
 }
 
 fn Tracer.trace_call(edit self, call: tree.Call) -> CallId {
+  claim if succeeds { @adds_values_to(old self) }
+
   arguments = @trace_values(call.arguments)
   key = @trace_values(call.key)
   tree.Call { partner, operation, place, .. } = call
@@ -121,6 +188,12 @@ fn Tracer.trace_decision(
   on: Expression,
   place: Place,
 ) -> DecisionId {
+  claim if succeeds {
+    @adds_values_to(old self)
+      and result < @flow.decisions.size
+      and describes(@flow, @flow.decisions[result].value, term_of(on, @context()))
+  }
+
   value = @trace_value(on)
   id = @flow.decisions.size
   @flow.decisions.push(Decision { handler: @handler, kind, value, place })
@@ -129,26 +202,35 @@ fn Tracer.trace_decision(
 }
 
 fn Tracer.trace_loop(edit self, each_item: tree.Loop, place: Place) -> Step {
+  claim if succeeds { @adds_values_to(old self) }
+
   decision = @trace_decision(:list, each_item.list, place)
   list = @flow.decisions[decision].value
   outer_names = @names.count()
   depth = @scopes.size
+  spec term = Term.item(term_of(each_item.list, @context()), depth, each_item.item.unique_field)
   @scopes.push(scope_for(each_item.item, each_item.position))
   if each_item.position is some(name) {
     // Every attempt counts 0, 1, 2. If an item can move, that's reported of the list.
-    position = @define(name, :derived([]), :identity(depth), none)
+    position = @add(:derived([]), named(name, :identity(depth)))
+    @define(name, position, proof_only(:position(depth)))
     @list(:value(position))
   }
 
-  item = @define(each_item.item.name, :derived([list]), :subject(depth), none)
+  item = @add(:derived([list]), named(each_item.item.name, :subject(depth)))
+  @define(each_item.item.name, item, proof_only(term))
   @list(:value(item))
   body = @trace_block(each_item.body)
-  @names.forget(outer_names)
+  @forget_names(outer_names)
   @scopes.truncate(depth)
   :repeat(decision, body)
 }
 
 fn Tracer.trace_value(edit self, expression: Expression) -> ValueId {
+  claim if succeeds {
+    @adds_values_to(old self) and @holds(result, term_of(expression, @context()))
+  }
+
   var role = Role.unknown
   recipe: Recipe = match expression.form {
     :name(name) => return @find(name, expression.place)
@@ -181,8 +263,20 @@ fn Tracer.role_of_fields(self, base: ValueId, names: [Text]) -> Role {
 }
 
 fn Tracer.trace_values(edit self, expressions: [Expression]) -> List<ValueId> {
+  claim if succeeds {
+    @adds_values_to(old self)
+      and result.size == expressions.size
+      and every at, id in result { describes(@flow, id, term_of(expressions[at], @context())) }
+  }
+
   var ids = List<ValueId>()
-  for expression in expressions { ids.push(@trace_value(expression)) }
+  for done, expression in expressions {
+    invariant @adds_values_to(old self) and ids.size == done
+    invariant every at, id in ids { describes(@flow, id, term_of(expressions[at], @context())) }
+
+    ids.push(@trace_value(expression))
+  }
+
   ids
 }
 
@@ -193,29 +287,56 @@ fn recipe_for(storage: Storage, input: ValueId) -> Recipe {
   }
 }
 
-fn Tracer.define_stored(edit self, storage: Storage, name: Name, input: ValueId) {
-  id = @define(name, recipe_for(storage, input), @role(input), storage)
+// Gives a name to a value that's kept in memory, in a checkpoint or in a cache.
+fn Tracer.store(edit self, storage: Storage, name: Name, input: ValueId, term: ProofOnly<Term>) {
+  proved require @holds(input, term)
+  claim @follows(old self) and @context() == (old self).context().storing(storage, name, term)
+
+  id = @add(recipe_for(storage, input), Value { ..named(name, @role(input)), storage })
+  if storage == :checkpoint { @flow.values[input].saved_at = name.place }
+  @bind(name, id, proof_only(meaning.stored(storage, @context().site(name.place), term)))
   @list(:value(id))
 }
 
-fn Tracer.define(edit self, name: Name, recipe: Recipe, role: Role, storage: Storage?) -> ValueId {
+// Names the request, an item or a position.
+fn Tracer.define(edit self, name: Name, id: ValueId, term: ProofOnly<Term>) {
+  proved require @holds(id, term)
+  claim if succeeds {
+    @follows(old self) and @context() == (old self).context().with_name(name, term)
+  }
+
+  @check_unused(name)
+  @bind(name, id, term)
+}
+
+fn named(name: Name, role: Role) -> Value {
+  Value { text: name.text, place: name.place, role, is_named: true }
+}
+
+fn Tracer.check_unused(self, name: Name) {
   if @names.get(name.text) is some(other) {
     message = "`{name.text}` already has a value, from line {@flow.values[other].place.line}"
     fail Mistake { place: name.place, message }
   }
-
-  @bind(name, recipe, role, storage)
 }
 
-fn Tracer.bind(edit self, name: Name, recipe: Recipe, role: Role, storage: Storage?) -> ValueId {
-  id = @add(recipe, Value { text: name.text, place: name.place, role, is_named: true, storage })
-  if recipe is :saved(input) { @flow.values[input].saved_at = name.place }
+fn Tracer.bind(edit self, name: Name, id: ValueId, term: ProofOnly<Term>) {
+  proved require @holds(id, term)
+
   @names.bind(name.text, id)
-  id
+  @bindings = proof_only(@bindings + [Binding { name: name.text, term }])
 }
 
 fn Tracer.find(self, name: Text, place: Place) -> ValueId {
+  claim if succeeds { @holds(result, term_named(@bindings, name)) }
+
+  proof finds_its_binding(@names.bound, @bindings, name)
   @names.get(name) else fail Mistake { place, message: "nothing is named `{name}` here" }
+}
+
+fn Tracer.forget_names(edit self, kept: Size) {
+  @names.forget(kept)
+  @bindings = proof_only(@bindings[..kept])
 }
 
 fn Tracer.add(edit self, recipe: Recipe, take value: Value) -> ValueId {
