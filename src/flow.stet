@@ -16,6 +16,7 @@ pub data Flow {
   handlers: List<Handler> = [],
   calls: List<Call> = [],
   decisions: List<Decision> = [],
+  sources: ProofOnly<List<tree.Handler>> = proof_only([]),  // what the handlers were traced from
 }
 
 pub data Value {

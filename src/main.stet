@@ -5,6 +5,7 @@ import cli
 import io
 import printf
 import system
+import ./fidelity
 import ./flow { Flow }
 import ./report
 import ./rules
@@ -27,6 +28,8 @@ Options is cli.Cli { files as "FILE", quiet as "-q --quiet" }
 data BadInput { message: Text }
 
 fn read_flow(files: [cli.File]) -> Flow {
+  claim if succeeds { fidelity.is_faithful(result) }
+
   // No file is skipped, and one that can't be read or understood stops the run.
   claim if succeeds {
     io.read_text.calls.size == files.size

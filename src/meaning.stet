@@ -19,6 +19,16 @@ pub spec type Term =
   | cached(Site, Term)
   | unbound  // A handler that has one of these is refused.
 
+// A call, with the site that says which loops are around it.
+pub spec data Effect { site: Site, key: List<Term> }
+
+// A statement that calls or steers. The others only name values.
+pub spec type Act =
+  | call(Effect)
+  | branch(condition: Term, if_true: List<Act>, if_false: List<Act>)
+  | repeat(list: Term, body: List<Act>)
+  | stop
+
 pub spec data Binding { name: Text, term: Term }
 
 // What a statement can see. Its depth is the number of loops around it.
@@ -91,4 +101,52 @@ pub spec fn Context.inside(self, each_item: tree.Loop) -> Context {
 pub spec fn at_start(id: Int, handler: tree.Handler) -> Context {
   empty = Context { handler: id, depth: 0, bindings: [] }
   empty.with_name(handler.request.name, :request(handler.request.unique_field))
+}
+
+pub spec fn effect_of(call: tree.Call, context: Context) -> Effect {
+  Effect { site: context.site(call.place), key: call.key.map(part => term_of(part, context)) }
+}
+
+pub spec fn act_of(statement: Statement, context: Context) -> Act? {
+  match statement.action {
+    :define(_, _, _) | :store(_, _) => none
+    :call(call, _) => :call(effect_of(call, context))
+    :branch(condition, if_true, if_false) =>
+      :branch(term_of(condition, context), acts_of(if_true, context), acts_of(if_false, context))
+    :repeat(each_item) =>
+      :repeat(term_of(each_item.list, context), acts_of(each_item.body, context.inside(each_item)))
+    :stop(_) => :stop
+  }
+}
+
+pub spec fn acts_of(statements: [Statement], context: Context) -> [Act] {
+  last = statements.last() else return []
+  earlier = statements[..statements.size - 1]
+  act = act_of(last, context.after_all(earlier)) else return acts_of(earlier, context)
+  acts_of(earlier, context) + [act]
+}
+
+// What the handler at a position in the run does.
+pub spec fn plan(id: Int, handler: tree.Handler) -> [Act] {
+  acts_of(handler.body, at_start(id, handler))
+}
+
+// The calls that are written in some acts, however deep, in order.
+pub spec fn effects_in(acts: [Act]) -> [Effect] {
+  last = acts.last() else return []
+  effects_in(acts[..acts.size - 1]) + effects_of(last)
+}
+
+pub spec fn effects_of(act: Act) -> [Effect] {
+  match act {
+    :call(effect) => [effect]
+    :branch(_, if_true, if_false) => effects_in(if_true) + effects_in(if_false)
+    :repeat(_, body) => effects_in(body)
+    :stop => []
+  }
+}
+
+pub spec fn all_effects(handlers: [tree.Handler]) -> [Effect] {
+  last = handlers.last() else return []
+  all_effects(handlers[..handlers.size - 1]) + effects_in(plan(handlers.size - 1, last))
 }

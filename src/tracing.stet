@@ -6,9 +6,12 @@ import ./control { Block, Step }
 import ./flow {
   Call, CallId, Decision, DecisionId, DecisionKind, Entry, Flow, Handler, HandlerId, Scope, Value,
 }
-import ./fidelity { describes, keeps_values }
+import ./fidelity { describes, has_calls, is_faithful, keeps_values }
 import ./keys { Origin, Role }
-import ./meaning { Binding, Context, Term, term_named, term_of }
+import ./meaning {
+  Binding, Context, Effect, Term, act_of, acts_of, effect_of, effects_in, effects_of, term_named,
+  term_of,
+}
 import ./names { Bound, Names, latest }
 import ./plain
 import ./source { Mistake, Place }
@@ -22,7 +25,9 @@ type Tracer {
   scopes: List<Scope> = [],
   names: Names = Names(),
   bindings: ProofOnly<List<Binding>> = proof_only([]),  // what each of those names means
+  effects: ProofOnly<List<Effect>>,                     // what each call so far means
 }
+  claim has_calls(@flow, @effects)
   claim @flow.values.size == @flow.graph.causes.size
   claim @bindings.size == @names.bound.size
   claim every at, binding in @bindings {
@@ -45,12 +50,21 @@ spec fn is_in_scope(term: Term, scopes: [Scope]) -> Bool {
   0 <= subject.depth < scopes.size and scopes[subject.depth].unique_field == subject.unique_field
 }
 
+spec fn Tracer.is_between_handlers(self) -> Bool {
+  is_faithful(@flow) and @bindings.is_empty() and @effects == meaning.all_effects(@flow.sources)
+}
+
 spec fn Tracer.follows(self, before: Tracer) -> Bool {
-  keeps_values(before.flow, @flow) and @handler == before.handler and @scopes == before.scopes
+  keeps_values(before.flow, @flow)
+    and @flow.sources == before.flow.sources
+    and @flow.handlers.size == before.flow.handlers.size
+    and (every id, handler in @flow.handlers { handler.name == before.flow.handlers[id].name })
+    and @handler == before.handler
+    and @scopes == before.scopes
 }
 
 spec fn Tracer.adds_values_to(self, before: Tracer) -> Bool {
-  @follows(before) and @bindings == before.bindings
+  @follows(before) and @bindings == before.bindings and @effects == before.effects
 }
 
 proof fn finds_its_binding(bound: [Bound], bindings: [Binding], name: Text) {
@@ -65,17 +79,21 @@ proof fn finds_its_binding(bound: [Bound], bindings: [Binding], name: Text) {
 
 // Returns the flow with a file's handlers added.
 pub fn add_file(take before: Flow, file: Str, text: Str) -> Flow {
-  proved require before.values.size == before.graph.causes.size
-  claim if succeeds { result.values.size == result.graph.causes.size }
+  proved require is_faithful(before)
+  claim if succeeds {
+    is_faithful(result) and result.sources == before.sources + syntax.parse(text)
+  }
 
-  var tracer = Tracer { flow: before }
+  var tracer = Tracer { flow: before, effects: proof_only(meaning.all_effects(before.sources)) }
   for handler in syntax.parse(text) { tracer.trace_handler(file, handler) }
   tracer.flow
 }
 
 fn Tracer.trace_handler(edit self, file: Str, handler: tree.Handler) {
-  proved require @bindings.is_empty()
-  claim if succeeds { @bindings.is_empty() }
+  proved require @is_between_handlers()
+  claim if succeeds {
+    @is_between_handlers() and @flow.sources == old @flow.sources + [handler]
+  }
 
   Name { text: name, place } = handler.name
   if @flow.handlers.first_where(other => other.name == name) is some(other) {
@@ -85,6 +103,7 @@ fn Tracer.trace_handler(edit self, file: Str, handler: tree.Handler) {
 
   @handler = @flow.handlers.size
   @flow.handlers.push(Handler { name, file, place })
+  @flow.sources = proof_only(@flow.sources + [handler])
   @scopes = [scope_for(handler.request, none)]
   request = @add(:request, named(handler.request.name, :subject(0)))
   @define(handler.request.name, request, proof_only(:request(handler.request.unique_field)))
@@ -100,12 +119,17 @@ fn scope_for(subject: Subject, position: Name?) -> Scope {
 }
 
 fn Tracer.trace_block(edit self, statements: [Statement]) -> Block {
-  claim if succeeds { @adds_values_to(old self) }
+  spec context = (old self).context()
+  claim if succeeds { @follows(old self) and @bindings == old @bindings }
+  claim if succeeds {
+    @effects == old @effects + effects_in(acts_of(statements, context))
+  }
 
   outer_names = @names.count()
   var block = Block()
   for at, statement in statements {
-    invariant @follows(old self) and @context() == (old self).context().after_all(statements[..at])
+    invariant @follows(old self) and @context() == context.after_all(statements[..at])
+    invariant @effects == old @effects + effects_in(acts_of(statements[..at], context))
     invariant (old @bindings).is_prefix_of(@bindings)
 
     if not block.may_finish {
@@ -121,8 +145,17 @@ fn Tracer.trace_block(edit self, statements: [Statement]) -> Block {
 
 // Returns none for a statement that neither calls nor steers.
 fn Tracer.trace_statement(edit self, statement: Statement) -> Step? {
+  spec context = (old self).context()
   claim if succeeds {
-    @follows(old self) and @context() == (old self).context().after(statement)
+    @follows(old self) and @context() == context.after(statement)
+  }
+
+  claim if succeeds {
+    if act_of(statement, context) is some(act) {
+      result is not none and @effects == old @effects + effects_of(act)
+    } else {
+      result is none and @effects == old @effects
+    }
   }
 
   match statement.action {
@@ -160,7 +193,9 @@ fn Tracer.trace_statement(edit self, statement: Statement) -> Step? {
 }
 
 fn Tracer.trace_call(edit self, call: tree.Call) -> CallId {
-  claim if succeeds { @adds_values_to(old self) }
+  spec effect = effect_of(call, (old self).context())
+  claim if succeeds { @follows(old self) and @bindings == old @bindings }
+  claim if succeeds { @effects == old @effects + [effect] }
 
   arguments = @trace_values(call.arguments)
   key = @trace_values(call.key)
@@ -178,6 +213,7 @@ fn Tracer.trace_call(edit self, call: tree.Call) -> CallId {
     scopes: @scopes,
   })
 
+  @effects = proof_only(@effects + [effect])
   @list(:key(id))
   id
 }
@@ -202,7 +238,9 @@ fn Tracer.trace_decision(
 }
 
 fn Tracer.trace_loop(edit self, each_item: tree.Loop, place: Place) -> Step {
-  claim if succeeds { @adds_values_to(old self) }
+  spec acts = acts_of(each_item.body, (old self).context().inside(each_item))
+  claim if succeeds { @follows(old self) and @bindings == old @bindings }
+  claim if succeeds { @effects == old @effects + effects_in(acts) }
 
   decision = @trace_decision(:list, each_item.list, place)
   list = @flow.decisions[decision].value
@@ -291,6 +329,7 @@ fn recipe_for(storage: Storage, input: ValueId) -> Recipe {
 fn Tracer.store(edit self, storage: Storage, name: Name, input: ValueId, term: ProofOnly<Term>) {
   proved require @holds(input, term)
   claim @follows(old self) and @context() == (old self).context().storing(storage, name, term)
+  claim @effects == old @effects
 
   id = @add(recipe_for(storage, input), Value { ..named(name, @role(input)), storage })
   if storage == :checkpoint { @flow.values[input].saved_at = name.place }
@@ -304,6 +343,8 @@ fn Tracer.define(edit self, name: Name, id: ValueId, term: ProofOnly<Term>) {
   claim if succeeds {
     @follows(old self) and @context() == (old self).context().with_name(name, term)
   }
+
+  claim @effects == old @effects
 
   @check_unused(name)
   @bind(name, id, term)
