@@ -1,6 +1,6 @@
 // The checker's rules, stated plainly on what a handler means. The tracer is proved to apply them.
 import ./keys { Role }
-import ./meaning { Term }
+import ./meaning { Act, Term }
 
 // Only a `save` makes an outside value stable.
 pub spec fn is_stable(term: Term) -> Bool {
@@ -45,5 +45,66 @@ pub spec fn has_role(term: Term, role: Role) -> Bool {
       and origin.place == site.place
       and depth == site.depth
     else => role is :unknown
+  }
+}
+
+// What some acts might do, if every decision could go either way.
+pub spec data Reach { has_call: Bool = false, may_return: Bool = false, may_finish: Bool = true }
+
+pub spec fn Reach.then(self, next: Reach) -> Reach {
+  Reach { ..@or_else(next), may_finish: @may_finish and next.may_finish }
+}
+
+pub spec fn Reach.or_else(self, other: Reach) -> Reach {
+  Reach {
+    has_call: @has_call or other.has_call,
+    may_return: @may_return or other.may_return,
+    may_finish: @may_finish or other.may_finish,
+  }
+}
+
+pub spec fn reach_of_all(acts: [Act]) -> Reach {
+  last = acts.last() else return Reach {}
+  reach_of_all(acts[..acts.size - 1]).then(reach_of(last))
+}
+
+pub spec fn reach_of(act: Act) -> Reach {
+  match act {
+    :call(_) => Reach { has_call: true }
+    :branch(_, if_true, if_false) => reach_of_all(if_true).or_else(reach_of_all(if_false))
+    :repeat(_, body) => reach_of_all(body).or_else(Reach {})
+    :stop => Reach { may_return: true, may_finish: false }
+  }
+}
+
+// Here and below, `is_followed` says whether a call can come afterward.
+pub spec fn Reach.leads_to_call(self, is_followed: Bool) -> Bool {
+  @has_call or (@may_finish and is_followed)
+}
+
+// A decision guards a call if it's inside one of its ways, or if just one of them might get to it.
+pub spec fn is_guard(yes: Reach, no: Reach, is_followed: Bool) -> Bool {
+  yes.has_call
+    or no.has_call
+    or (is_followed and ((yes.may_finish and no.may_return) or (no.may_finish and yes.may_return)))
+}
+
+// Every condition and list that guards a call is stable.
+pub spec fn are_settled(acts: [Act], is_followed: Bool) -> Bool {
+  last = acts.last() else return true
+  is_settled(last, is_followed)
+    and are_settled(acts[..acts.size - 1], reach_of(last).leads_to_call(is_followed))
+}
+
+pub spec fn is_settled(act: Act, is_followed: Bool) -> Bool {
+  match act {
+    :call(_) | :stop => true
+    :branch(condition, if_true, if_false) => (is_stable(condition)
+        or not is_guard(reach_of_all(if_true), reach_of_all(if_false), is_followed))
+      and are_settled(if_true, is_followed)
+      and are_settled(if_false, is_followed)
+    :repeat(list, body) => (is_stable(list)
+        or not is_guard(reach_of_all(body), Reach {}, is_followed))
+      and are_settled(body, is_followed or reach_of_all(body).has_call)
   }
 }

@@ -42,7 +42,7 @@ pub spec fn clears(findings: [Finding], handler: Int) -> Bool {
   every found in findings { found.handler != handler }
 }
 
-spec fn is_stable(graph: Graph, id: ValueId) -> Bool {
+pub spec fn is_stable(graph: Graph, id: ValueId) -> Bool {
   id < graph.causes.size and graph.causes[id] is none
 }
 
@@ -69,7 +69,7 @@ fn key_changes(flow: Flow) -> List<Finding> {
   found
 }
 
-spec fn has_stable_guards(flow: Flow, handler: Int) -> Bool {
+pub spec fn has_stable_guards(flow: Flow, handler: Int) -> Bool {
   every decision in flow.decisions {
     if decision.handler == handler and decision.guard is not none {
       is_stable(flow.graph, decision.value)

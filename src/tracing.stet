@@ -4,9 +4,12 @@
 // was taken, and a value's inputs are all that it depends on.
 import ./control { Block, Step }
 import ./flow {
-  Call, CallId, Decision, DecisionId, DecisionKind, Entry, Flow, Handler, HandlerId, Scope, Value,
+  Call, CallId, Decision, DecisionId, DecisionKind, Entry, Flow, Guard, Handler, HandlerId, Scope,
+  Value,
 }
-import ./fidelity { describes, has_calls, is_faithful, keeps_values }
+import ./fidelity {
+  describes, has_calls, is_faithful, keeps_decisions, keeps_values, marks, outlines, outlines_one,
+}
 import ./keys { Origin, Role }
 import ./meaning {
   Binding, Context, Effect, Term, act_of, acts_of, effect_of, effects_in, effects_of, term_named,
@@ -28,6 +31,7 @@ type Tracer {
   effects: ProofOnly<List<Effect>>,                     // what each call so far means
 }
   claim has_calls(@flow, @effects)
+  claim every decision in @flow.decisions { decision.value < @flow.graph.causes.size }
   claim @flow.values.size == @flow.graph.causes.size
   claim @bindings.size == @names.bound.size
   claim every at, binding in @bindings {
@@ -56,6 +60,7 @@ spec fn Tracer.is_between_handlers(self) -> Bool {
 
 spec fn Tracer.follows(self, before: Tracer) -> Bool {
   keeps_values(before.flow, @flow)
+    and keeps_decisions(before.flow, @flow, @handler)
     and @flow.sources == before.flow.sources
     and @flow.handlers.size == before.flow.handlers.size
     and (every id, handler in @flow.handlers { handler.name == before.flow.handlers[id].name })
@@ -109,8 +114,20 @@ fn Tracer.trace_handler(edit self, file: Str, handler: tree.Handler) {
   @define(handler.request.name, request, proof_only(:request(handler.request.unique_field)))
   @list(:request(request))
   body = @trace_block(handler.body)
-  for (decision, guard) in control.guards(body) { @flow.decisions[decision].guard = guard }
   @forget_names(0)
+  spec unmarked = @flow
+  mark_guards(edit @flow.decisions, control.guards(body))
+  proof fidelity.stays_faithful(old @flow, unmarked, @flow, handler, body)
+}
+
+fn mark_guards(edit decisions: List<Decision>, found: [(DecisionId, Guard)]) {
+  claim marks(old decisions, decisions, control.decisions_in(found))
+
+  for at, (decision, guard) in found {
+    invariant marks(old decisions, decisions, control.decisions_in(found[..at]))
+
+    decisions[decision].guard = guard
+  }
 }
 
 fn scope_for(subject: Subject, position: Name?) -> Scope {
@@ -120,17 +137,20 @@ fn scope_for(subject: Subject, position: Name?) -> Scope {
 
 fn Tracer.trace_block(edit self, statements: [Statement]) -> Block {
   spec context = (old self).context()
+  spec acts = acts_of(statements, context)
   claim if succeeds { @follows(old self) and @bindings == old @bindings }
-  claim if succeeds {
-    @effects == old @effects + effects_in(acts_of(statements, context))
-  }
+  claim if succeeds { @effects == old @effects + effects_in(acts) }
+  claim if succeeds { outlines(@flow, @handler, result, acts) }
 
   outer_names = @names.count()
   var block = Block()
   for at, statement in statements {
+    spec done = acts_of(statements[..at], context)
+
     invariant @follows(old self) and @context() == context.after_all(statements[..at])
-    invariant @effects == old @effects + effects_in(acts_of(statements[..at], context))
     invariant (old @bindings).is_prefix_of(@bindings)
+    invariant @effects == old @effects + effects_in(done)
+    invariant outlines(@flow, @handler, block, done)
 
     if not block.may_finish {
       fail Mistake { place: statement.place, message: "this can never run, because of a `return`" }
@@ -152,7 +172,9 @@ fn Tracer.trace_statement(edit self, statement: Statement) -> Step? {
 
   claim if succeeds {
     if act_of(statement, context) is some(act) {
-      result is not none and @effects == old @effects + effects_of(act)
+      result is some(step)
+        and outlines_one(@flow, @handler, step, act)
+        and @effects == old @effects + effects_of(act)
     } else {
       result is none and @effects == old @effects
     }
@@ -227,6 +249,7 @@ fn Tracer.trace_decision(
   claim if succeeds {
     @adds_values_to(old self)
       and result < @flow.decisions.size
+      and @flow.decisions[result].handler == @handler
       and describes(@flow, @flow.decisions[result].value, term_of(on, @context()))
   }
 
@@ -241,6 +264,9 @@ fn Tracer.trace_loop(edit self, each_item: tree.Loop, place: Place) -> Step {
   spec acts = acts_of(each_item.body, (old self).context().inside(each_item))
   claim if succeeds { @follows(old self) and @bindings == old @bindings }
   claim if succeeds { @effects == old @effects + effects_in(acts) }
+  claim if succeeds {
+    outlines_one(@flow, @handler, result, :repeat(term_of(each_item.list, @context()), acts))
+  }
 
   decision = @trace_decision(:list, each_item.list, place)
   list = @flow.decisions[decision].value
