@@ -1,7 +1,9 @@
 // What it takes for a Flow to be true to the handlers that it was traced from.
 import ./control { Block, Step, guards_among, guards_in }
 import ./flow { Call, Decision, DecisionId, Flow }
-import ./meaning { Act, Effect, Term, all_effects, plan }
+import ./meaning {
+  Act, Context, Effect, Term, act_of, acts_of, all_effects, effects_in, effects_of, plan,
+}
 import ./plain
 import ./rules
 import ./stability { ValueId }
@@ -115,5 +117,43 @@ pub proof fn stays_faithful(
   prove rules.has_stable_guards(marked, id) == plain.are_settled(plan(id, source), false)
   prove every other in 0..id {
     rules.has_stable_guards(marked, other) == rules.has_stable_guards(before, other)
+  }
+}
+
+// A handler's calls are among the run's, and are marked as its own.
+pub proof fn has_its_calls(sources: [tree.Handler], id: Int) {
+  require 0 <= id < sources.size
+  claim every effect in effects_in(plan(id, sources[id])) {
+    all_effects(sources).has(effect) and effect.site.handler == id
+  }
+
+  block_owns_its_calls(sources[id].body, meaning.at_start(id, sources[id]))
+  if id < sources.size - 1 { has_its_calls(sources[..sources.size - 1], id) }
+}
+
+proof fn block_owns_its_calls(statements: [tree.Statement], context: Context) {
+  claim every effect in effects_in(acts_of(statements, context)) {
+    effect.site.handler == context.handler
+  }
+
+  if statements.last() is some(last) {
+    earlier = statements[..statements.size - 1]
+    block_owns_its_calls(earlier, context)
+    statement_owns_its_calls(last, context.after_all(earlier))
+  }
+}
+
+proof fn statement_owns_its_calls(statement: tree.Statement, context: Context) {
+  claim if act_of(statement, context) is some(act) {
+    every effect in effects_of(act) { effect.site.handler == context.handler }
+  }
+
+  if statement.action is :branch(_, if_true, if_false) {
+    block_owns_its_calls(if_true, context)
+    block_owns_its_calls(if_false, context)
+  }
+
+  if statement.action is :repeat(each_item) {
+    block_owns_its_calls(each_item.body, context.inside(each_item))
   }
 }

@@ -81,6 +81,8 @@ pub spec fn Context.after(self, statement: Statement) -> Context {
 }
 
 pub spec fn Context.after_all(self, statements: [Statement]) -> Context {
+  claim result.handler == @handler and result.depth == @depth
+
   last = statements.last() else return self
   @after_all(statements[..statements.size - 1]).after(last)
 }

@@ -1,7 +1,10 @@
 // Puts the whole report together, a handler at a time.
 import ./classes
 import ./explain { Explanation }
+import ./fidelity
 import ./flow { Flow, Handler }
+import ./meaning { plan }
+import ./retries
 import ./rules
 
 // There's a section for each handler.
@@ -10,10 +13,21 @@ pub data Report { sections: List<Text>, is_safe: Bool }
 pub fn Report.text(self) -> Text { @sections.join("\n") }
 
 pub fn check(flow: Flow, lists_values: Bool) -> Report {
+  proved require fidelity.is_faithful(flow)
   claim result.is_safe == rules.is_safe(flow)
   claim result.sections.size == flow.handlers.size
   claim every id, handler in flow.handlers {
     gives_verdict(result.sections[id], handler, rules.is_handler_safe(flow, id))
+  }
+
+  // A handler that the report calls safe does no harm.
+  claim every id, handler in flow.handlers {
+    if gives_verdict(result.sections[id], handler, true) {
+      retries.never_pays_twice(plan(id, flow.sources[id]))
+    }
+  } by {
+    has_one_verdict(result.sections[id], handler)
+    if rules.is_handler_safe(flow, id) { retries.safe_handlers_never_pay_twice(flow, id) }
   }
 
   errors = rules.errors(flow)
@@ -34,6 +48,14 @@ pub spec fn gives_verdict(section: [u8], handler: Handler, is_safe: Bool) -> Boo
   } else {
     "{start} is NOT safe to retry\n".bytes.is_prefix_of(section)
   }
+}
+
+proof fn has_one_verdict(section: [u8], handler: Handler) {
+  claim not (gives_verdict(section, handler, true) and gives_verdict(section, handler, false))
+
+  at = "{handler.file}:{handler.place.line}: handler {handler.name} is ".size
+  prove if gives_verdict(section, handler, true) { section[at] == 's' }
+  prove if gives_verdict(section, handler, false) { section[at] == 'N' }
 }
 
 // Says whether each handler is safe. How an error is worded has no say in that.

@@ -1,0 +1,115 @@
+// What an attempt sends, under README.md's assumptions. Only claims use this. It knows nothing of
+// stability, roles or guards, so it can say whether those rules are the right ones.
+import ./meaning { Act, Effect, Site, Term }
+import ./source { Place }
+
+// A path is a number for the request, and then a position in each loop that's running.
+pub spec data Attempt { number: Int }
+
+// A uuid never repeats, so it stands for where and when it was drawn. Any other value, even a
+// record or a list, can be spelled as a text.
+pub spec type Datum = text(List<u8>) | uuid(Site, Attempt, path: List<Int>)
+
+// All that the checker can't know. Each answer may depend on everything that its question holds.
+pub spec type Question =
+  | request(number: Int)
+  | fields(of: Datum, names: List<Text>)
+  | computed(Place, operands: List<Datum>)
+  | outside(Site, Attempt, path: List<Int>)
+  | item(list: Datum, position: Int)
+  | size(list: Datum)
+  | truth(Datum)
+  | saver(Site, path: List<Int>)            // Which attempt got to a checkpoint first?
+  | cacher(Site, Attempt, path: List<Int>)  // Whose cached value does an attempt find?
+
+// Any answers at all, so it covers every order of attempts, however they overlap and crash.
+pub spec data World { data: List<(Question, Datum)>, numbers: List<(Question, Int)> }
+
+pub spec fn World.datum(self, question: Question) -> Datum {
+  opaque
+  at = @data.find_where(entry => entry.0 == question) else return :text([])
+  @data[at].1
+}
+
+pub spec fn World.number(self, question: Question) -> Int {
+  opaque
+  at = @numbers.find_where(entry => entry.0 == question) else return 0
+  @numbers[at].1
+}
+
+// What happens outside a loop is the same for each of its items.
+pub spec fn path_to(site: Site, path: [Int]) -> [Int] {
+  path[..(site.depth + 1).clamp(0, path.size)]
+}
+
+pub spec fn World.saver(self, site: Site, path: [Int]) -> Attempt {
+  Attempt { number: @number(:saver(site, path_to(site, path))) }
+}
+
+pub spec fn World.cacher(self, site: Site, attempt: Attempt, path: [Int]) -> Attempt {
+  Attempt { number: @number(:cacher(site, attempt, path_to(site, path))) }
+}
+
+pub spec fn World.value(self, term: Term, attempt: Attempt, path: [Int]) -> Datum {
+  match term {
+    :label(text) => :text(text.bytes)
+    :request(_) => @datum(:request(path.get(0) else 0))
+    :item(list, depth, _) => @datum(:item(@value(list, attempt, path), path.get(depth) else 0))
+    :position(depth) => :text(signed_decimal(path.get(depth) else 0))
+    :fields(base, names) => @datum(:fields(@value(base, attempt, path), names))
+    :computed(place, operands) =>
+      @datum(:computed(place, operands.map(operand => @value(operand, attempt, path))))
+    :outside(:uuid, site) => :uuid(site, attempt, path_to(site, path))
+    :outside(_, site) => @datum(:outside(site, attempt, path_to(site, path)))
+    :saved(site, inner) => @value(inner, @saver(site, path), path)
+    :cached(site, inner) => @value(inner, @cacher(site, attempt, path), path)
+    :unbound => :text([])
+  }
+}
+
+pub spec data Sent { effect: Effect, path: List<Int>, key: List<Datum> }
+
+pub spec data Run { sent: List<Sent> = [], has_returned: Bool = false }
+
+pub spec fn Run.then(self, next: Run) -> Run {
+  if @has_returned { self } else { Run { ..next, sent: @sent + next.sent } }
+}
+
+pub spec fn World.run_all(self, acts: [Act], attempt: Attempt, path: [Int]) -> Run {
+  last = acts.last() else return Run {}
+  @run_all(acts[..acts.size - 1], attempt, path).then(@run(last, attempt, path))
+}
+
+pub spec fn World.run(self, act: Act, attempt: Attempt, path: [Int]) -> Run {
+  match act {
+    :call(effect) => {
+      key = effect.key.map(part => @value(part, attempt, path))
+      Run { sent: [Sent { effect, path, key }] }
+    }
+    :branch(condition, if_true, if_false) => if @is_true(condition, attempt, path) {
+      @run_all(if_true, attempt, path)
+    } else {
+      @run_all(if_false, attempt, path)
+    }
+    :repeat(list, body) => @run_passes(body, @size(list, attempt, path), attempt, path)
+    :stop => Run { has_returned: true }
+  }
+}
+
+pub spec fn World.is_true(self, condition: Term, attempt: Attempt, path: [Int]) -> Bool {
+  @number(:truth(@value(condition, attempt, path))) != 0
+}
+
+pub spec fn World.size(self, list: Term, attempt: Attempt, path: [Int]) -> Int {
+  @number(:size(@value(list, attempt, path)))
+}
+
+pub spec fn World.run_passes(self, body: [Act], count: Int, attempt: Attempt, path: [Int]) -> Run {
+  if count <= 0 { return Run {} }
+  @run_passes(body, count - 1, attempt, path).then(@run_all(body, attempt, path + [count - 1]))
+}
+
+// What an attempt at a request sends, in order. One that crashes sends just the start of this.
+pub spec fn World.sent(self, plan: [Act], request: Int, attempt: Attempt) -> [Sent] {
+  @run_all(plan, attempt, [request]).sent
+}
