@@ -40,7 +40,7 @@ pub spec fn are_apart(a: [Role], b: [Role]) -> Bool {
 }
 
 // A request or an answer can hold anything, even a label or the uuid of an earlier payment.
-fn never_equal(a: Role, b: Role) -> Bool {
+pub fn never_equal(a: Role, b: Role) -> Bool {
   match a {
     :label(text) => b is :fresh(_, _) or (b is :label(other) and other != text)
     :fresh(origin, _) => b is :label(_) or (b is :fresh(other, _) and other != origin)
@@ -94,7 +94,7 @@ pub proof fn subjects_never_share(key: [Role], a: Sending, b: Sending) {
   prove first_differ_at(a.path, b.path, depth) and tells_apart(key, depth)
 }
 
-spec fn first_difference(a: [Int], b: [Int], from: Int) -> Int {
+pub spec fn first_difference(a: [Int], b: [Int], from: Int) -> Int {
   claim if 0 <= from <= a.size {
     from <= result <= a.size and every at in from..result { a.get(at) == b.get(at) }
   }

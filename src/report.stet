@@ -1,5 +1,6 @@
 // Puts the whole report together, a handler at a time.
 import ./classes
+import ./collisions
 import ./explain { Explanation }
 import ./fidelity
 import ./flow { Flow, Handler }
@@ -24,10 +25,14 @@ pub fn check(flow: Flow, lists_values: Bool) -> Report {
   claim every id, handler in flow.handlers {
     if gives_verdict(result.sections[id], handler, true) {
       retries.never_pays_twice(plan(id, flow.sources[id]))
+        and collisions.never_shares_a_key(flow.sources, id)
     }
   } by {
     has_one_verdict(result.sections[id], handler)
-    if rules.is_handler_safe(flow, id) { retries.safe_handlers_never_pay_twice(flow, id) }
+    if rules.is_handler_safe(flow, id) {
+      retries.safe_handlers_never_pay_twice(flow, id)
+      collisions.safe_handlers_never_share_a_key(flow, id)
+    }
   }
 
   errors = rules.errors(flow)
