@@ -1,7 +1,6 @@
 // What an attempt sends, under README.md's assumptions. Only claims use this. It knows nothing of
 // stability, roles or guards, so it can say whether those rules are the right ones.
 import ./meaning { Act, Effect, Site, Term }
-import ./source { Place }
 
 // A path is a number for the request, and then a position in each loop that's running.
 pub spec data Attempt { number: Int }
@@ -14,7 +13,7 @@ pub spec type Datum = text(List<u8>) | uuid(Site, Attempt, path: List<Int>)
 pub spec type Question =
   | request(number: Int)
   | fields(of: Datum, names: List<Text>)
-  | computed(Place, operands: List<Datum>)
+  | computed(text: Text, operands: List<Datum>)
   | outside(Site, Attempt, path: List<Int>)
   | item(list: Datum, position: Int)
   | size(list: Datum)
@@ -57,8 +56,8 @@ pub spec fn World.value(self, term: Term, attempt: Attempt, path: [Int]) -> Datu
     :item(list, depth, _) => @datum(:item(@value(list, attempt, path), path.get(depth) else 0))
     :position(depth) => :text(signed_decimal(path.get(depth) else 0))
     :fields(base, names) => @datum(:fields(@value(base, attempt, path), names))
-    :computed(place, operands) =>
-      @datum(:computed(place, operands.map(operand => @value(operand, attempt, path))))
+    :computed(text, operands) =>
+      @datum(:computed(text, operands.map(operand => @value(operand, attempt, path))))
     :outside(:uuid, site) => :uuid(site, attempt, path_to(site, path))
     :outside(_, site) => @datum(:outside(site, attempt, path_to(site, path)))
     :saved(site, inner) => @value(inner, @saver(site, path), path)

@@ -13,7 +13,7 @@ pub spec type Term =
   | item(list: Term, depth: Int, unique_field: Text?)
   | position(depth: Int)
   | fields(of: Term, names: List<Text>)
-  | computed(Place, operands: List<Term>)
+  | computed(text: Text, operands: List<Term>)
   | outside(Source, Site)
   | saved(Site, Term)
   | cached(Site, Term)
@@ -53,7 +53,7 @@ pub spec fn term_of(expression: Expression, context: Context) -> Term {
     :name(name) => term_named(context.bindings, name)
     :fields(base, names) => :fields(term_of(base, context), names)
     :outside(source, _) => :outside(source, context.site(expression.place))
-    :computed(operands) => :computed(expression.place, operands.map(one => term_of(one, context)))
+    :computed(operands) => :computed(expression.text, operands.map(one => term_of(one, context)))
   }
 }
 
