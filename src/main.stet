@@ -38,6 +38,19 @@ fn read_flow(files: [cli.File]) -> Flow {
       and tracing.add_file never failed
   }
 
+  // What's traced is what was read, and no file's handlers are lost on the way.
+  claim before io.read_text(path, _) {
+    path.display() == files[io.read_text.calls.size].path().display()
+  }
+
+  claim before tracing.add_file(_, _, text) {
+    last io.read_text returned contents and contents == text
+  }
+
+  claim if succeeds {
+    every tracing.add_file(_, _, _) returned so_far { so_far.sources.is_prefix_of(result.sources) }
+  }
+
   var traced = Flow {}
   for file in files {
     name = printf.replace_control_chars(file.text())
