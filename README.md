@@ -115,5 +115,6 @@ accepted. Besides examples, the tests run thousands of random handlers on a mode
 called safe must do no harm when attempts crash and overlap. For each error with a crash point, a
 crash there must be able to cause that harm, if any path can be taken.
 
-Every pair of keys is compared, so time grows with the square of the calls. 20,000 take about two
-seconds.
+Every pair of keys is compared, so time grows with the square of the calls. 20,000 calls with keys
+such as `("pay_1", order.id)` take about two seconds, in one handler or in thousands. With two
+shared labels before the one that differs, they take about five.

@@ -127,18 +127,25 @@ spec fn separates_calls(calls: [Call], handler: Int) -> Bool {
 }
 
 spec fn has_rival(calls: [Call], id: Int) -> Bool {
-  0 <= id < calls.size and calls[id].key.size > 0 and any other in 0..calls.size {
-    (other < id or calls[other].handler != calls[id].handler)
-      and not keys.are_apart(calls[id].roles, calls[other].roles)
-  }
+  any other in 0..calls.size { is_rival(calls, id, other) }
+}
+
+// Within a handler, only the later call is blamed. Across handlers both are, since neither is safe.
+spec fn is_rival(calls: [Call], id: Int, other: Int) -> Bool {
+  0 <= id < calls.size
+    and 0 <= other < calls.size
+    and calls[id].key.size > 0
+    and (other < id or calls[other].handler != calls[id].handler)
+    and not keys.are_apart(calls[id].roles, calls[other].roles)
 }
 
 fn shared_keys(calls: [Call]) -> List<Finding> {
   claim every handler: HandlerId { clears(result, handler) == separates_calls(calls, handler) }
 
+  earlier = earlier_matches(calls)
   var found = List<Finding>()
   for id in 0..calls.size {
-    if find_rival(calls, id) is some(other) {
+    if find_rival(calls, id, earlier) is some(other) {
       found.push(Finding { handler: calls[id].handler, call: id, problem: :shared_key(other) })
     }
   }
@@ -146,16 +153,43 @@ fn shared_keys(calls: [Call]) -> List<Finding> {
   found
 }
 
-// Within a handler, only the later call is blamed. Across handlers both are, since neither is safe.
-fn find_rival(calls: [Call], id: CallId) -> CallId? {
+// Returns the first earlier call whose key each call might share. A call that has none can't be an
+// earlier one's rival either, so a safe run compares each pair of keys just once.
+fn earlier_matches(calls: [Call]) -> List<CallId?> {
+  claim are_earlier_matches(calls, result)
+
+  List.filled_by(calls.size, id => {
+    roles = calls[id].roles
+    calls[..id].find_where(other => keys.may_match(roles, other.roles))
+  })
+}
+
+spec fn are_earlier_matches(calls: [Call], matches: [CallId?]) -> Bool {
+  matches.size == calls.size and every id, call in calls {
+    (every other in 0..(matches[id] else id).clamp(0, id) {
+      keys.are_apart(call.roles, calls[other].roles)
+    })
+      and if matches[id] is some(other) {
+        other < id and not keys.are_apart(call.roles, calls[other].roles)
+      } else {
+        true
+      }
+  }
+}
+
+fn find_rival(calls: [Call], id: CallId, earlier: [CallId?]) -> CallId? {
+  proved require are_earlier_matches(calls, earlier)
   claim (result is not none) == has_rival(calls, id)
+  claim if result is some(rival) {
+    is_rival(calls, id, rival) and every other in 0..rival { not is_rival(calls, id, other) }
+  }
 
   call = calls[id]
   if call.key.is_empty() { return none }
-  for other, rival in calls {
-    if (other < id or rival.handler != call.handler) and keys.may_match(call.roles, rival.roles) {
-      return other
-    }
+  if earlier[id] is some(other) { return other }
+  for other in id + 1..calls.size {
+    if earlier[other] is none or calls[other].handler == call.handler { continue }
+    if keys.may_match(call.roles, calls[other].roles) { return other }
   }
 
   none

@@ -33,6 +33,14 @@ expect_exit 1 "$PROGRAM" --quiet many.flow
 [ "$(grep -c 'is safe to retry' out)" = 9998 ]
 expect_text out 'with p.op in handler h9999'
 
+# README.md's largest run: 20,000 calls, as 2,000 handlers. All are safe, so every pair is compared.
+awk 'BEGIN { for (n = 0; n < 2000; n++) {
+  printf "handler h%d(r unique id) {\n", n
+  for (c = 0; c < 10; c++) printf "call p.op(r.amount) key (\"op%d_%d\", r.id)\n", n, c
+  print "}" } }' > wide.flow
+expect_exit 0 "$PROGRAM" --quiet wide.flow
+[ "$(grep -c 'is safe to retry' out)" = 2000 ]
+
 # A key that's 100,000 names away from the clock.
 awk 'BEGIN { print "handler h(r unique id) { let v0 = now()"
   for (n = 1; n <= 100000; n++) printf "let v%d = v%d\n", n, n - 1
