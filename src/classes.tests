@@ -1,4 +1,8 @@
+import random
 import ./helpers { flow_of }
+import ./model { Attempt, Engine }
+import ./samples
+import ./tracing
 
 test "each value, condition, list and key has its class and the reason" {
   traced = flow_of(`
@@ -26,3 +30,42 @@ test "each value, condition, list and key has its class and the reason" {
     `     9  missing     key        sms.send`,
   ]
 }
+
+// Runs each handler twice down a random path, and compares what changed with the printed classes.
+// Returns how many rows were on those paths.
+fn check_classes(seed: Int) -> Int {
+  sample = samples.make(seed)
+  traced = tracing.add_file(Flow {}, "t.flow", sample.text)
+  var rng = random.new(seed), checked = 0
+  for id, handler in sample.handlers {
+    route = List.filled_by(100, _ => rng.chance(0.6))
+    var engine = Engine { world: seed, is_coarse: false }
+    first = engine.run(handler, Attempt { request: 0, number: 0, route })
+    engine.cache.clear()
+    retry = engine.run(handler, Attempt { request: 0, number: 1, route })
+    for row in table_of(traced, traced.handlers[id]).lines() {
+      [line, class, kind, text, ..] = row.words().list() else panic("a row is cut short")
+      what = if kind is "request" | "value" { text } else { kind }
+      at = first.seen.find_where(seen => "{seen.line}" == line and seen.what == what) else continue
+      (once, again) = (first.seen[at].contents, retry.seen[at].contents)
+      found = if once.is_empty() {
+        "missing"
+      } else if once == again {
+        "stable"
+      } else {
+        "changeable"
+      }
+
+      if class != found { panic("{row} is {found} in:\n{sample.text}") }
+      checked += 1
+    }
+  }
+
+  checked
+}
+
+test "what's printed as stable is the same on a retry, and what's printed as changeable isn't" {
+  expect List.filled_by(2000, check_classes).sum() > 10_000
+}
+
+test "the same holds for other seeds" (seed: u32) { _ = check_classes(seed) }

@@ -11,6 +11,9 @@ pub data Sent { spot: Spot, key: List<Int>, arguments: List<Int> }
 // A loop decides before each pass whether there's another item.
 pub data Decided { spot: Spot, value: Int, outcome: Bool }
 
+// What a name, a key, a condition or a list came to.
+pub data Seen { line: Int, what: Text, contents: List<Int> }
+
 pub data Engine {
   world: Int,       // This seeds the requests, and what the operators do.
   is_coarse: Bool,  // Coarse values are often equal by chance, which makes keys collide.
@@ -35,6 +38,7 @@ pub data Attempt {
   draws: Int = 0,
   sent: List<Sent> = [],
   decided: List<Decided> = [],
+  seen: List<Seen> = [],
 }
 
 // Two passes are enough for a return to skip a later item.
@@ -44,6 +48,7 @@ pub fn Engine.run(edit self, handler: Handler, take plan: Attempt) -> Attempt {
   var attempt = plan
   content = @mix("request {attempt.request} of {handler.line}")
   request = Value { content, unique_field: handler.unique_field, id: attempt.request }
+  attempt.see(handler.line, "r", [content])
   _ = @block(handler.body, Map.of_pairs([("r", request)]), Spot { line: 0 }, edit attempt)
   attempt
 }
@@ -52,6 +57,10 @@ fn Engine.hash(self, text: Str) -> Int { Int(fnv.hash_64("{text} in {@world}.") 
 
 fn Engine.mix(self, text: Str) -> Int {
   if @is_coarse { @hash(text) % 3 } else { @hash(text) }
+}
+
+fn Attempt.see(edit self, line: Int, what: Str, contents: [Int]) {
+  @seen.push(Seen { line, what, contents: copy contents })
 }
 
 // Returns none if the attempt's route has run out.
@@ -79,6 +88,7 @@ fn Engine.block(
       :define(keyword, name, term) => {
         value = @evaluate(term, names, spot, edit attempt)
         names[name] = @keep(keyword, value, spot, attempt)
+        attempt.see(spot.line, name, [names[name].content])
       }
       :call(arguments, key, keyword) => {
         sent = Sent {
@@ -88,13 +98,17 @@ fn Engine.block(
         }
 
         attempt.sent.push(sent)
+        attempt.see(spot.line, "key", sent.key)
         if attempt.crash_after == spot { return false }
         if keyword is some(word) {
-          names["v{spot.line}"] = @keep(word, @answer(sent, attempt), spot, attempt)
+          answer = @keep(word, @answer(sent, attempt), spot, attempt)
+          attempt.see(spot.line, "v{spot.line}", [answer.content])
+          names["v{spot.line}"] = answer
         }
       }
       :branch(term, yes, no) => {
         value = @evaluate(term, names, spot, edit attempt)
+        attempt.see(spot.line, "condition", [value.content])
         is_true = @hash("{value.content} > {spot.line}") % 2 == 1
         outcome = attempt.decide(spot, value.content, is_true) else return false
         if not @block(if outcome { yes } else { no }, names, spot, edit attempt) { return false }
@@ -102,6 +116,7 @@ fn Engine.block(
       :repeat(term, unique_field, inner) => {
         value = @evaluate(term, names, spot, edit attempt)
         list = @hash("list {value.content} at {spot.line}")
+        attempt.see(spot.line, "list", [list])
         is_steered = attempt.route is not none
         for position in 0..if is_steered { max_steered_passes } else { 3 } {
           var within = copy spot
@@ -112,6 +127,8 @@ fn Engine.block(
           content = @mix("item {position} of {list}")
           names["x{spot.line}"] = Value { content, unique_field, id }
           names["n{spot.line}"] = Value { content: position }
+          attempt.see(spot.line, "x{spot.line}", [content])
+          attempt.see(spot.line, "n{spot.line}", [position])
           if not @block(inner, names, within, edit attempt) { return false }
         }
       }
