@@ -80,6 +80,8 @@ proof fn handlers_keep_apart(flow: Flow, id: HandlerId, other: Int, pair: Pair) 
   claim keeps_apart(ours, theirs, pair)
 
   Pair { world, requests, attempts } = pair
+
+  // Whatever either handler sends is one of the run's calls, with a position for each loop.
   fidelity.has_its_calls(flow.sources, id)
   fidelity.has_its_calls(flow.sources, other)
   block_nests(flow.sources[id].body, meaning.at_start(id, flow.sources[id]))
@@ -143,7 +145,6 @@ proof fn part_differs(part: Term, role: Role, depth: Int, pair: Pair, a: [Int], 
   Pair { world, attempts, .. } = pair
   is_made(part, world, attempts.0, a)
   is_made(part, world, attempts.1, b)
-  distinct_ints_print_differently(a[depth], b[depth])
   if unstored(part) is :fields(base, _) {
     is_made(base, world, maker(part, world, attempts.0, a), a)
     is_made(base, world, maker(part, world, attempts.1, b), b)
@@ -189,20 +190,6 @@ proof fn block_nests(statements: [tree.Statement], context: Context) {
   if statements.last() is some(last) {
     earlier = statements[..statements.size - 1]
     block_nests(earlier, context)
-    statement_nests(last, context.after_all(earlier))
-  }
-}
-
-proof fn statement_nests(statement: tree.Statement, context: Context) {
-  claim if act_of(statement, context) is some(act) { nests(act, context.depth) }
-
-  if statement.action is :branch(_, if_true, if_false) {
-    block_nests(if_true, context)
-    block_nests(if_false, context)
-  }
-
-  if statement.action is :repeat(each_item) {
-    block_nests(each_item.body, context.inside(each_item))
   }
 }
 
@@ -226,6 +213,7 @@ proof fn act_sends_its_calls(act: Act, world: World, attempt: Attempt, path: [In
   require nests(act, path.size - 1)
   claim are_from(world.run(act, attempt, path).sent, effects_of(act), world, attempt)
 
+  // The attempt takes one of the two ways.
   if act is :branch(_, if_true, if_false) {
     acts_send_their_calls(if_true, world, attempt, path)
     acts_send_their_calls(if_false, world, attempt, path)

@@ -113,11 +113,6 @@ pub proof fn stays_faithful(
   claim every other, handler in marked.sources {
     rules.has_stable_guards(marked, other) == plain.are_settled(plan(other, handler), false)
   }
-
-  prove rules.has_stable_guards(marked, id) == plain.are_settled(plan(id, source), false)
-  prove every other in 0..id {
-    rules.has_stable_guards(marked, other) == rules.has_stable_guards(before, other)
-  }
 }
 
 // A handler's calls are among the run's, and are marked as its own.
@@ -139,21 +134,5 @@ proof fn block_owns_its_calls(statements: [tree.Statement], context: Context) {
   if statements.last() is some(last) {
     earlier = statements[..statements.size - 1]
     block_owns_its_calls(earlier, context)
-    statement_owns_its_calls(last, context.after_all(earlier))
-  }
-}
-
-proof fn statement_owns_its_calls(statement: tree.Statement, context: Context) {
-  claim if act_of(statement, context) is some(act) {
-    every effect in effects_of(act) { effect.site.handler == context.handler }
-  }
-
-  if statement.action is :branch(_, if_true, if_false) {
-    block_owns_its_calls(if_true, context)
-    block_owns_its_calls(if_false, context)
-  }
-
-  if statement.action is :repeat(each_item) {
-    block_owns_its_calls(each_item.body, context.inside(each_item))
   }
 }

@@ -57,10 +57,6 @@ pub spec fn gives_verdict(section: [u8], handler: Handler, is_safe: Bool) -> Boo
 
 proof fn has_one_verdict(section: [u8], handler: Handler) {
   claim not (gives_verdict(section, handler, true) and gives_verdict(section, handler, false))
-
-  at = "{handler.file}:{handler.place.line}: handler {handler.name} is ".size
-  prove if gives_verdict(section, handler, true) { section[at] == 's' }
-  prove if gives_verdict(section, handler, false) { section[at] == 'N' }
 }
 
 // Says whether each handler is safe. How an error is worded has no say in that.

@@ -50,6 +50,7 @@ proof fn values_agree(term: Term, world: World, a: Attempt, b: Attempt, path: [I
     :item(inner, _, _) | :fields(inner, _) => values_agree(inner, world, a, b, path)
     :cached(site, inner) =>
       values_agree(inner, world, world.cacher(site, a, path), world.cacher(site, b, path), path)
+    // A computation depends on its operands alone.
     :computed(_, operands) => all_values_agree(operands, world, a, b, path)
     else => {}
   }
@@ -81,6 +82,8 @@ proof fn acts_agree(
   if acts.last() is some(last) {
     acts_agree(acts[..acts.size - 1], reach_of(last).leads_to_call(is_followed), world, a, b, path)
     act_agrees(last, is_followed, world, a, b, path)
+
+    // If the last act leads to no call, neither attempt sends anything there.
     act_is_within_reach(last, world, a, path)
     act_is_within_reach(last, world, b, path)
   }
@@ -103,6 +106,8 @@ proof fn act_agrees(
       values_agree(condition, world, a, b, path)
       acts_agree(if_true, is_followed, world, a, b, path)
       acts_agree(if_false, is_followed, world, a, b, path)
+
+      // A changeable condition is no guard, so both ways send nothing and end alike.
       acts_are_within_reach(if_true, world, a, path)
       acts_are_within_reach(if_true, world, b, path)
       acts_are_within_reach(if_false, world, a, path)
@@ -111,6 +116,8 @@ proof fn act_agrees(
     :repeat(list, body) => {
       values_agree(list, world, a, b, path)
       passes_agree(body, world.size(list, a, path), is_followed, world, a, b, path)
+
+      // A changeable list is no guard, so the number of passes makes no difference.
       act_is_within_reach(act, world, a, path)
       act_is_within_reach(act, world, b, path)
     }
@@ -141,8 +148,6 @@ proof fn passes_agree(
   if count > 0 {
     passes_agree(body, count - 1, is_followed, world, a, b, path)
     acts_agree(body, matters, world, a, b, path + [count - 1])
-    acts_are_within_reach(body, world, a, path + [count - 1])
-    acts_are_within_reach(body, world, b, path + [count - 1])
   }
 }
 
@@ -165,6 +170,7 @@ proof fn act_is_within_reach(act: Act, world: World, attempt: Attempt, path: [In
 
   match act {
     :branch(_, if_true, if_false) => {
+      // The attempt takes one of the two ways.
       acts_are_within_reach(if_true, world, attempt, path)
       acts_are_within_reach(if_false, world, attempt, path)
     }

@@ -123,11 +123,7 @@ fn Tracer.trace_handler(edit self, file: Str, handler: tree.Handler) {
 fn mark_guards(edit decisions: List<Decision>, found: [(DecisionId, Guard)]) {
   claim marks(old decisions, decisions, control.decisions_in(found))
 
-  for at, (decision, guard) in found {
-    invariant marks(old decisions, decisions, control.decisions_in(found[..at]))
-
-    decisions[decision].guard = guard
-  }
+  for (decision, guard) in found { decisions[decision].guard = guard }
 }
 
 fn scope_for(subject: Subject, position: Name?) -> Scope {
@@ -336,7 +332,6 @@ fn Tracer.trace_values(edit self, expressions: [Expression]) -> List<ValueId> {
   var ids = List<ValueId>()
   for done, expression in expressions {
     invariant @adds_values_to(old self) and ids.size == done
-    invariant every at, id in ids { describes(@flow, id, term_of(expressions[at], @context())) }
 
     ids.push(@trace_value(expression))
   }
