@@ -1,8 +1,11 @@
 // Tests the checker's verdicts on random handlers, against what the model engine really does.
 import random
+import ./flow { Flow }
 import ./helpers { sections_for }
 import ./model { Attempt, Engine, Sent, Spot }
+import ./rules { Finding }
 import ./samples { Handler, Sample }
+import ./tracing
 
 // What the printed report says of a handler.
 data Verdict { is_safe: Bool, has_warning: Bool }
@@ -118,4 +121,42 @@ test "a handler that's called safe does no harm, wherever it crashes" {
 test "the same holds for other seeds" (seed: u32, world: u16) {
   sample = samples.make(seed)
   expect harm_in(sample, verdicts_on(sample), world) is none
+}
+
+type Rarity = key_of_another_handler | key_from_answer | guard_from_answer | uuid_from_outside_loop
+
+fn is_from_answer(traced: Flow, value: Size) -> Bool {
+  traced.graph.causes[value] is some(cause) and traced.graph.recipes[cause] == :outside(:answer)
+}
+
+fn is_case_of(rarity: Rarity, traced: Flow, found: Finding) -> Bool {
+  call = traced.calls[found.call]
+  match rarity {
+    :key_of_another_handler =>
+      found.problem is :shared_key(other) and traced.calls[other].handler != call.handler
+    :key_from_answer =>
+      found.problem == :changeable_key and call.key.any(part => is_from_answer(traced, part))
+    :guard_from_answer =>
+      found.problem is :changeable_guard(id) and is_from_answer(traced, traced.decisions[id].value)
+    :uuid_from_outside_loop =>
+      found.problem is :same_key_in_scope(_) and call.roles.any(role => role is :fresh(_, _))
+  }
+}
+
+// A checker that missed a mistake is only caught by a handler that has no other.
+test "the samples have each of the rarer mistakes as a handler's only one" {
+  set_time_limit(120s)
+  var counts = List.filled(Rarity.all.size, 0)
+  for seed in 0..10_000 {
+    traced = tracing.add_file(Flow {}, "t.flow", samples.make(seed).text)
+    errors = rules.errors(traced)
+    for found in errors {
+      if errors.count(other => other.handler == found.handler) > 1 { continue }
+      for rarity in Rarity.all {
+        if is_case_of(rarity, traced, found) { counts[Int(rarity)] += 1 }
+      }
+    }
+  }
+
+  expect counts.all(count => count >= 10)
 }
