@@ -76,7 +76,7 @@ fn check_files(options: Options) -> u8 {
   claim if result == 0 or result == exit_unsafe {
     any report.check(flow, _) returned checked {
       read_flow returned flow
-        and io.printed() == checked.text()
+        and io.printed() == checked.sections.join("\n")
         and (result == 0) == rules.is_safe(flow)
     }
   }
