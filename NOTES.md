@@ -23,8 +23,10 @@ SPEC.md is a brief, so these were decided here. Each takes the safer reading.
 4. No payment is dropped as a duplicate of another: if handlers are called safe, different calls,
    items and requests never share a key.
 5. Each report that a retry could send twice or branch differently names a crash point that leads
-   to it, supposing that any condition can go either way.
+   to it, supposing that any condition can go either way, and that any operator's result changes
+   with its operands.
 6. A file that can't be read or understood is never called safe.
+7. A handler with an error is never called safe, and the exit code is 0 only if every handler is.
 
 ## Other rules that a user would notice
 - Checking stops at the first file that can't be read or understood, and then nothing is reported.

@@ -100,20 +100,46 @@ is refused. Statements, and values, can each nest 1,000 deep, where an `else if`
 
 ## What's proved, and what's only tested
 
-The proofs start from the traced handlers: each value's inputs, what each part of a key is, and
-which conditions and lists guard a call. Given those, and the assumptions above:
+The proofs start from the parsed handlers, and rest on the assumptions above. If the line that opens
+a handler's report says that it's safe to retry, then whatever the other handlers' verdicts are:
 
-- A value that's classed as stable is the same on every attempt. One that's classed as changeable
-  could differ, if nothing is known about its operators.
-- If a run is judged safe, every call has a key that's the same on every attempt, and so is each
-  condition and list that guards a call.
-- If a run is judged safe, no two calls, requests or items share a key.
+- **Nobody is paid twice.** Each of its calls has a key, and all attempts at a request send the same
+  calls, in the same order and with the same keys, as far as each gets.
+- **No payment is dropped.** No other call in the run ever sends one of its keys, and nor does the
+  same call for another request or item. That takes each `unique` promise on trust.
 
-Parsing, tracing and finding the guards are only tested. So are the printed report, with its crash
-points, warnings and verdict for each handler, the exit code, and that well-chosen keys are
-accepted. Besides examples, the tests run thousands of random handlers on a model engine. Those
-called safe must do no harm when attempts crash and overlap. For each error with a crash point, a
-crash there must be able to cause that harm, if any path can be taken.
+These are proved too:
+
+- Each value that's traced is classed as changeable just when it's made from the clock, randomness,
+  a `lookup` or an answer, with no `save` on the way.
+- Every call is found, with what each part of its key is and how many loops are around it. A
+  handler has an error for a changeable guard just when its source has one, early returns included.
+- A handler is called safe just when no error is found in it. A warning has no say in that.
+- Once the command line is accepted, each file is read and traced, or else the exit code is 2 and no
+  report is printed. If the exit code is 0 or 1, the whole report was printed, and 0 means that
+  every handler is safe.
+
+To judge those claims, read what they're stated in: src/meaning.stet says what a handler means,
+src/engine.stet what an attempt sends, and src/plain.stet what's stable and what's a guard. The
+first two promises are at the top of src/retries.stet and src/collisions.stet. The proofs say
+nothing of a run that panics or never ends.
+
+These are only tested:
+
+- Parsing, which files are refused, and that well-chosen keys are accepted.
+- All that's printed after a handler's first line: the list of values, the warnings, and each
+  error's place, trace, crash point and the calls that it names.
+
+Besides examples, the tests run thousands of random files, of one to three handlers, on a model
+engine that shares nothing with the checker or the proofs:
+
+- A handler that's called safe must do no harm when attempts crash and overlap, and its arguments
+  may only change if it has a warning.
+- What's printed as stable must be the same on a retry, and what's changeable must differ.
+- Each printed crash point is acted out, and the retry must be able to do what the report says.
+
+The last two suppose, as the checker does, that any path can be taken, and that an operator's result
+depends on all of its operands.
 
 Every pair of keys is compared, so time grows with the square of the calls. 20,000 calls with keys
 such as `("pay_1", order.id)` take about two seconds, in one handler or in thousands. With two
