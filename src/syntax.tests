@@ -59,3 +59,8 @@ test "deep nesting is refused, and doesn't overflow the stack" {
   expect refusal(in_handler("let a = " + "(".repeat(5000))) == "2:1009: this is nested too deeply"
   expect refusal(in_handler("if r \{\n".repeat(5000))) == "1002:1: this is nested too deeply"
 }
+
+test "a line that ends in a dot doesn't take the next line's return for a field" {
+  expect refusal(in_handler("if now() > r.deadline \{\n  let reason = r.\n  return\n\}"))
+    == "4:3: expected a field's name, but found `return`"
+}
