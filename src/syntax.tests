@@ -1,3 +1,5 @@
+import ./samples
+
 fn in_handler(body: Str) -> Text { "handler h(r) \{\n{body}\n\}" }
 
 fn first_action(body: Str) -> Action { parse(in_handler(body))[0].body[0].action }
@@ -63,4 +65,36 @@ test "deep nesting is refused, and doesn't overflow the stack" {
 test "a line that ends in a dot doesn't take the next line's return for a field" {
   expect refusal(in_handler("if now() > r.deadline \{\n  let reason = r.\n  return\n\}"))
     == "4:3: expected a field's name, but found `return`"
+}
+
+// The lines on which a statement or a call starts.
+fn lines_of(block: [Statement]) -> List<Int> {
+  block.flat_map(statement => {
+    inner: List<Int> = match statement.action {
+      :call(call, _) => [call.place.line]
+      :branch(_, if_true, if_false) => lines_of(if_true) + lines_of(if_false)
+      :repeat(each_item) => lines_of(each_item.body)
+      :define(_, _, _) | :store(_, _) | :stop(_) => []
+    }
+
+    inner + [statement.place.line]
+  })
+}
+
+fn statement_lines(text: Str) -> Set<Int> {
+  Set.of(parse(text).flat_map(handler => lines_of(handler.body)))
+}
+
+test "a line that's cut short is refused, or leaves every other line's statement in place" {
+  text = samples.make(each(0..100)).text
+  whole = statement_lines(text)
+  for token in tokens.split(text) {
+    Place { line, column } = token.place
+    var lines = text.lines()
+    lines[line - 1] = lines[line - 1][..column - 1]
+    damaged = lines.join("\n")
+    var kept = statement_lines(damaged) catch _ { continue }
+    kept.add(line)
+    if not kept.has_all(whole) { panic("line {line} hides a statement in:\n{damaged}") }
+  }
 }
