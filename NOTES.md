@@ -32,6 +32,7 @@ SPEC.md is a brief, so these were decided here. Each takes the safer reading.
 - Checking stops at the first file that can't be read or understood, and then nothing is reported.
 - A file with no handler is refused, and so are two handlers with one name, even in different files.
 - A number can't start with 0, an unknown function is refused, and a comment can't hold a lone CR.
+- A field, a partner or an operation may be named by a keyword, but not at the start of a line.
 - Within a handler, a shared key is reported at the later call. Across handlers it's reported in
   both. Each report names just the first call that it clashes with.
 - A condition or a list is reported once, with one of the calls that it guards.

@@ -249,9 +249,13 @@ fn Parser.name(edit self) -> Name {
   Name { text: @word("a name"), place }
 }
 
-// Reads any word, even a reserved one.
+// Reads any word, even a reserved one. But one of those that starts a line keeps its meaning, or a
+// half-written line could hide the `return` below it.
 fn Parser.word(edit self, what: Str) -> Text {
-  if @tokens[@at].kind != :word { fail @expected(what) }
+  if @tokens[@at].kind != :word or (@is_at_reserved() and @is_at_line_start()) {
+    fail @expected(what)
+  }
+
   @at += 1
   @tokens[@at - 1].text
 }
@@ -259,10 +263,10 @@ fn Parser.word(edit self, what: Str) -> Text {
 fn Parser.place(self) -> Place { @tokens[@at].place }
 fn Parser.is_at(self, text: Str) -> Bool { @tokens[@at].text == text }
 fn Parser.is_at_operator(self) -> Bool { operators.any(operator => @is_at(operator)) }
+fn Parser.is_at_reserved(self) -> Bool { reserved.any(word => @is_at(word)) }
+fn Parser.is_at_name(self) -> Bool { @tokens[@at].kind == :word and not @is_at_reserved() }
 
-fn Parser.is_at_name(self) -> Bool {
-  @tokens[@at].kind == :word and not reserved.any(word => @is_at(word))
-}
+fn Parser.is_at_line_start(self) -> Bool { @at == 0 or @tokens[@at - 1].place.line < @place().line }
 
 fn Parser.eat(edit self, text: Str) -> Bool {
   if not @is_at(text) { return false }

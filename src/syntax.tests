@@ -67,6 +67,12 @@ test "a line that ends in a dot doesn't take the next line's return for a field"
     == "4:3: expected a field's name, but found `return`"
 }
 
+test "a field may be a reserved word, and a path may go on over several lines" {
+  path = each("r.return", "r\n  .return", "r.\n  payer")
+  :define(_, _, value) = first_action("let a = {path}") else panic("not a definition")
+  expect value.form is :fields(_, [_])
+}
+
 // The lines on which a statement or a call starts.
 fn lines_of(block: [Statement]) -> List<Int> {
   block.flat_map(statement => {
@@ -92,9 +98,7 @@ test "a line that's cut short is refused, or leaves every other line's statement
     Place { line, column } = token.place
     var lines = text.lines()
     lines[line - 1] = lines[line - 1][..column - 1]
-    damaged = lines.join("\n")
-    var kept = statement_lines(damaged) catch _ { continue }
-    kept.add(line)
-    if not kept.has_all(whole) { panic("line {line} hides a statement in:\n{damaged}") }
+    kept = statement_lines(lines.join("\n")) catch _ { continue }
+    expect whole.all(other => other == line or kept.has(other))
   }
 }
