@@ -91,3 +91,11 @@ test "a shared key names the other call" {
   expect explained("let k = r.id\ncall a.pay() key (k)\ncall b.pay() key (r.id)")[..3]
     == ["b.pay could share its key with a.pay on line 3", "key: (r.id)", "other: (k)"]
 }
+
+test "a call with no key, in a loop, is told to tell the items apart too" {
+  lines = explained(`for x in r.items unique code { call a.pay(x.amount) }`)
+  expect lines.filter(line => line.starts_with("fix")) == [
+    "fix: add `key (...)`, with a label for this call and the request's unique field",
+    "fix: add x.code to the key, as a part of its own",
+  ]
+}
