@@ -1,0 +1,71 @@
+// Mends the keys of random handlers, by doing just what the report's fixes say.
+import ./helpers { sections_for }
+import ./samples { Handler }
+
+// The paragraphs about a key that's missing, or that's the same for different requests or items.
+fn complaints_in(section: Str) -> List<Text> {
+  section.split_text("\n\n")
+    .filter(paragraph => {
+      paragraph.contains("because it has no key") or paragraph.contains("could use one key")
+    })
+    .map(paragraph => "{paragraph}")
+}
+
+// Makes sure that the request has a unique field, and returns it.
+fn request_field(handler: Handler, edit lines: List<Text>) -> Text {
+  lines[handler.line - 1] = lines[handler.line - 1].replace("(r)", "(r unique id)")
+  "r.{handler.unique_field else "id"}"
+}
+
+// Returns the part that a fix asks for, once anything that it needs is declared.
+fn part_for(wanted: Str, handler: Handler, edit lines: List<Text>) -> Text {
+  if wanted.strip_prefix("add ") is some(part) { return part }
+  if wanted == "declare `r unique FIELD`, and add that field" {
+    return request_field(handler, edit lines)
+  }
+
+  start = "declare `unique FIELD` after the list, and add that field of x"
+  line = wanted.strip_prefix(start)?.to_int() else panic("odd fix: {wanted}")
+  lines[line - 1] = lines[line - 1].replace(`.items {`, `.items unique id {`)
+  "x{line}.id"
+}
+
+fn follow(paragraph: Str, handler: Handler, edit lines: List<Text>) {
+  line = paragraph.split(':').get(1)?.to_int() else panic("no place in:\n{paragraph}")
+  for detail in paragraph.lines() {
+    fix = detail.strip_prefix("  fix:")?.trim() else continue
+    if fix == "add `key (...)`, with a label for this call and the request's unique field" {
+      field = request_field(handler, edit lines)
+      lines[line - 1].add(" key (\"new\", {field})")
+    } else {
+      wanted = fix.strip_suffix(" to the key, as a part of its own") else panic("odd fix: {fix}")
+      part = part_for(wanted, handler, edit lines)
+      lines[line - 1] = "{lines[line - 1].trim_suffix(")")}, {part})"
+    }
+  }
+}
+
+// Returns how many complaints were followed.
+fn mend(seed: Int) -> Int {
+  sample = samples.make(seed)
+  var lines = sample.text.lines().map(line => "{line}"), followed = 0
+  for id, section in sections_for(sample.text) {
+    for paragraph in complaints_in(section) {
+      follow(paragraph, sample.handlers[id], edit lines)
+      followed += 1
+    }
+  }
+
+  mended = lines.join("\n")
+  if sections_for(mended).flat_map(complaints_in).first() is some(left) {
+    panic("{left}\nin:\n{mended}")
+  }
+
+  followed
+}
+
+test "doing what the fixes say gives each request and each item a key of its own" {
+  expect List.filled_by(1000, mend).sum() > 1000
+}
+
+test "the same holds for other seeds" (seed: u32) { _ = mend(seed) }
