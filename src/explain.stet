@@ -32,15 +32,15 @@ pub fn finding(flow: Flow, found: Finding) -> Explanation {
 }
 
 fn no_key(call: Call) -> Explanation {
-  Explanation {
-    place: call.place,
-    summary: "{call.name()} could be sent twice, because it has no key",
-    details: [
-      crash_after(call),
-      detail("retry", "sends it again, and {call.partner} can't tell that it's a duplicate"),
-      detail("fix", "add `key (...)`, with a label for this call and the request's unique field"),
-    ],
-  }
+  var details: List<Detail> = [
+    crash_after(call),
+    detail("retry", "sends it again, and {call.partner} can't tell that it's a duplicate"),
+    detail("fix", "add `key (...)`, with a label for this call and the request's unique field"),
+  ]
+
+  for depth in 1..call.scopes.size { details.push(add_identity(call, depth)) }
+  summary = "{call.name()} could be sent twice, because it has no key"
+  Explanation { place: call.place, summary, details }
 }
 
 fn changeable_key(flow: Flow, call: Call) -> Explanation {
@@ -96,6 +96,20 @@ fn changeable_guard(flow: Flow, decision: Decision) -> Explanation {
 fn same_key_in_scope(flow: Flow, call: Call, depth: Size) -> Explanation {
   scope = call.scopes[depth]
   subjects = if depth == 0 { "requests" } else { "items of the loop on line {scope.place.line}" }
+  Explanation {
+    place: call.place,
+    summary: "{call.name()} could use one key for different {subjects}",
+    details: [
+      detail("key", flow.key_text(call)),
+      detail("harm", "{call.partner} ignores the later one as a duplicate, even with no crash"),
+      add_identity(call, depth),
+    ],
+  }
+}
+
+// Says what would tell the requests apart, or the items of one of the loops around the call.
+fn add_identity(call: Call, depth: Size) -> Detail {
+  scope = call.scopes[depth]
   identity = if scope.unique_field is some(field) {
     "add {scope.subject}.{field}"
   } else if scope.position is some(position) {
@@ -106,15 +120,7 @@ fn same_key_in_scope(flow: Flow, call: Call, depth: Size) -> Explanation {
     "declare `unique FIELD` after the list, and add that field of {scope.subject}"
   }
 
-  Explanation {
-    place: call.place,
-    summary: "{call.name()} could use one key for different {subjects}",
-    details: [
-      detail("key", flow.key_text(call)),
-      detail("harm", "{call.partner} ignores the later one as a duplicate, even with no crash"),
-      detail("fix", "{identity} to the key, as a part of its own"),
-    ],
-  }
+  detail("fix", "{identity} to the key, as a part of its own")
 }
 
 fn shared_key(flow: Flow, call: Call, other: Call) -> Explanation {
