@@ -66,3 +66,8 @@ test "code that can never run is refused" {
     == "3:1: this can never run, because of a `return`"
   expect refusal(`for a in r { return } call p.op()`) == "accepted"
 }
+
+test "an if-then-else can follow an operator, like any other value" {
+  expect refusal("let total = r.amount + if r.express then 5 else 0") == "accepted"
+  expect refusal("let late = not if r.express then true else false") == "accepted"
+}
