@@ -149,15 +149,6 @@ fn Parser.expression(edit self) -> Expression {
   max_depth 1000
 
   start = @at
-  if @eat("if") {
-    condition = @expression()
-    @skip("then")
-    if_true = @expression()
-    @skip("else")
-    if_false = @expression()
-    return @since(start, :computed([condition, if_true, if_false]))
-  }
-
   first = @operand()
   if not @is_at_operator() { return first }
 
@@ -192,6 +183,16 @@ fn Parser.primary(edit self) -> Expression {
     inner = @expression()
     @skip(")")
     return inner
+  }
+
+  // The value after `else` runs as far as it can, so no operator or field can follow this.
+  if @eat("if") {
+    condition = @expression()
+    @skip("then")
+    if_true = @expression()
+    @skip("else")
+    if_false = @expression()
+    return @since(start, :computed([condition, if_true, if_false]))
   }
 
   if literal(@tokens[start]) is some(form) {
