@@ -65,3 +65,22 @@ test "any value is read whole, and is changeable just when a part of it is" (val
     expect traced.graph.is_stable(id) == not can_change(value)
   }
 }
+
+// One changeable part among stable ones is what a parser could lose without anyone noticing.
+test "a value is changeable wherever its one outside part stands" {
+  shapes: List<Text> = [
+    "_ + _ * _ - _",
+    "not _ and - _ or _",
+    "if _ then _ else _",
+    "_ < if _ then _ else _ + _",
+    "(_).amount",
+    "max(_, _, _)",
+  ]
+
+  pieces = each(shapes).replace("_", each(shapes)).split('_').list()
+  for at in 1..pieces.size {
+    text = "{pieces[..at].join("r")}now(){pieces[at..].join("r")}"
+    traced = flow_of("call p.op() key ({text})")
+    expect not traced.graph.is_stable(traced.calls[0].key[0])
+  }
+}
