@@ -64,16 +64,26 @@ fn read_flow(files: [cli.File]) -> Flow {
 }
 
 fn main() -> u8 {
+  // A command line that's accepted is checked as it was given, and that decides the exit code.
+  claim cli.read<Options> called
   claim every check_files(_) returned code { result == code }
+  claim after cli.read<Options> returned options {
+    any check_files(checked) returned code { checked == options and result == code }
+  }
 
   options = cli.read<Options>("retrycheck") catch e { return cli.report(e) }
   check_files(options)
 }
 
 fn check_files(options: Options) -> u8 {
+  claim before read_flow(files) { files == options.files }
   claim before io.write_stdout(_) { read_flow returned _ }
-  claim if read_flow failed _ { result == exit_bad_input }
-  claim if result == 0 or result == exit_unsafe {
+
+  // The codes are README.md's, so they're spelled out here, and not shared with the code.
+  claim result <= 3
+  claim (result == 2) == (read_flow failed _)
+  claim (result == 3) == (io.write_stdout failed _)
+  claim if result <= 1 {
     any report.check(flow, _) returned checked {
       read_flow returned flow
         and io.printed() == checked.sections.join("\n")
