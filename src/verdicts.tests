@@ -123,6 +123,16 @@ test "the same holds for other seeds" (seed: u32, world: u16) {
   expect harm_in(sample, verdicts_on(sample), world) is none
 }
 
+test "every error that's found is printed, under its own handler" {
+  for seed in 0..1000 {
+    text = samples.make(seed).text
+    errors = rules.errors(tracing.add_file(Flow {}, "t.flow", text))
+    for id, section in sections_for(text) {
+      expect section.count(": error: ") == errors.count(found => found.handler == id)
+    }
+  }
+}
+
 type Rarity = key_of_another_handler | key_from_answer | guard_from_answer | uuid_from_outside_loop
 
 fn is_from_answer(traced: Flow, value: Size) -> Bool {
