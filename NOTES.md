@@ -13,7 +13,18 @@ SPEC.md is a brief, so these were decided here. Each takes the safer reading.
 - **May calls to different partners, or on opposite branches, share a key?** The brief says
   "never", so they may not. Nor may calls in different handlers, or for different requests.
 - **Is a changeable argument under a stable key an error?** It can't repeat an effect, so it's only
-  a warning. But the retry may believe that it sent an amount that the partner never saw.
+  a warning, and the exit code is 0. But money can still go astray. If a debit and a payout both use
+  one unsaved exchange rate, a crash between them has the two made at different rates.
+- **Should a key have to name its handler?** Keys are only compared within a run, so two files that
+  each use `key (order.id)` are both safe when they're checked apart.
+- **Is `unique` enforced anywhere?** It's taken on trust, so `order unique amount` with
+  `key (order.amount)` is called safe, though a second order for that amount is dropped.
+- **Should a reply be classed?** The brief says "each value", but only those with a name are listed,
+  beside conditions, lists and keys. So nothing is said of `return now()`, which repeats no effect.
+- **Is a report wanted for a value that only seems to change?** Nothing is evaluated, so a key with
+  `if now() > 0 then 1 else 1` gets a crash point that can't happen. Saving the value clears it.
+- **How many calls must one run handle?** It's assumed that 20,000 is plenty. Time grows with their
+  square, so 60,000 take over 20 seconds. More would need an index of the keys.
 
 ## Rules that must always hold
 1. Nobody is paid twice: if a handler is called safe, each retry sends each call with the same key.

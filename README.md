@@ -1,8 +1,8 @@
 # retrycheck
 
 Checks that payment handlers are safe to retry. It traces where each deduplication key comes from,
-classes every value, condition and key as stable or changeable between attempts, and shows the crash
-point at which a retry could send twice or take a different branch.
+classes every named value, condition and key as stable or changeable between attempts, and shows the
+crash point at which a retry could send twice or take a different branch.
 
 ## Running it
 
@@ -78,7 +78,7 @@ A file holds one or more handlers, each written `handler NAME(REQUEST unique FIE
 | `return`, `return VALUE` | Ends the handler. |
 
 `unique FIELD` is optional. It's your promise that no two of the handler's requests, or no two items
-of the list, have the same value there.
+of the list, have the same value there. FIELD is one name, and not a path such as `payer.cpf`.
 
 A value is a number, a `"text"` (with no escapes), `true`, `false`, a name, a field such as
 `order.payer.bank`, or `if A then B else C`. Values combine with `+ - * / % == != < <= > >= and or
@@ -115,9 +115,9 @@ These are proved too:
 - Every call is found, with what each part of its key is and how many loops are around it. A
   handler has an error for a changeable guard just when its source has one, early returns included.
 - A handler is called safe just when no error is found in it. A warning has no say in that.
-- Once the command line is accepted, each file is read and traced, or else the exit code is 2 and no
-  report is printed. If the exit code is 0 or 1, the whole report was printed, and 0 means that
-  every handler is safe.
+- Once the command line is accepted, each file that it names is read and traced, or else the exit
+  code is 2 and no report is printed. If the report can't be written, the code is 3. Otherwise the
+  whole report is printed, and the code is 0 if every handler is safe, and 1 if any isn't.
 
 To judge those claims, read what they're stated in: src/meaning.stet says what a handler means,
 src/engine.stet what an attempt sends, and src/plain.stet what's stable and what's a guard. The
@@ -127,8 +127,8 @@ nothing of a run that panics or never ends.
 These are only tested:
 
 - Parsing, which files are refused, and that well-chosen keys are accepted.
-- All that's printed after a handler's first line: the list of values, the warnings, and each
-  error's place, trace, crash point and the calls that it names.
+- All of a handler's report but its name and its verdict: its file and line, the list of values, the
+  warnings, and each error, with its place, trace, crash point and fix.
 
 Besides examples, the tests run thousands of random files, of one to three handlers, on a model
 engine that shares nothing with the checker or the proofs:
@@ -140,6 +140,9 @@ engine that shares nothing with the checker or the proofs:
 
 The last two suppose, as the checker does, that any path can be taken, and that an operator's result
 depends on all of its operands.
+
+Other tests do what the fixes say for a key that's missing or repeats, cut each line of a file short
+to see that it hides no other, and write values with every operator and function.
 
 Every pair of keys is compared, so time grows with the square of the calls. 20,000 calls with keys
 such as `("pay_1", order.id)` take about two seconds, in one handler or in thousands. With two
