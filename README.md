@@ -10,9 +10,9 @@ crash point at which a retry could send twice or take a different branch.
     tmp/main examples/payout.flow   # a safe handler
     tmp/main --quiet examples/*.flow
 
-Name all of a provider's files in one run, since keys are only compared within a run. `--quiet`
-leaves out the list of values. The exit code is 0 if every handler is safe, 1 if any isn't, 2 if the
-command line or a file can't be read or understood, and 3 if the report couldn't be written.
+Name all of a provider's files in one run. `--quiet` leaves out the list of values. The exit code is
+0 if every handler is safe, 1 if any isn't, 2 if the command line or a file can't be read or
+understood, and 3 if the report couldn't be written.
 
 For examples/late_save.flow:
 
@@ -54,12 +54,28 @@ A handler is safe if it has none of these errors:
   each of those, it needs the `unique` field, the position, or a `uuid()` that's drawn for that one.
 - Two calls might share a key. They need a different number of parts or, at the same position,
   different labels, different uuids, or a label and a uuid. A label is a text or a whole number.
+  That goes for calls to different partners, on opposite branches and in different handlers too.
 
 A changeable argument under a stable key is a warning, and doesn't affect the exit code.
 
-Nothing is evaluated, so the checker errs toward reporting. `now() * 0` is changeable, any path is
-taken to be possible, and `"pay-" + order.id` isn't known to identify a request: write
-`("pay", order.id)`.
+## Limits
+
+- **Keys are only compared within a run.** Two files that each use `key (order.id)` are both safe
+  when they're checked apart.
+- **`unique` is taken on trust.** `order unique amount` with `key (order.amount)` is called safe,
+  though a second order for that amount is dropped.
+- **A reply isn't classed.** The list has the values with a name, and the conditions, lists and
+  keys. Nothing is said of `return now()`, so a safe handler may reply differently to a retry.
+- **Nothing is evaluated,** so the checker errs toward reporting. `now() * 0` is changeable, and
+  `if now() > 0 then 1 else 1` gets a crash point that can't happen. Saving the value clears it. Any
+  path is taken to be possible, and `"pay-" + order.id` isn't known to identify a request: write
+  `("pay", order.id)`.
+- **A run is meant for up to 20,000 calls.** More aren't refused, but every pair of keys is
+  compared, so time grows with the square of the calls. 20,000 with keys such as
+  `("pay_1", order.id)` take about two seconds, in one handler or in thousands. With two shared
+  labels before the one that differs, they take about five. 60,000 take over 20 seconds.
+- **Only the language below is read.** SPEC.md gives no syntax, so it was defined here. To read
+  another, replace src/tokens.stet and src/syntax.stet.
 
 ## The workflow language
 
@@ -93,7 +109,9 @@ is refused. Statements, and values, can each nest 1,000 deep, where an `else if`
 
 - An attempt can stop anywhere, and attempts can overlap. A retry starts from the top with the same
   request, and sends each call that it reaches, even one whose answer was saved.
-- A checkpoint is written once, atomically, and is never lost.
+- A checkpoint is written once, atomically, and is never lost. An engine that overwrites one, or
+  lets two overlapping attempts both win, would make a "safe" verdict wrong.
+- A partner may answer a duplicate differently, so an answer is changeable until it's saved.
 - Two keys are the same only if all of their parts are, compared as exact text. So the engine must
   encode the parts without ambiguity, and a partner mustn't shorten a key or forget it.
 - A uuid never repeats, and never equals a label. `now()` and `random()` may repeat.
@@ -143,7 +161,3 @@ depends on all of its operands.
 
 Other tests do what the fixes say for a key that's missing or repeats, cut each line of a file short
 to see that it hides no other, and write values with every operator and function.
-
-Every pair of keys is compared, so time grows with the square of the calls. 20,000 calls with keys
-such as `("pay_1", order.id)` take about two seconds, in one handler or in thousands. With two
-shared labels before the one that differs, they take about five.
