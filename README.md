@@ -48,6 +48,8 @@ examples/late_save.flow:4:3: error: pix.refund could be sent twice, because its 
 A handler is safe if it has none of these errors:
 
 - A call has no key, or a key that can change between attempts.
+- A call with a stable key has an argument that can change, even a lone timestamp. The partner
+  ignores the retry, which goes on with a value that the partner never used. A `save` clears it.
 - A changeable condition or list guards a call. That includes one that can `return` before a later
   call, or before the call for a later item.
 - A key isn't sure to differ between requests, or between the items of a loop around its call. For
@@ -56,7 +58,7 @@ A handler is safe if it has none of these errors:
   different labels, different uuids, or a label and a uuid. A label is a text or a whole number.
   That goes for calls to different partners, on opposite branches and in different handlers too.
 
-A changeable argument under a stable key is a warning, and doesn't affect the exit code.
+A changeable value that reaches no call, such as one that's only returned, is no error.
 
 ## Limits
 
@@ -132,7 +134,7 @@ These are proved too:
   a `lookup` or an answer, with no `save` on the way.
 - Every call is found, with what each part of its key is and how many loops are around it. A
   handler has an error for a changeable guard just when its source has one, early returns included.
-- A handler is called safe just when no error is found in it. A warning has no say in that.
+- A handler is called safe just when no error is found in it.
 - Once the command line is accepted, each file that it names is read and traced, or else the exit
   code is 2 and no report is printed. If the report can't be written, the code is 3. Otherwise the
   whole report is printed, and the code is 0 if every handler is safe, and 1 if any isn't.
@@ -145,14 +147,14 @@ nothing of a run that panics or never ends.
 These are only tested:
 
 - Parsing, which files are refused, and that well-chosen keys are accepted.
-- All of a handler's report but its name and its verdict: its file and line, the list of values, the
-  warnings, and each error, with its place, trace, crash point and fix.
+- All of a handler's report but its name and its verdict: its file and line, the list of values, and
+  each error, with its place, trace, crash point and fix.
 
 Besides examples, the tests run thousands of random files, of one to three handlers, on a model
 engine that shares nothing with the checker or the proofs:
 
 - A handler that's called safe must do no harm when attempts crash and overlap, and its arguments
-  may only change if it has a warning.
+  must never change.
 - What's printed as stable must be the same on a retry, and what's changeable must differ.
 - Each printed crash point is acted out, and the retry must be able to do what the report says.
 

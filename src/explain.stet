@@ -8,14 +8,7 @@ import ./stability { ValueId }
 // A longer trace skips from here to its cause.
 const max_trace_names = 8
 
-pub data Explanation {
-  place: Place,
-  severity: Severity = :error,
-  summary: Text,
-  details: List<Detail>,
-}
-
-pub type Severity = error | warning
+pub data Explanation { place: Place, summary: Text, details: List<Detail> }
 pub data Detail { label: Text, text: Text }
 
 fn detail(label: Str, text: Str) -> Detail { Detail { label, text } }
@@ -28,6 +21,7 @@ pub fn finding(flow: Flow, found: Finding) -> Explanation {
     :changeable_guard(id) => changeable_guard(flow, flow.decisions[id])
     :same_key_in_scope(depth) => same_key_in_scope(flow, call, depth)
     :shared_key(other) => shared_key(flow, call, flow.calls[other])
+    :changeable_arguments => changeable_arguments(flow, call)
   }
 }
 
@@ -143,7 +137,7 @@ fn shared_key(flow: Flow, call: Call, other: Call) -> Explanation {
   }
 }
 
-pub fn changeable_arguments(flow: Flow, call: Call) -> Explanation {
+fn changeable_arguments(flow: Flow, call: Call) -> Explanation {
   arguments = call.arguments.filter(argument => not flow.graph.is_stable(argument))
   var details = arguments.flat_map(argument => trace(flow, argument, call.place))
   details += [
@@ -156,7 +150,7 @@ pub fn changeable_arguments(flow: Flow, call: Call) -> Explanation {
   ]
 
   summary = "a retry could send {call.name()} with other arguments, under the same key"
-  Explanation { place: call.place, severity: :warning, summary, details }
+  Explanation { place: call.place, summary, details }
 }
 
 // Every attempt starts from the top, so a crash at any later point does the same harm.

@@ -71,6 +71,7 @@ test "each example gets the verdict that its comment describes" with scenarios {
       "late_save.flow:4:3: error: pix.refund could be sent twice, because its key can change on a retry",
       "mistakes.flow:3:3: error: a retry could take a different branch, because `now() < order.cutoff` can change",
       "mistakes.flow:13:5: error: pix.send could use one key for different items of the loop on line 12",
+      "mistakes.flow:20:3: error: a retry could send bank.debit with other arguments, under the same key",
       "mistakes.flow:21:3: error: bank.debit could share its key with bank.debit on line 20",
     ]
   })

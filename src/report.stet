@@ -74,16 +74,10 @@ fn heading(handler: Handler, is_safe: Bool) -> Text {
   "{handler.file}:{handler.place.line}: handler {handler.name} {verdict}\n"
 }
 
-// Returns each handler's errors and warnings.
+// Returns each handler's errors, in words.
 fn explanations(flow: Flow, errors: [rules.Finding]) -> List<List<Explanation>> {
   var by_handler = List.filled(flow.handlers.size, List<Explanation>())
   for found in errors { by_handler[found.handler].push(explain.finding(flow, found)) }
-  for call in flow.calls {
-    if rules.has_changeable_arguments(flow.graph, call) {
-      by_handler[call.handler].push(explain.changeable_arguments(flow, call))
-    }
-  }
-
   by_handler
 }
 
@@ -97,8 +91,8 @@ fn body(flow: Flow, handler: Handler, explained: [Explanation], lists_values: Bo
 }
 
 fn paragraph(handler: Handler, explanation: Explanation) -> Text {
-  Explanation { place, severity, summary, details } = explanation
-  var text = "{handler.file}:{place.line}:{place.column}: {severity.name}: {summary}\n"
+  Explanation { place, summary, details } = explanation
+  var text = "{handler.file}:{place.line}:{place.column}: error: {summary}\n"
   for detail in details {
     text.add("  {(detail.label + ":").pad_end(7)}{detail.text}\n")
   }

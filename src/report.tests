@@ -2,17 +2,17 @@ import ./flow { Flow }
 import ./helpers { flow_of }
 import ./tracing
 
-test "a changeable argument under a stable key is only a warning" {
+test "a changeable argument under a stable key is an error" {
   body = `
     let rate = lookup("rate")
     call bank.pay(r.amount * rate) key (r.id)
     `
   report = check(flow_of(body), lists_values: false)
-  expect report.is_safe
+  expect not report.is_safe
   expect report.text().lines() == [
-    "t.flow:1: handler h is safe to retry",
+    "t.flow:1: handler h is NOT safe to retry",
     "",
-    "t.flow:3:1: warning: a retry could send bank.pay with other arguments, under the same key",
+    "t.flow:3:1: error: a retry could send bank.pay with other arguments, under the same key",
     `  trace: r.amount * rate on line 3 <- rate on line 2 <- lookup("rate") on line 2 reads data that others can change`,
     "  crash: after bank.pay on line 3, once bank has accepted the call, and before the handler replies",
     "  retry: is ignored as a duplicate, and goes on with values that bank didn't use",
@@ -20,7 +20,7 @@ test "a changeable argument under a stable key is only a warning" {
   ]
 }
 
-test "findings come in the order of their lines, and a changeable key hides the warning" {
+test "findings come in the order of their lines, and a changeable key hides its arguments" {
   body = `
     call a.pay(now()) key (r.id)
     if random() > 0.5 {
@@ -30,7 +30,7 @@ test "findings come in the order of their lines, and a changeable key hides the 
   report = check(flow_of(body), lists_values: false)
   expect not report.is_safe
   expect report.text().lines().filter(line => line.starts_with("t.flow")).map(line => line[..19])
-    == ["t.flow:1: handler h", "t.flow:2:1: warning", "t.flow:3:1: error: ", "t.flow:4:3: error: "]
+    == ["t.flow:1: handler h", "t.flow:2:1: error: ", "t.flow:3:1: error: ", "t.flow:4:3: error: "]
 }
 
 test "each handler gets its own verdict, whichever kind of error its neighbor has" {
@@ -38,11 +38,12 @@ test "each handler gets its own verdict, whichever kind of error its neighbor ha
     `call p.op()`,
     `call p.op() key ("b", r.id, now())`,
     `if now() { return } call p.op() key ("b", r.id)`,
+    `call p.op(now()) key ("b", r.id)`,
     `call p.op() key ("b")`,
     `call p.op() key ("b", r.id) call p.op() key ("b", r.id)`,
   )
   text = """
-    handler a(r unique id) \{ call p.op(now()) key ("a", r.id) \}
+    handler a(r unique id) \{ call p.op(r.amount) key ("a", r.id) return now() \}
     handler b(r unique id) \{ {mistake} \}
     handler c(r) \{\}
     """

@@ -12,19 +12,18 @@ pub type Problem =
   | changeable_guard(DecisionId)
   | same_key_in_scope(depth: Size)
   | shared_key(other: CallId)
+  | changeable_arguments
 
 pub fn errors(flow: Flow) -> List<Finding> {
   claim result.is_empty() == is_safe(flow)
   claim every handler: HandlerId { clears(result, handler) == is_handler_safe(flow, handler) }
 
-  key_changes(flow) + guard_changes(flow) + keys_repeated_in_scope(flow) + shared_keys(flow.calls)
-}
-
-// The partner ignores the retry of such a call, so nothing repeats. But the retry goes on with
-// arguments that the partner never acted on.
-pub fn has_changeable_arguments(graph: Graph, call: Call) -> Bool {
-  has_stable_key = not call.key.is_empty() and graph.first_changeable(call.key) is none
-  has_stable_key and graph.first_changeable(call.arguments) is not none
+  // A call's errors are printed in this order.
+  key_changes(flow)
+    + guard_changes(flow)
+    + keys_repeated_in_scope(flow)
+    + shared_keys(flow.calls)
+    + argument_changes(flow)
 }
 
 pub spec fn is_safe(flow: Flow) -> Bool {
@@ -33,6 +32,7 @@ pub spec fn is_safe(flow: Flow) -> Bool {
 
 pub spec fn is_handler_safe(flow: Flow, handler: Int) -> Bool {
   has_stable_keys(flow, handler)
+    and has_stable_arguments(flow, handler)
     and has_stable_guards(flow, handler)
     and separates_subjects(flow, handler)
     and separates_calls(flow.calls, handler)
@@ -67,6 +67,39 @@ fn key_changes(flow: Flow) -> List<Finding> {
   }
 
   found
+}
+
+spec fn has_stable_arguments(flow: Flow, handler: Int) -> Bool {
+  every call in flow.calls {
+    if call.handler == handler {
+      every argument in call.arguments { is_stable(flow.graph, argument) }
+    }
+  }
+}
+
+// A call whose key is missing or changeable is left to `key_changes`.
+fn argument_changes(flow: Flow) -> List<Finding> {
+  claim every handler: HandlerId {
+    if has_stable_keys(flow, handler) {
+      clears(result, handler) == has_stable_arguments(flow, handler)
+    }
+  }
+
+  var found = List<Finding>()
+  for id, call in flow.calls {
+    if has_changeable_arguments(flow.graph, call) {
+      found.push(Finding { handler: call.handler, call: id, problem: :changeable_arguments })
+    }
+  }
+
+  found
+}
+
+// The partner ignores the retry of such a call, so nothing repeats. But the retry goes on with
+// arguments that the partner never acted on.
+fn has_changeable_arguments(graph: Graph, call: Call) -> Bool {
+  has_stable_key = not call.key.is_empty() and graph.first_changeable(call.key) is none
+  has_stable_key and graph.first_changeable(call.arguments) is not none
 }
 
 pub spec fn has_stable_guards(flow: Flow, handler: Int) -> Bool {

@@ -22,6 +22,28 @@ test "saving a call's answer doesn't make up for its key" {
   expect problems(`save receipt = call bank.pay() key (uuid())`) == [:changeable_key]
 }
 
+test "an argument from outside has to be saved durably, before the call" {
+  drawn = each("now()", "random()", "uuid()", "lookup(1)", `call fx.quote() key ("quote", r.id)`)
+  call = `call bank.pay(a) key ("pay", r.id)`
+  expect problems("let a = {drawn} {call}") == [:changeable_arguments]
+  expect problems("let a = {drawn} {call} save a") == [:changeable_arguments]
+  expect problems("cache a = {drawn} {call}") == [:changeable_arguments]
+  expect problems("let a = {drawn} save a {call}") == []
+  expect problems("save a = {drawn} {call}") == []
+}
+
+test "a call's arguments are its last error, unless its key is missing or changeable" {
+  call = "call bank.pay(now(), random())"
+  expect problems(call) == [:no_key]
+  expect problems("{call} key (r.id, now())") == [:changeable_key]
+  expect problems("call a.pay() key (r.id) {call} key (1)")
+    == [:same_key_in_scope(0), :shared_key(0), :changeable_arguments]
+}
+
+test "a changeable value that reaches no call is no error" {
+  expect problems(`let t = now() let answer = call bank.pay(r.amount) key (r.id) return t`) == []
+}
+
 test "a changeable condition or list is an error only if it guards a call" {
   call = `call bank.pay() key (r.id)`
   expect problems("if now() < r.deadline \{ {call} \}") == [:changeable_guard(0)]
@@ -33,9 +55,9 @@ test "a changeable condition or list is an error only if it guards a call" {
 
 test "a position is no key for a list that can change" {
   expect problems(`for n, x in lookup(1) { call bank.pay(x) key (r.id, n) }`)
-    == [:changeable_guard(0)]
+    == [:changeable_guard(0), :changeable_arguments]
   expect problems(`for n, x in lookup(1) { call bank.pay(x) key (r.id, n) return }`)
-    == [:changeable_guard(0)]
+    == [:changeable_guard(0), :changeable_arguments]
 }
 
 test "a key has to tell requests apart" {

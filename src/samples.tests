@@ -122,14 +122,23 @@ fn Writer.action(edit self, line: Int, edit view: View) -> Action {
 }
 
 fn Writer.call(edit self, line: Int, keyword: Text?, edit view: View) -> Action {
-  var arguments = List<Term>()
-  for _ in 0..@rng.below(3) { arguments.push(@term(view)) }
+  arguments = @arguments(view)
   key = @key(line, view)
   naming = keyword.map(word => "{word} v{line} = ") else ""
   clause = if key.is_empty() { "" } else { " key {listed(key)}" }
   @lines.push("{naming}call p.op{line}{listed(arguments)}{clause}")
   if keyword is not none { view.names.push("v{line}") }
   :call(arguments, key, keyword)
+}
+
+// Any argument can be any value, but most come from the request.
+fn Writer.arguments(edit self, view: View) -> List<Term> {
+  var arguments = List<Term>()
+  for _ in 0..@rng.below(3) {
+    arguments.push(if @rng.chance(0.3) { @term(view) } else { Term.field("r", "amount") })
+  }
+
+  arguments
 }
 
 fn Writer.repeat(edit self, line: Int, view: View) -> Action {

@@ -7,18 +7,13 @@ import ./rules { Finding }
 import ./samples { Handler, Sample }
 import ./tracing
 
-// What the printed report says of a handler.
-data Verdict { is_safe: Bool, has_warning: Bool }
-
-fn verdicts_on(sample: Sample) -> List<Verdict> {
+// Says whether the printed report calls each handler safe.
+fn verdicts_on(sample: Sample) -> List<Bool> {
   sections = sections_for(sample.text)
   sample.handlers.map(handler => {
     start = "t.flow:{handler.line}: handler h{handler.line} is"
     section = sections.first_where(one => one.starts_with(start)) else panic("there's no verdict")
-    Verdict {
-      is_safe: section.starts_with("{start} safe to retry\n"),
-      has_warning: section.contains(": warning: "),
-    }
+    section.starts_with("{start} safe to retry\n")
   })
 }
 
@@ -40,7 +35,7 @@ fn attempts_at(
   attempts
 }
 
-fn harm_from_retries(attempts: [List<Sent>], verdict: Verdict) -> Text? {
+fn harm_from_retries(attempts: [List<Sent>]) -> Text? {
   whole = attempts[attempts.size - 1]
   for sendings in attempts {
     for at, sent in sendings {
@@ -48,8 +43,8 @@ fn harm_from_retries(attempts: [List<Sent>], verdict: Verdict) -> Text? {
       if sent.key.is_empty() { return "line {line} can be sent twice" }
       if whole.get(at)?.spot != sent.spot { return "attempts differ over sending line {line}" }
       if whole[at].key != sent.key { return "line {line} was sent with two keys" }
-      if whole[at].arguments != sent.arguments and not verdict.has_warning {
-        return "line {line} was sent with other arguments, with no warning"
+      if whole[at].arguments != sent.arguments {
+        return "line {line} was sent with other arguments"
       }
     }
   }
@@ -62,14 +57,14 @@ data Payment { request: Int, spot: Spot, is_called_safe: Bool }
 
 // Runs a few requests of every handler against one partner, and returns any harm that comes to a
 // handler that's called safe, or that one does to another.
-fn harm_in(sample: Sample, verdicts: [Verdict], world: Int) -> Text? {
+fn harm_in(sample: Sample, verdicts: [Bool], world: Int) -> Text? {
   var engine = Engine { world, is_coarse: world % 2 == 0 }, rng = random.new(world)
   var accepted = Map<List<Int>, Payment>()
   for id, handler in sample.handlers {
-    is_called_safe = verdicts[id].is_safe
+    is_called_safe = verdicts[id]
     for request in 0..3 {
       attempts = attempts_at(handler, request, edit engine, edit rng)
-      if is_called_safe and harm_from_retries(attempts, verdicts[id]) is some(harm) { return harm }
+      if is_called_safe and harm_from_retries(attempts) is some(harm) { return harm }
       for sent in attempts.flat_map(sendings => sendings) {
         payment = Payment { request, spot: sent.spot, is_called_safe }
         first = accepted.get_or_insert(sent.key, payment)
@@ -101,7 +96,7 @@ test "a handler that's called safe does no harm, wherever it crashes" {
     verdicts = verdicts_on(sample)
     var count = 0
     for id, handler in sample.handlers {
-      if verdicts[id].is_safe and has_calls(handler.body) { count += 1 }
+      if verdicts[id] and has_calls(handler.body) { count += 1 }
     }
 
     if count == 0 { continue }
