@@ -42,6 +42,12 @@ test "every changeable part is traced" {
   ]
 }
 
+test "every changeable argument is traced" {
+  lines = explained(`call p.op(r.payer, now(), r.amount, 1, random()) key (r.id)`)
+  expect lines.filter(line => line.starts_with("trace"))
+    == ["trace: now() on line 2 reads the clock", "trace: random() on line 2 is random"]
+}
+
 test "a long trace is cut short, and still ends at its cause" {
   var body = "let v0 = now()\n"
   for n in 1..=20 { body.add("let v{n} = v{n - 1}\n") }

@@ -20,6 +20,20 @@ test "a changeable argument under a stable key is an error" {
   ]
 }
 
+// This starts from the text, since the parser could lose an argument as well as the rules.
+test "one changeable argument is found wherever it stands" {
+  count = each(1, 2, 3, 4, 5, 100)
+  for at in 0..count {
+    arguments = List.filled_by(count, n => if n == at { "now()" } else { "r.amount" }).join(", ")
+    report = check(flow_of("call p.op({arguments}) key (r.id)"), lists_values: false)
+    expect not report.is_safe
+    expect report.text().lines()[2..4] == [
+      "t.flow:2:1: error: a retry could send p.op with other arguments, under the same key",
+      "  trace: now() on line 2 reads the clock",
+    ]
+  }
+}
+
 test "findings come in the order of their lines, and a changeable key hides its arguments" {
   body = `
     call a.pay(now()) key (r.id)

@@ -134,8 +134,8 @@ fn Writer.call(edit self, line: Int, keyword: Text?, edit view: View) -> Action 
 // Any argument can be any value, but most come from the request.
 fn Writer.arguments(edit self, view: View) -> List<Term> {
   var arguments = List<Term>()
-  for _ in 0..@rng.below(3) {
-    arguments.push(if @rng.chance(0.3) { @term(view) } else { Term.field("r", "amount") })
+  for _ in 0..@rng.below(6) {
+    arguments.push(if @rng.chance(0.15) { @term(view) } else { Term.field("r", "amount") })
   }
 
   arguments

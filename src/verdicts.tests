@@ -128,7 +128,12 @@ test "every error that's found is printed, under its own handler" {
   }
 }
 
-type Rarity = key_of_another_handler | key_from_answer | guard_from_answer | uuid_from_outside_loop
+type Rarity =
+  | key_of_another_handler
+  | key_from_answer
+  | guard_from_answer
+  | uuid_from_outside_loop
+  | argument_after_second
 
 fn is_from_answer(traced: Flow, value: Size) -> Bool {
   traced.graph.causes[value] is some(cause) and traced.graph.recipes[cause] == :outside(:answer)
@@ -145,6 +150,8 @@ fn is_case_of(rarity: Rarity, traced: Flow, found: Finding) -> Bool {
       found.problem is :changeable_guard(id) and is_from_answer(traced, traced.decisions[id].value)
     :uuid_from_outside_loop =>
       found.problem is :same_key_in_scope(_) and call.roles.any(role => role is :fresh(_, _))
+    :argument_after_second => found.problem == :changeable_arguments
+      and call.arguments.first_items(2).all(argument => traced.graph.is_stable(argument))
   }
 }
 
