@@ -18,7 +18,8 @@ None.
 7. A handler with an error is never called safe, and the exit code is 0 only if every handler is.
 8. One changeable argument of a call with a stable key is an error, wherever it stands. There are
    no warnings.
-9. A handler with no error is called safe. A changeable value that reaches no call is no error.
+9. A handler with no error is called safe. A changeable value that neither reaches nor guards a call
+   is no error.
 
 ## Other rules that a user would notice
 - Checking stops at the first file that can't be read or understood, and then nothing is reported.

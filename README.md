@@ -58,7 +58,7 @@ A handler is safe if it has none of these errors:
   different labels, different uuids, or a label and a uuid. A label is a text or a whole number.
   That goes for calls to different partners, on opposite branches and in different handlers too.
 
-A changeable value that reaches no call, such as one that's only returned, is no error.
+A changeable value is no error if it neither reaches nor guards a call, as when it's only returned.
 
 ## Limits
 
@@ -124,7 +124,7 @@ The proofs start from the parsed handlers, and rest on the assumptions above. If
 a handler's report says that it's safe to retry, then whatever the other handlers' verdicts are:
 
 - **Nobody is paid twice.** Each of its calls has a key, and all attempts at a request send the same
-  calls, in the same order and with the same keys, as far as each gets.
+  calls, in the same order, with the same keys and the same arguments, as far as each gets.
 - **No payment is dropped.** No other call in the run ever sends one of its keys, and nor does the
   same call for another request or item. That takes each `unique` promise on trust.
 
@@ -132,8 +132,9 @@ These are proved too:
 
 - Each value that's traced is classed as changeable just when it's made from the clock, randomness,
   a `lookup` or an answer, with no `save` on the way.
-- Every call is found, with what each part of its key is and how many loops are around it. A
-  handler has an error for a changeable guard just when its source has one, early returns included.
+- Every call is found, with the class of each of its arguments, what each part of its key is and how
+  many loops are around it. A handler has an error for a changeable guard just when its source has
+  one, early returns included.
 - A handler is called safe just when no error is found in it.
 - Once the command line is accepted, each file that it names is read and traced, or else the exit
   code is 2 and no report is printed. If the report can't be written, the code is 3. Otherwise the

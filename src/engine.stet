@@ -66,7 +66,7 @@ pub spec fn World.value(self, term: Term, attempt: Attempt, path: [Int]) -> Datu
   }
 }
 
-pub spec data Sent { effect: Effect, path: List<Int>, key: List<Datum> }
+pub spec data Sent { effect: Effect, path: List<Int>, arguments: List<Datum>, key: List<Datum> }
 
 pub spec data Run { sent: List<Sent> = [], has_returned: Bool = false }
 
@@ -82,8 +82,9 @@ pub spec fn World.run_all(self, acts: [Act], attempt: Attempt, path: [Int]) -> R
 pub spec fn World.run(self, act: Act, attempt: Attempt, path: [Int]) -> Run {
   match act {
     :call(effect) => {
+      arguments = effect.arguments.map(argument => @value(argument, attempt, path))
       key = effect.key.map(part => @value(part, attempt, path))
-      Run { sent: [Sent { effect, path, key }] }
+      Run { sent: [Sent { effect, path, arguments, key }] }
     }
     :branch(condition, if_true, if_false) => if @is_true(condition, attempt, path) {
       @run_all(if_true, attempt, path)

@@ -22,7 +22,7 @@ pub spec fn is_faithful(flow: Flow) -> Bool {
     }
 }
 
-// No call is left out. Each has every part of its key, and a scope for each loop around it.
+// No call is left out. Each has all of its arguments and its key, and a scope for each loop.
 pub spec fn has_calls(flow: Flow, effects: [Effect]) -> Bool {
   flow.calls.size == effects.size
     and every id, call in flow.calls { makes(flow, call, effects[id]) }
@@ -32,6 +32,8 @@ pub spec fn makes(flow: Flow, call: Call, effect: Effect) -> Bool {
   call.handler == effect.site.handler
     and call.place == effect.site.place
     and call.scopes.size == 1 + effect.site.depth
+    and call.arguments.size == effect.arguments.size
+    and (every at, argument in effect.arguments { describes(flow, call.arguments[at], argument) })
     and call.key.size == effect.key.size
     and call.roles.size == effect.key.size
     and every at, part in effect.key {

@@ -20,7 +20,7 @@ pub spec type Term =
   | unbound  // A handler that has one of these is refused.
 
 // A call, with the site that says which loops are around it.
-pub spec data Effect { site: Site, key: List<Term> }
+pub spec data Effect { site: Site, arguments: List<Term>, key: List<Term> }
 
 // A statement that calls or steers. The others only name values.
 pub spec type Act =
@@ -106,7 +106,11 @@ pub spec fn at_start(id: Int, handler: tree.Handler) -> Context {
 }
 
 pub spec fn effect_of(call: tree.Call, context: Context) -> Effect {
-  Effect { site: context.site(call.place), key: call.key.map(part => term_of(part, context)) }
+  Effect {
+    site: context.site(call.place),
+    arguments: call.arguments.map(argument => term_of(argument, context)),
+    key: call.key.map(part => term_of(part, context)),
+  }
 }
 
 pub spec fn act_of(statement: Statement, context: Context) -> Act? {

@@ -6,7 +6,8 @@ import ./meaning { Act, Effect, Term, effects_in, effects_of, plan }
 import ./plain { Reach, are_settled, is_settled, is_stable, reach_of, reach_of_all }
 import ./rules
 
-// Every call has a key, and all attempts at a request send the same calls with the same keys.
+// Every call has a key, and all attempts at a request send the same calls, with the same keys and
+// the same arguments.
 pub spec fn never_pays_twice(acts: [Act]) -> Bool {
   (every effect in effects_in(acts) { not effect.key.is_empty() }) and every retry: Retry {
     Retry { world, request, first, second } = retry
@@ -23,7 +24,7 @@ pub proof fn safe_handlers_never_pay_twice(flow: Flow, handler: HandlerId) {
   claim never_pays_twice(acts)
 
   fidelity.has_its_calls(flow.sources, handler)
-  prove have_stable_keys(effects_in(acts))
+  prove send_stable_values(effects_in(acts))
   prove every retry: Retry {
     Retry { world, request, first, second } = retry
     world.sent(acts, request, first) == world.sent(acts, request, second)
@@ -32,9 +33,10 @@ pub proof fn safe_handlers_never_pay_twice(flow: Flow, handler: HandlerId) {
   }
 }
 
-spec fn have_stable_keys(effects: [Effect]) -> Bool {
+spec fn send_stable_values(effects: [Effect]) -> Bool {
   every effect in effects {
-    every part in effect.key { is_stable(part) }
+    (every argument in effect.arguments { is_stable(argument) })
+      and every part in effect.key { is_stable(part) }
   }
 }
 
@@ -76,7 +78,7 @@ proof fn acts_agree(
   b: Attempt,
   path: [Int],
 ) {
-  require are_settled(acts, is_followed), have_stable_keys(effects_in(acts))
+  require are_settled(acts, is_followed), send_stable_values(effects_in(acts))
   claim agree(world.run_all(acts, a, path), world.run_all(acts, b, path), is_followed)
 
   if acts.last() is some(last) {
@@ -97,11 +99,14 @@ proof fn act_agrees(
   b: Attempt,
   path: [Int],
 ) {
-  require is_settled(act, is_followed), have_stable_keys(effects_of(act))
+  require is_settled(act, is_followed), send_stable_values(effects_of(act))
   claim agree(world.run(act, a, path), world.run(act, b, path), is_followed)
 
   match act {
-    :call(effect) => all_values_agree(effect.key, world, a, b, path)
+    :call(effect) => {
+      all_values_agree(effect.arguments, world, a, b, path)
+      all_values_agree(effect.key, world, a, b, path)
+    }
     :branch(condition, if_true, if_false) => {
       values_agree(condition, world, a, b, path)
       acts_agree(if_true, is_followed, world, a, b, path)
@@ -137,7 +142,7 @@ proof fn passes_agree(
 ) {
   spec matters = is_followed or reach_of_all(body).has_call
 
-  require are_settled(body, matters), have_stable_keys(effects_in(body))
+  require are_settled(body, matters), send_stable_values(effects_in(body))
 
   claim agree(
     world.run_passes(body, count, a, path),
