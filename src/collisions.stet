@@ -85,7 +85,7 @@ proof fn handlers_keep_apart(flow: Flow, id: HandlerId, other: Int, pair: Pair) 
   fidelity.has_its_calls(flow.sources, id)
   fidelity.has_its_calls(flow.sources, other)
   block_nests(flow.sources[id].body, meaning.at_start(id, flow.sources[id]))
-  block_nests(flow.sources[other].body, meaning.at_start(other, flow.sources[other]))
+  block_nests(flow.sources[other].body, meaning.at_start(other, flow.sources[other]))  // theirs too
   acts_send_their_calls(ours, world, attempts.0, [requests.0])
   acts_send_their_calls(theirs, world, attempts.1, [requests.1])
   prove every a in world.sent(ours, requests.0, attempts.0) {

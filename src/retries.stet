@@ -87,7 +87,7 @@ proof fn acts_agree(
 
     // If the last act leads to no call, neither attempt sends anything there.
     act_is_within_reach(last, world, a, path)
-    act_is_within_reach(last, world, b, path)
+    act_is_within_reach(last, world, b, path)  // the other attempt
   }
 }
 
@@ -114,9 +114,9 @@ proof fn act_agrees(
 
       // A changeable condition is no guard, so both ways send nothing and end alike.
       acts_are_within_reach(if_true, world, a, path)
-      acts_are_within_reach(if_true, world, b, path)
-      acts_are_within_reach(if_false, world, a, path)
-      acts_are_within_reach(if_false, world, b, path)
+      acts_are_within_reach(if_true, world, b, path)  // the other attempt
+      acts_are_within_reach(if_false, world, a, path)  // the other way
+      acts_are_within_reach(if_false, world, b, path)  // the other way, for the other attempt
     }
     :repeat(list, body) => {
       values_agree(list, world, a, b, path)
