@@ -41,6 +41,12 @@ awk 'BEGIN { for (n = 0; n < 2000; n++) {
 expect_exit 0 "$PROGRAM" --quiet wide.flow
 [ "$(grep -c 'is safe to retry' out)" = 2000 ]
 
+# The same run, with a changeable argument in every call.
+sed 's/(r.amount)/(r.payer, r.amount, now())/' wide.flow > stamped.flow
+expect_exit 1 "$PROGRAM" --quiet stamped.flow
+[ "$(grep -c 'is NOT safe to retry' out)" = 2000 ]
+[ "$(grep -c 'error: a retry could send p.op with other arguments' out)" = 20000 ]
+
 # A key that's 100,000 names away from the clock.
 awk 'BEGIN { print "handler h(r unique id) { let v0 = now()"
   for (n = 1; n <= 100000; n++) printf "let v%d = v%d\n", n, n - 1
