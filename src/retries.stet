@@ -114,7 +114,7 @@ proof fn act_agrees(
 
       // A changeable condition is no guard, so both ways send nothing and end alike.
       acts_are_within_reach(if_true, world, a, path)
-      acts_are_within_reach(if_true, world, b, path)  // the other attempt
+      acts_are_within_reach(if_true, world, b, path)   // the other attempt
       acts_are_within_reach(if_false, world, a, path)  // the other way
       acts_are_within_reach(if_false, world, b, path)  // the other way, for the other attempt
     }
