@@ -38,7 +38,7 @@ fn row_for(flow: Flow, entry: Entry) -> Row {
     :value(id) => value_row(flow, "value", id)
     :decision(id) => {
       decision = flow.decisions[id]
-      text = flow.values[decision.value].text
+      text = flow.decision_text(decision)
       remark = if decision.guard is some(guard) {
         "guards {flow.calls[guard.call].name()}"
       } else {
@@ -75,4 +75,6 @@ table behavior(origin: Source) -> Str {
   :random or :uuid => "is random"
   :lookup          => "reads data that others can change"
   :answer          => "may answer a retry differently"
+  :timeout         => "may time out on any attempt"
+  :refusal         => "may refuse one attempt and accept another"
 }

@@ -14,7 +14,7 @@ pub type Block {
   claim leads_to_call(@steps, true) == (@first_call is not none or @may_finish)
 
 pub type Step =
-  | call(CallId)
+  | call(CallId, on_failure: Block)  // the branch that its failure blocks make, if it has any
   | branch(DecisionId, if_true: Block, if_false: Block)
   | repeat(DecisionId, body: Block)
   | stop
@@ -25,7 +25,7 @@ pub spec fn Block.reach(self) -> Reach {
 
 pub spec fn Step.reach(self) -> Reach {
   match self {
-    :call(_) => Reach { has_call: true }
+    :call(_, on_failure) => Reach { has_call: true }.then(on_failure.reach())
     :branch(_, if_true, if_false) => if_true.reach().or_else(if_false.reach())
     :repeat(_, body) => body.reach().or_else(Reach {})
     :stop => Reach { may_return: true, may_finish: false }
@@ -46,7 +46,8 @@ pub spec fn guards_among(steps: [Step], is_followed: Bool) -> [DecisionId] {
 
 pub spec fn guards_in(step: Step, is_followed: Bool) -> [DecisionId] {
   match step {
-    :call(_) | :stop => []
+    :stop => []
+    :call(_, on_failure) => guards_among(on_failure.steps, is_followed)
     :branch(decision, if_true, if_false) => (if is_guard(
       if_true.reach(),
       if_false.reach(),
@@ -74,13 +75,23 @@ pub fn Block.new() -> Block {
   Block {}
 }
 
+pub fn Block.of(take step: Step) -> Block {
+  var block = Block()
+  block.push(step)
+  block
+}
+
 pub fn Block.push(edit self, take step: Step) {
   require @may_finish
   claim @steps == old @steps + [old step]
     and @reach() == (old self).reach().then((old step).reach())
 
   match step {
-    :call(call) => @first_call = @first_call else call
+    :call(call, on_failure) => {
+      @first_call = @first_call else call
+      @may_return = @may_return or on_failure.may_return
+      @may_finish = on_failure.may_finish
+    }
     :branch(_, if_true, if_false) => {
       @first_call = @first_call else if_true.first_call else if_false.first_call
       @may_return = @may_return or if_true.may_return or if_false.may_return
@@ -123,7 +134,10 @@ fn walk(block: Block, after: CallId?, edit found: List<(DecisionId, Guard)>) -> 
     invariant leads_to_call(left, next is not none) == leads_to_call(block.steps, is_followed)
 
     match step {
-      :call(call) => next = call
+      :call(call, on_failure) => {
+        _ = walk(on_failure, next, edit found)
+        next = call
+      }
       :stop => next = none
       :branch(decision, if_true, if_false) => {
         if branch_guard(if_true, if_false, next) is some(guard) { found.push((decision, guard)) }
@@ -153,6 +167,7 @@ fn branch_guard(if_true: Block, if_false: Block, next: CallId?) -> Guard? {
     call: on_true,
     outcome: true,
     otherwise: if on_false == on_true { none } else { on_false },
+    is_in_true_block: if_true.first_call is not none,
   }
 }
 

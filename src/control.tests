@@ -52,3 +52,26 @@ test "a return in a loop guards the calls for later items" {
     == "a if true, a if false, a if false"
   expect guarded(`for x in r { A if x { return } return }`) == "a if true, nothing"
 }
+
+test "failure blocks guard what an if and an else if would, whichever is written first" {
+  bodies: List<Text> = ["", "A", "return", "B return", `if r { return }`, `for y in r { A }`]
+  (late, refused) = (each(bodies), each(bodies))
+  around = each("_", "_ B", `for x in r { _ }`, `if r { _ return } B`)
+  for (blocks, branch) in [
+    ("on timeout \{ {late} \}", "if r \{ {late} \}"),
+    ("on refusal \{ {refused} \}", "if r \{ {refused} \}"),
+    (
+      "on timeout \{ {late} \} on refusal \{ {refused} \}",
+      "if r \{ {late} \} else if r \{ {refused} \}",
+    ),
+  ] {
+    expect guarded(around.replace("_", "call p.c() {blocks}"))
+      == guarded(around.replace("_", "call p.c() {branch}"))
+  }
+
+  // Only the order of the decisions differs.
+  swapped = "call p.c() on refusal \{ {refused} \} on timeout \{ {late} \}"
+  branch = "call p.c() if r \{ {late} \} else if r \{ {refused} \}"
+  expect guarded(around.replace("_", swapped)).split_text(", ").list().sorted()
+    == guarded(around.replace("_", branch)).split_text(", ").list().sorted()
+}

@@ -4,6 +4,7 @@ import ./flow { Call, Decision, Flow }
 import ./rules { Finding }
 import ./source { Place }
 import ./stability { ValueId }
+import ./tree { Failure }
 
 // A longer trace skips from here to its cause.
 const max_trace_names = 8
@@ -54,7 +55,7 @@ fn changeable_key(flow: Flow, call: Call) -> Explanation {
 fn changeable_guard(flow: Flow, decision: Decision) -> Explanation {
   guard = decision.guard else panic("only a guard is reported")
   call = flow.calls[guard.call]
-  text = flow.values[decision.value].text
+  text = flow.decision_text(decision)
   var details = trace(flow, decision.value, decision.place)
   summary = match decision.kind {
     :condition => {
@@ -83,8 +84,27 @@ fn changeable_guard(flow: Flow, decision: Decision) -> Explanation {
     }
   }
 
-  details.push(save_first(flow, decision.value))
+  if decision.failure is some((id, failure)) {
+    failed = flow.calls[id]
+    if guard.is_in_true_block {
+      harm = "{failed.partner} may act on {failed.name()} even though {call.name()} was sent"
+      details.push(detail("harm", harm))
+    }
+
+    details.push(detail("fix", failure_fix(failed, failure)))
+  } else {
+    details.push(save_first(flow, decision.value))
+  }
+
   Explanation { place: decision.place, summary, details }
+}
+
+// A save is no help here, since a retry sends the call again.
+fn failure_fix(call: Call, failure: Failure) -> Text {
+  match failure {
+    :timeout => "remove `on timeout`, so that the handler is retried with the same key"
+    :refusal => "declare `partner {call.partner} keeps refusals`, if {call.partner} promises that"
+  }
 }
 
 fn same_key_in_scope(flow: Flow, call: Call, depth: Size) -> Explanation {

@@ -105,3 +105,19 @@ test "a call with no key, in a loop, is told to tell the items apart too" {
     "fix: add x.code to the key, as a part of its own",
   ]
 }
+
+test "a failure's error gives its harm just when the first call is inside its block" {
+  (pay, other) = (`call a.pay() key ("a", r.id)`, `call b.pay() key ("b", r.id)`)
+  harm = "harm: a may act on a.pay even though b.pay was sent"
+  for (blocks, is_inside) in [
+    (`on timeout { _ }`, true),
+    (`on refusal { if r.x {} else { _ } }`, true),
+    (`on refusal { return } _`, false),
+    (`on timeout {} on refusal { _ }`, false),
+    (`on timeout {} on refusal { return } _`, false),
+  ] {
+    lines = explained("{pay} {blocks.replace("_", other)}")
+    expect lines.count(line => line.starts_with("harm")) == if is_inside { 1 } else { 0 }
+    expect (lines[lines.size - 2] == harm) == is_inside
+  }
+}

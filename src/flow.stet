@@ -2,7 +2,7 @@
 import ./keys { Role }
 import ./source { Place }
 import ./stability { Graph, ValueId }
-import ./tree { Storage }
+import ./tree { Failure, Storage }
 
 // Positions in the lists of a Flow.
 pub type HandlerId = Size
@@ -49,19 +49,30 @@ pub data Scope { subject: Text, place: Place, unique_field: Text?, position: Tex
 
 pub fn Call.name(self) -> Text { "{@partner}.{@operation}" }
 
-// What steers an attempt: the condition of an `if`, or the list of a `for`.
+// What steers an attempt: the condition of an `if` or of a failure block, or the list of a `for`.
 pub data Decision {
   handler: HandlerId,
   kind: DecisionKind,
   value: ValueId,
   place: Place,
+  failure: (CallId, Failure)? = none,  // what a failure block's condition asks about
   guard: Guard? = none,
 }
 
 pub type DecisionKind = condition | list
 
 // A call that depends on a decision. The opposite outcome may skip it, and send another.
-pub data Guard { call: CallId, outcome: Bool, otherwise: CallId? }
+pub data Guard {
+  call: CallId,
+  outcome: Bool,
+  otherwise: CallId?,
+  is_in_true_block: Bool = false,  // The call is inside the block that runs if the outcome is true.
+}
+
+pub fn Flow.decision_text(self, decision: Decision) -> Text {
+  (call, failure) = decision.failure else return @values[decision.value].text
+  "{@calls[call].name()} {failure.phrase}"
+}
 
 pub fn Flow.key_text(self, call: Call) -> Text {
   parts = call.key.map(part => @values[part].text).join(", ")

@@ -238,6 +238,39 @@ test "a call whose key is missing or changeable isn't reported for its arguments
   })
 }
 
+test "a fallback after a refusal that can change is NOT safe" with scenarios {
+  text = `
+    handler pay(order unique id) {
+      save sent = call pix.send(order.payee, order.amount) key ("pix", order.id) on refusal {
+        call ted.send(order.payee, order.amount) key ("ted", order.id)
+        return "by TED"
+      }
+      return sent.id
+    }
+    `
+  stdout = """
+    pay.flow:1: handler pay is NOT safe to retry
+         1  stable      request    order
+         2  stable      key        pix.send ("pix", order.id)
+         2  stable      value      sent                        saved in a checkpoint
+         2  changeable  condition  pix.send is refused         pix.send on line 2 may refuse one attempt and accept another; guards ted.send
+         3  stable      key        ted.send ("ted", order.id)
+
+    pay.flow:2:78: error: a retry could take a different branch, because `pix.send is refused` can change
+      trace: pix.send on line 2 may refuse one attempt and accept another
+      first: finds it true, and goes on to send ted.send
+      crash: after ted.send on line 3, once ted has accepted the call, and before the handler replies
+      retry: finds it false, and may carry on as if ted.send had never been sent
+      harm:  pix may act on pix.send even though ted.send was sent
+      fix:   declare `partner pix keeps refusals`, if pix promises that
+
+    """
+  with_tool(() => {
+    write_file("pay.flow", text)
+    expect run_command("pay.flow") == CommandResult { exit_code: 1, stdout }
+  })
+}
+
 test "each example gets the verdict that its comment describes" with scenarios {
   with_tool(() => {
     for (name, contents) in examples { write_file(name, contents) }

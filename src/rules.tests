@@ -119,3 +119,18 @@ test "calls on opposite branches may not share a key" {
 test "calls with no key aren't also said to share one" {
   expect problems(`call a.pay() call b.pay()`) == [:no_key, :no_key]
 }
+
+test "a call in a failure block is checked like any other, and the later of two is blamed" {
+  (first, second) = each(("timeout", "refusal"), ("refusal", "timeout"))
+  blocks = "on {first} \{ call b.pay() key (1) \} on {second} \{ call c.pay(now()) key (1) \}"
+  found = errors(flow_of("call a.pay() key (r.id, 1) {blocks}"))
+  expect found
+      .filter(one => one.problem is not :changeable_guard(_))
+      .map(one => (one.call, one.problem))
+    == [
+      (1, :same_key_in_scope(0)),
+      (2, :same_key_in_scope(0)),
+      (2, :shared_key(1)),
+      (2, :changeable_arguments),
+    ]
+}

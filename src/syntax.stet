@@ -2,7 +2,8 @@
 import ./source { Mistake, Place }
 import ./tokens { Token }
 import ./tree {
-  Action, Call, Expression, Form, Handler, Loop, Name, Source, Statement, Storage, Subject,
+  Action, Call, Expression, Failure, FailureBlock, Form, Handler, Loop, Name, Source, Statement,
+  Storage, Subject,
 }
 
 const reserved: List<Text> = [
@@ -98,18 +99,34 @@ fn Parser.call(edit self) -> Call {
   partner = @word("a partner's name")
   @skip(".")
   operation = @word("an operation's name")
-  arguments = @list()
-  if not @eat("key") {
-    return Call { partner, operation, arguments, key: [], place }
-  }
+  var call = Call { partner, operation, arguments: @list(), key: @key(), place }
+  while @is_at("on") { @failure_block(edit call) }
+  call
+}
 
+fn Parser.key(edit self) -> List<Expression> {
+  if not @eat("key") { return [] }
   key_place = @place()
   key = @list()
   if key.is_empty() {
     fail Mistake { place: key_place, message: "a key needs at least one part" }
   }
 
-  Call { partner, operation, arguments, key, place }
+  key
+}
+
+// No statement starts with `on`, so the word needn't be reserved.
+fn Parser.failure_block(edit self, edit call: Call) {
+  place = @place()
+  @skip("on")
+  failure = Failure.from_name(@tokens[@at].text) else fail @expected("`refusal` or `timeout`")
+  @at += 1
+  edit block = if failure == :timeout { call.on_timeout } else { call.on_refusal }
+  if block is not none {
+    fail Mistake { place, message: "this call already has an `on {failure.name}` block" }
+  }
+
+  block = FailureBlock { body: @block(), place }
 }
 
 fn Parser.branch(edit self) -> Action {

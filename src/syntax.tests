@@ -23,6 +23,27 @@ test "a call has arguments, a key and an answer" {
   expect storage == :checkpoint and name.text == "a"
 }
 
+test "a call may have a block for each failure, once, in either order" {
+  (refused, late) = (`on refusal { save r return }`, `on timeout { return }`)
+  start = each("call p.op()", "call p.op() key (r)\n", "let a = call p.op()")
+  blocks = each("{refused} {late}", "{late}\n{refused}")
+  :call(call, _) = first_action("{start} {blocks}") else panic("not a call")
+  expect call.on_refusal?.body.size == 2 and call.on_timeout?.body.size == 1
+}
+
+test "a failure block that's repeated, unknown or after anything but a call is refused" {
+  expect refusal(in_handler(`call p.op() on refusal {} on timeout {} on refusal {}`))
+    == "2:41: this call already has an `on refusal` block"
+  expect refusal(in_handler(`call p.op() on timeout {} on timeout {}`))
+    == "2:27: this call already has an `on timeout` block"
+  expect refusal(in_handler(`call p.op() on error {}`))
+    == "2:16: expected `refusal` or `timeout`, but found `error`"
+  expect refusal(in_handler(`call p.op() on timeout {} key (r)`))
+    == "2:27: expected a statement or `\}`, but found `key`"
+  expect refusal(in_handler(`let a = r on timeout {}`))
+    == "2:11: expected a statement or `\}`, but found `on`"
+}
+
 test "an expression keeps every operand, and its text on one line" {
   :define(_, _, value) =
     first_action("let a = not r.x   # why\n  and (1 + now()) > -2.5") else panic("not a definition")
@@ -77,7 +98,7 @@ test "a field may be a reserved word, and a path may go on over several lines" {
 fn lines_of(block: [Statement]) -> List<Int> {
   block.flat_map(statement => {
     inner: List<Int> = match statement.action {
-      :call(call, _) => [call.place.line]
+      :call(call, _) => [call.place.line] + [call.on_timeout, call.on_refusal].flat_map(lines_in)
       :branch(_, if_true, if_false) => lines_of(if_true) + lines_of(if_false)
       :repeat(each_item) => lines_of(each_item.body)
       :define(_, _, _) | :store(_, _) | :stop(_) => []
@@ -85,6 +106,10 @@ fn lines_of(block: [Statement]) -> List<Int> {
 
     inner + [statement.place.line]
   })
+}
+
+fn lines_in(block: FailureBlock?) -> List<Int> {
+  if block is some(written) { lines_of(written.body) + [written.place.line] } else { [] }
 }
 
 fn statement_lines(text: Str) -> Set<Int> {

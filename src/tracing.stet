@@ -20,7 +20,7 @@ import ./plain
 import ./source { Mistake, Place }
 import ./stability { Recipe, ValueId }
 import ./syntax
-import ./tree { Expression, Name, Statement, Storage, Subject }
+import ./tree { Expression, Failure, FailureBlock, Name, Statement, Storage, Subject }
 
 type Tracer {
   flow: Flow,
@@ -196,7 +196,7 @@ fn Tracer.trace_statement(edit self, statement: Statement) -> Step? {
         @store(storage, name, input, proof_only(:outside(:answer, @context().site(call.place))))
       }
 
-      :call(id)
+      :call(id, @trace_failures(id, call))
     }
     :branch(condition, if_true, if_false) => {
       decision = @trace_decision(:condition, condition, statement.place)
@@ -236,6 +236,45 @@ fn Tracer.trace_call(edit self, call: tree.Call) -> CallId {
   id
 }
 
+// The blocks steer as `if TIMED_OUT { ... } else if REFUSED { ... }`, but they're traced in the
+// order they're written, which is the order of their rows and of their calls.
+fn Tracer.trace_failures(edit self, id: CallId, call: tree.Call) -> Block {
+  on_timeout = call.on_timeout else return @trace_refusal(id, call)
+  if call.on_refusal is some(on_refusal) and on_timeout.place.is_after(on_refusal.place) {
+    if_in_time = @trace_refusal(id, call)
+    (decision, body) = @trace_failure(id, :timeout, on_timeout)
+    return Block.of(:branch(decision, body, if_in_time))
+  }
+
+  (decision, body) = @trace_failure(id, :timeout, on_timeout)
+  Block.of(:branch(decision, body, @trace_refusal(id, call)))
+}
+
+fn Tracer.trace_refusal(edit self, id: CallId, call: tree.Call) -> Block {
+  on_refusal = call.on_refusal else return Block()
+  (decision, body) = @trace_failure(id, :refusal, on_refusal)
+  Block.of(:branch(decision, body, Block()))
+}
+
+fn Tracer.trace_failure(
+  edit self,
+  id: CallId,
+  failure: Failure,
+  block: FailureBlock,
+) -> (DecisionId, Block) {
+  call = @flow.calls[id]
+  value = @add(:outside(failure.source), Value { text: call.name(), place: call.place })
+  decision = @add_decision(Decision {
+    handler: @handler,
+    kind: :condition,
+    value,
+    place: block.place,
+    failure: (id, failure),
+  })
+
+  (decision, @trace_block(block.body))
+}
+
 fn Tracer.trace_decision(
   edit self,
   kind: DecisionKind,
@@ -250,8 +289,12 @@ fn Tracer.trace_decision(
   }
 
   value = @trace_value(on)
+  @add_decision(Decision { handler: @handler, kind, value, place })
+}
+
+fn Tracer.add_decision(edit self, take decision: Decision) -> DecisionId {
   id = @flow.decisions.size
-  @flow.decisions.push(Decision { handler: @handler, kind, value, place })
+  @flow.decisions.push(decision)
   @list(:decision(id))
   id
 }

@@ -31,7 +31,17 @@ pub data Call {
   arguments: List<Expression>,
   key: List<Expression>,  // This is empty if the call has no key.
   place: Place,
+  on_timeout: FailureBlock? = none,
+  on_refusal: FailureBlock? = none,
 }
+
+pub table Failure | source: Source | phrase: Str {
+  timeout         | :timeout       | "times out"
+  refusal         | :refusal       | "is refused"
+}
+
+// Its place is that of its `on`.
+pub data FailureBlock { body: List<Statement>, place: Place }
 
 pub data Loop { position: Name?, item: Subject, list: Expression, body: List<Statement> }
 
@@ -46,4 +56,4 @@ pub type Form =
   | computed(operands: List<Expression>)
 
 // Where a value can come from, other than the request. Each may differ on a retry.
-pub type Source = clock | random | uuid | lookup | answer
+pub type Source = clock | random | uuid | lookup | answer | timeout | refusal
