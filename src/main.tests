@@ -271,6 +271,23 @@ test "a fallback after a refusal that can change is NOT safe" with scenarios {
   })
 }
 
+test "a block that could go on without its call's answer is refused" with scenarios {
+  text = `
+    handler pay(order unique id) {
+      save sent = call pix.send(order.payee, order.amount) key ("pix", order.id) on refusal { }
+      return sent.id
+    }
+    `
+  stderr = """
+    pay.flow:2:78: error: this block must be certain to return, since `sent` has no value after it
+
+    """
+  with_tool(() => {
+    write_file("pay.flow", text)
+    expect run_command("pay.flow") == CommandResult { exit_code: 2, stderr }
+  })
+}
+
 test "each example gets the verdict that its comment describes" with scenarios {
   with_tool(() => {
     for (name, contents) in examples { write_file(name, contents) }

@@ -27,8 +27,9 @@ type Tracer {
   handler: HandlerId = 0,
   scopes: List<Scope> = [],
   names: Names = Names(),
+  unanswered: Set<Text> = Set(),  // the answers of the calls whose failure blocks we're in
   bindings: ProofOnly<List<Binding>> = proof_only([]),  // what each of those names means
-  effects: ProofOnly<List<Effect>>,                     // what each call so far means
+  effects: ProofOnly<List<Effect>>,  // what each call so far means
 }
   claim has_calls(@flow, @effects)
   claim every decision in @flow.decisions { decision.value < @flow.graph.causes.size }
@@ -190,13 +191,14 @@ fn Tracer.trace_statement(edit self, statement: Statement) -> Step? {
     }
     :call(call, answer) => {
       id = @trace_call(call)
-      if answer is some((storage, name)) {
-        input = @add(:outside(:answer), Value { text: @flow.calls[id].name(), place: call.place })
-        @check_unused(name)
-        @store(storage, name, input, proof_only(:outside(:answer, @context().site(call.place))))
-      }
-
-      :call(id, @trace_failures(id, call))
+      (storage, name) = answer else return :call(id, @trace_failures(id, call, none))
+      input = @add(:outside(:answer), Value { text: @flow.calls[id].name(), place: call.place })
+      @check_unused(name)
+      @store(storage, name, input, proof_only(:outside(:answer, @context().site(call.place))))
+      @unanswered.add(name.text)
+      on_failure = @trace_failures(id, call, name)
+      _ = @unanswered.swap_remove(name.text)
+      :call(id, on_failure)
     }
     :branch(condition, if_true, if_false) => {
       decision = @trace_decision(:condition, condition, statement.place)
@@ -238,21 +240,21 @@ fn Tracer.trace_call(edit self, call: tree.Call) -> CallId {
 
 // The blocks steer as `if TIMED_OUT { ... } else if REFUSED { ... }`, but they're traced in the
 // order they're written, which is the order of their rows and of their calls.
-fn Tracer.trace_failures(edit self, id: CallId, call: tree.Call) -> Block {
-  on_timeout = call.on_timeout else return @trace_refusal(id, call)
+fn Tracer.trace_failures(edit self, id: CallId, call: tree.Call, answer: Name?) -> Block {
+  on_timeout = call.on_timeout else return @trace_refusal(id, call, answer)
   if call.on_refusal is some(on_refusal) and on_timeout.place.is_after(on_refusal.place) {
-    if_in_time = @trace_refusal(id, call)
-    (decision, body) = @trace_failure(id, :timeout, on_timeout)
+    if_in_time = @trace_refusal(id, call, answer)
+    (decision, body) = @trace_failure(id, :timeout, on_timeout, answer)
     return Block.of(:branch(decision, body, if_in_time))
   }
 
-  (decision, body) = @trace_failure(id, :timeout, on_timeout)
-  Block.of(:branch(decision, body, @trace_refusal(id, call)))
+  (decision, body) = @trace_failure(id, :timeout, on_timeout, answer)
+  Block.of(:branch(decision, body, @trace_refusal(id, call, answer)))
 }
 
-fn Tracer.trace_refusal(edit self, id: CallId, call: tree.Call) -> Block {
+fn Tracer.trace_refusal(edit self, id: CallId, call: tree.Call, answer: Name?) -> Block {
   on_refusal = call.on_refusal else return Block()
-  (decision, body) = @trace_failure(id, :refusal, on_refusal)
+  (decision, body) = @trace_failure(id, :refusal, on_refusal, answer)
   Block.of(:branch(decision, body, Block()))
 }
 
@@ -261,6 +263,7 @@ fn Tracer.trace_failure(
   id: CallId,
   failure: Failure,
   block: FailureBlock,
+  answer: Name?,
 ) -> (DecisionId, Block) {
   call = @flow.calls[id]
   value = @add(:outside(failure.source), Value { text: call.name(), place: call.place })
@@ -272,7 +275,13 @@ fn Tracer.trace_failure(
     failure: (id, failure),
   })
 
-  (decision, @trace_block(block.body))
+  body = @trace_block(block.body)
+  if answer is some(name) and body.may_finish {
+    message = "this block must be certain to return, since `{name.text}` has no value after it"
+    fail Mistake { place: block.place, message }
+  }
+
+  (decision, body)
 }
 
 fn Tracer.trace_decision(
@@ -434,6 +443,10 @@ fn Tracer.bind(edit self, name: Name, id: ValueId, term: ProofOnly<Term>) {
 
 fn Tracer.find(self, name: Text, place: Place) -> ValueId {
   claim if succeeds { @holds(result, term_named(@bindings, name)) }
+
+  if @unanswered.has(name) {
+    fail Mistake { place, message: "`{name}` has no value here, since its call failed" }
+  }
 
   proof finds_its_binding(@names.bound, @bindings, name)
   @names.get(name) else fail Mistake { place, message: "nothing is named `{name}` here" }

@@ -71,3 +71,41 @@ test "an if-then-else can follow an operator, like any other value" {
   expect refusal("let total = r.amount + if r.express then 5 else 0") == "accepted"
   expect refusal("let late = not if r.express then true else false") == "accepted"
 }
+
+test "if a call names its answer, each of its blocks must be certain to return" {
+  (failure, other) = each(("refusal", "timeout"), ("timeout", "refusal"))
+  call = "{each("let", "save", "cache")} a = call p.op()"
+  for body in ["", "call p.b()", `if r { return }`, `for x in r { return }`] {
+    block = "on {failure} \{ {body} \}"
+    for blocks in ["\n{block}", "on {other} \{ return \}\n{block}"] {
+      expect refusal("{call} {blocks}")
+        == "3:1: this block must be certain to return, since `a` has no value after it"
+    }
+
+    expect refusal("call p.op() {block}") == "accepted"
+  }
+
+  for body in ["return", `if r { return } else { call p.b() return 1 }`] {
+    expect refusal("{call} on {failure} \{ {body} \} return a") == "accepted"
+  }
+}
+
+test "a failure block can't use its call's answer, however deep" {
+  start = "save a = call p.op() on {each("refusal", "timeout")} \{"
+  for before in ["", `let b = call p.b() on refusal { return }`] {
+    expect refusal("{start} {before}\nreturn a.id \}")
+      == "3:8: `a` has no value here, since its call failed"
+  }
+
+  expect refusal("{start} if r \{\nsave a \} return \}")
+    == "3:6: `a` has no value here, since its call failed"
+  expect refusal("{start}\nlet a = 1 return \}") == "3:5: `a` already has a value, from line 2"
+}
+
+test "a failure block sees earlier answers, and its own names end with it" {
+  expect refusal(`save a = call p.a() on timeout { return } call p.b() on refusal { return a }`)
+    == "accepted"
+  expect refusal(`call p.a() on refusal { let b = 1 } on timeout { return b }`)
+    == "2:57: nothing is named `b` here"
+  expect not is_x_stable(`let x = now() call p.a() on refusal { save x }`)
+}
