@@ -103,6 +103,7 @@ fn changeable_guard(flow: Flow, decision: Decision) -> Explanation {
 fn failure_fix(call: Call, failure: Failure) -> Text {
   match failure {
     :timeout => "remove `on timeout`, so that the handler is retried with the same key"
+    :refusal if call.keeps_refusals => "give {call.name()} a key that can't change"
     :refusal => "declare `partner {call.partner} keeps refusals`, if {call.partner} promises that"
   }
 }

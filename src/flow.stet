@@ -36,6 +36,7 @@ pub type Entry = request(ValueId) | value(ValueId) | decision(DecisionId) | key(
 pub data Call {
   handler: HandlerId,
   partner: Text,
+  keeps_refusals: Bool,  // Its file declares that of its partner.
   operation: Text,
   place: Place,
   arguments: List<ValueId>,
@@ -48,6 +49,10 @@ pub data Call {
 pub data Scope { subject: Text, place: Place, unique_field: Text?, position: Text? }
 
 pub fn Call.name(self) -> Text { "{@partner}.{@operation}" }
+
+pub fn Call.has_stable_key(self, graph: Graph) -> Bool {
+  not @key.is_empty() and graph.first_changeable(@key) is none
+}
 
 // What steers an attempt: the condition of an `if` or of a failure block, or the list of a `for`.
 pub data Decision {

@@ -98,8 +98,7 @@ fn argument_changes(flow: Flow) -> List<Finding> {
 // The partner ignores the retry of such a call, so nothing repeats. But the retry goes on with
 // arguments that the partner never acted on.
 fn has_changeable_arguments(graph: Graph, call: Call) -> Bool {
-  has_stable_key = not call.key.is_empty() and graph.first_changeable(call.key) is none
-  has_stable_key and graph.first_changeable(call.arguments) is not none
+  call.has_stable_key(graph) and graph.first_changeable(call.arguments) is not none
 }
 
 pub spec fn has_stable_guards(flow: Flow, handler: Int) -> Bool {

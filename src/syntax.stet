@@ -33,8 +33,9 @@ type Parser { tokens: List<Token>, at: Size = 0 }
 
 pub fn parse(text: Str) -> List<Handler> {
   var parser = Parser { tokens: tokens.split(text) }, handlers = List<Handler>()
+  keepers = Frozen.of(parser.keepers())
   loop {
-    handler = parser.handler() catch TooDeep(_) {
+    handler = parser.handler(keepers) catch TooDeep(_) {
       fail Mistake { place: parser.place(), message: "this is nested too deeply" }
     }
 
@@ -43,13 +44,29 @@ pub fn parse(text: Str) -> List<Handler> {
   }
 }
 
-fn Parser.handler(edit self) -> Handler {
+// Reads each `partner NAME keeps refusals`, and returns the names.
+fn Parser.keepers(edit self) -> List<Text> {
+  var partners = List<Text>()
+  while @eat("partner") {
+    partners.push(@word("a partner's name"))
+    @skip("keeps")
+    @skip("refusals")
+  }
+
+  partners
+}
+
+fn Parser.handler(edit self, keepers: Frozen<List<Text>>) -> Handler {
+  if @is_at("partner") {
+    fail Mistake { place: @place(), message: "a declaration must come before the first handler" }
+  }
+
   @skip("handler")
   name = @name()
   @skip("(")
   request = Subject { name: @name(), unique_field: @unique_field() }
   @skip(")")
-  Handler { name, request, body: @block() }
+  Handler { name, request, body: @block(), keepers }
 }
 
 fn Parser.unique_field(edit self) -> Text? {

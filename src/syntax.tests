@@ -15,6 +15,29 @@ test "a file holds handlers, and a request may have a unique field" {
     == [("pay", "id"), ("ping", none)]
 }
 
+test "declarations come before a file's first handler, and hold for all of its handlers" {
+  (pix, ted, ping) = ("partner pix keeps refusals", "partner if keeps refusals", `handler p(r) {}`)
+  handlers = parse("{pix}\n{ted} {pix}\n{ping} {ping}")
+  expect handlers.size == 2 and handlers.all(one => one.keepers.value == ["pix", "if", "pix"])
+  expect refusal("{ping}\n{pix}\n{ping}") == "2:1: a declaration must come before the first handler"
+  expect refusal(in_handler(pix)) == "2:1: expected a statement or `\}`, but found `partner`"
+  expect refusal(pix) == "1:27: expected `handler`, but found the end of the file"
+  expect refusal("partner\n{ping}") == "2:1: expected a partner's name, but found `handler`"
+  expect refusal("partner pix keeps\n{ping}") == "2:1: expected `refusals`, but found `handler`"
+}
+
+test "the words of declarations and failure blocks are still good names" {
+  word = each("partner", "keeps", "refusals", "on", "refusal", "timeout")
+  text = `
+    partner _ keeps refusals
+    handler _(_ unique _) {
+      call _._(_) key (_._) on refusal { save _ return _ }
+      let a = _
+    }
+    `
+  expect parse(text.replace("_", word))[0].body.size == 2
+}
+
 test "a call has arguments, a key and an answer" {
   :call(call, some((storage, name))) =
     first_action(`save a = call bank.pay(r.x, 2,) key ("p", key)`) else panic("not a call")

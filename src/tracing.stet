@@ -18,13 +18,14 @@ import ./meaning {
 import ./names { Bound, Names, latest }
 import ./plain
 import ./source { Mistake, Place }
-import ./stability { Recipe, ValueId }
+import ./stability { Graph, Recipe, ValueId }
 import ./syntax
 import ./tree { Expression, Failure, FailureBlock, Name, Statement, Storage, Subject }
 
 type Tracer {
   flow: Flow,
   handler: HandlerId = 0,
+  keepers: Frozen<List<Text>> = Frozen.of([]),
   scopes: List<Scope> = [],
   names: Names = Names(),
   unanswered: Set<Text> = Set(),  // the answers of the calls whose failure blocks we're in
@@ -108,6 +109,7 @@ fn Tracer.trace_handler(edit self, file: Str, handler: tree.Handler) {
   }
 
   @handler = @flow.handlers.size
+  @keepers = handler.keepers
   @flow.handlers.push(Handler { name, file, place })
   @flow.sources = proof_only(@flow.sources + [handler])
   @scopes = [scope_for(handler.request, none)]
@@ -225,6 +227,7 @@ fn Tracer.trace_call(edit self, call: tree.Call) -> CallId {
   @flow.calls.push(Call {
     handler: @handler,
     partner,
+    keeps_refusals: @keepers.value.has(partner),
     operation,
     place,
     arguments,
@@ -266,7 +269,8 @@ fn Tracer.trace_failure(
   answer: Name?,
 ) -> (DecisionId, Block) {
   call = @flow.calls[id]
-  value = @add(:outside(failure.source), Value { text: call.name(), place: call.place })
+  recipe = recipe_for_failure(@flow.graph, call, failure)
+  value = @add(recipe, Value { text: call.name(), place: call.place })
   decision = @add_decision(Decision {
     handler: @handler,
     kind: :condition,
@@ -282,6 +286,16 @@ fn Tracer.trace_failure(
   }
 
   (decision, body)
+}
+
+// A partner that keeps refusals decides once for each key. So if the key can change, so can the
+// refusal, and it's traced to the partner like any other.
+fn recipe_for_failure(graph: Graph, call: Call, failure: Failure) -> Recipe {
+  if failure == :refusal and call.keeps_refusals and call.has_stable_key(graph) {
+    :derived(call.key)
+  } else {
+    :outside(failure.source)
+  }
 }
 
 fn Tracer.trace_decision(

@@ -109,3 +109,31 @@ test "a failure block sees earlier answers, and its own names end with it" {
     == "2:57: nothing is named `b` here"
   expect not is_x_stable(`let x = now() call p.a() on refusal { save x }`)
 }
+
+test "only a refusal is ever stable, and only with its partner's declaration and a stable key" {
+  (declared, failure) = (each("p", "q", "op"), each("refusal", "timeout"))
+  (key, is_key_stable) = each(
+    ("", false),
+    ("key (r.id)", true),
+    ("key (saved)", true),
+    ("key (r.id, cached)", false),
+    ("key (now(), r.id)", false),
+  )
+  text = """
+    partner other keeps refusals partner {declared} keeps refusals
+    handler h(r) \{
+      save saved = uuid()
+      cache cached = uuid()
+      {each("let", "save")} a = call p.op({each("r", "now()")}) {key} on {failure} \{ return \}
+    \}
+    """
+  traced = add_file(Flow {}, "t.flow", text)
+  expect traced.graph.is_stable(traced.decisions[0].value)
+    == (failure == "refusal" and declared == "p" and is_key_stable)
+}
+
+test "a partner that keeps refusals may still answer a retry differently" {
+  text = `partner p keeps refusals handler h(r) { let a = call p.op() key (r) call p.use(a) }`
+  traced = add_file(Flow {}, "t.flow", text)
+  expect not traced.graph.is_stable(traced.calls[1].arguments[0])
+}

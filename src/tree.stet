@@ -1,7 +1,12 @@
 // The syntax tree of a workflow file.
 import ./source { Place }
 
-pub data Handler { name: Name, request: Subject, body: List<Statement> }
+pub data Handler {
+  name: Name,
+  request: Subject,
+  body: List<Statement>,
+  keepers: Frozen<List<Text>>,  // the partners that keep refusals, as its file declares
+}
 
 pub data Name { text: Text, place: Place }
 
