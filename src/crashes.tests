@@ -5,7 +5,7 @@ import ./model { Attempt, Engine, Spot }
 import ./samples { Handler, Sample }
 
 // A paragraph of the report. Its line is that of the call or the decision that it's about.
-data Story { line: Int, crash_line: Int, first: Text?, retry: Text }
+data Story { line: Int, crash_line: Int, first: Text?, retry: Text, harm: Text? }
 
 fn detail(paragraph: Str, label: Str) -> Text? {
   line = try paragraph.lines().first_where(one => one.starts_with("  {label}:"))
@@ -32,6 +32,7 @@ fn story_in(paragraph: Str) -> Story? {
     crash_line,
     first: detail(paragraph, "first"),
     retry: detail(paragraph, "retry") else panic("no retry in:\n{paragraph}"),
+    harm: detail(paragraph, "harm"),
   }
 }
 
@@ -138,7 +139,21 @@ fn shows_detour(handler: Handler, story: Story, outcome: Bool, other_line: Int?)
   false
 }
 
+// There's a harm just if the story is about a failure block, and its call is inside that block.
+fn harm_of(handler: Handler, story: Story) -> Text? {
+  for failed in samples.flattened(handler.body) {
+    :call(_, _, _, blocks) = failed.action else continue
+    block = blocks.first_where(one => one.line == story.line) else continue
+    if samples.flattened(block.body).any(inner => inner.line == story.crash_line) {
+      return "p may act on p.op{failed.line} even though p.op{story.crash_line} was sent"
+    }
+  }
+
+  none
+}
+
 fn is_true(handler: Handler, story: Story) -> Bool {
+  if story.harm != harm_of(handler, story) { return false }
   call = "p.op{story.crash_line}"
   if story.retry == "finds items added, gone or moved, so {call} may be repeated or skipped" {
     return [true, false].any(has_item => shows_detour(handler, story, has_item, none))
@@ -178,6 +193,8 @@ test "crashing where the report says makes the retry do what the report says" {
   for kind in ["again", "different key", "ignored", "also send", "carry on", "items added"] {
     expect stories.count(story => story.retry.contains(kind)) >= 10
   }
+
+  expect stories.count(story => story.harm is not none) >= 10
 }
 
 test "the same holds for other seeds" (seed: u32) { _ = act_out(samples.make(seed)) }

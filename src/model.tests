@@ -1,12 +1,18 @@
 // A plain workflow engine, which really runs a sample, crashes it and retries it. It's written
 // from README.md's account of an attempt, and shares nothing with the checker.
 import fnv
-import ./samples { Handler, Statement, Term }
+import ./samples { Failure, FailureBlock, Handler, Statement, Term }
 
 // Where an attempt is: its line, and its position in each loop.
 pub data Spot { line: Int, positions: List<Int> = [] }
 
-pub data Sent { spot: Spot, key: List<Int>, arguments: List<Int> }
+pub data Sent {
+  spot: Spot,
+  key: List<Int>,
+  arguments: List<Int>,
+  instead_of: List<Spot>,    // the calls whose failure blocks it was sent from
+  is_refused: Bool = false,  // Otherwise the partner acts on it, even if it times out.
+}
 
 // A loop decides before each pass whether there's another item.
 pub data Decided { spot: Spot, value: Int, outcome: Bool }
@@ -19,6 +25,9 @@ pub data Engine {
   is_coarse: Bool,  // Coarse values are often equal by chance, which makes keys collide.
   checkpoints: Map<Text, Value> = Map(),
   cache: Map<Text, Value> = Map(),
+  keeps_refusals: Bool = false,
+  // the first decision on each key, if the partner keeps it
+  refusals: Map<List<Int>, Bool> = Map(),
 }
 
 // A request or an item may have a field that's promised to be unique.
@@ -35,6 +44,8 @@ pub data Attempt {
   // route runs out. As for the checker, each operator's result depends on all of its operands.
   route: List<Bool>? = none,
   stopped_at: Spot? = none,
+  is_cut_short: Bool = false,     // by a crash, or by a failure with no block
+  failed_calls: List<Spot> = [],  // those whose failure blocks it's in
   draws: Int = 0,
   sent: List<Sent> = [],
   decided: List<Decided> = [],
@@ -46,6 +57,7 @@ const max_steered_passes = 2
 
 pub fn Engine.run(edit self, handler: Handler, take plan: Attempt) -> Attempt {
   var attempt = plan
+  @keeps_refusals = handler.keeps_refusals
   content = @mix("request {attempt.request} of {handler.line}")
   request = Value { content, unique_field: handler.unique_field, id: attempt.request }
   attempt.see(handler.line, "r", [content])
@@ -61,6 +73,12 @@ fn Engine.mix(self, text: Str) -> Int {
 
 fn Attempt.see(edit self, line: Int, what: Str, contents: [Int]) {
   @seen.push(Seen { line, what, contents: copy contents })
+}
+
+// Returns false, as a block does when its attempt has ended.
+fn Attempt.cut_short(edit self) -> Bool {
+  @is_cut_short = true
+  false
 }
 
 // Returns none if the attempt's route has run out.
@@ -82,7 +100,7 @@ fn Engine.block(
   var names = outer
   for statement in body {
     attempt.steps_left -= 1
-    if attempt.steps_left < 0 { return false }
+    if attempt.steps_left < 0 { return attempt.cut_short() }
     spot = Spot { ..around, line: statement.line }
     match statement.action {
       :define(keyword, name, term) => {
@@ -90,16 +108,19 @@ fn Engine.block(
         names[name] = @keep(keyword, value, spot, attempt)
         attempt.see(spot.line, name, [names[name].content])
       }
-      :call(arguments, key, keyword) => {
-        sent = Sent {
+      :call(arguments, key, keyword, blocks) => {
+        var sent = Sent {
           spot,
           arguments: @evaluate_all(arguments, names, spot, edit attempt),
           key: @evaluate_all(key, names, spot, edit attempt),
+          instead_of: attempt.failed_calls,
         }
 
+        sent.is_refused = @refuses(sent, blocks, attempt)
         attempt.sent.push(sent)
         attempt.see(spot.line, "key", sent.key)
-        if attempt.crash_after == spot { return false }
+        if attempt.crash_after == spot { return attempt.cut_short() }
+        if not @handle_failure(sent, blocks, names, edit attempt) { return false }
         if keyword is some(word) {
           answer = @keep(word, @answer(sent, attempt), spot, attempt)
           attempt.see(spot.line, "v{spot.line}", [answer.content])
@@ -134,6 +155,63 @@ fn Engine.block(
       }
       :stop => return false
     }
+  }
+
+  true
+}
+
+// A number that differs with each sending.
+fn Engine.luck(self, failure: Failure, sent: Sent, attempt: Attempt) -> Int {
+  @hash("{failure} at {sent.spot} of attempt {attempt.number} at {attempt.request}")
+}
+
+// A failure with no block is rare, so that most attempts get far.
+fn Engine.is_unlucky(
+  self,
+  failure: Failure,
+  sent: Sent,
+  blocks: [FailureBlock],
+  attempt: Attempt,
+) -> Bool {
+  odds = if blocks.any(block => block.failure == failure) { 2 } else { 32 }
+  @luck(failure, sent, attempt) % odds == 0
+}
+
+fn Engine.is_final(self, sent: Sent) -> Bool { @keeps_refusals and not sent.key.is_empty() }
+
+fn Engine.refuses(edit self, sent: Sent, blocks: [FailureBlock], attempt: Attempt) -> Bool {
+  is_refused = @is_unlucky(:refusal, sent, blocks, attempt)
+  if @is_final(sent) { @refusals.get_or_insert(sent.key, is_refused) } else { is_refused }
+}
+
+// Runs the block for the call's failure, if it failed. Returns false if the attempt has ended.
+fn Engine.handle_failure(
+  edit self,
+  sent: Sent,
+  blocks: [FailureBlock],
+  names: Map<Text, Value>,
+  edit attempt: Attempt,
+) -> Bool {
+  for failure in [Failure.timeout, Failure.refusal] {
+    (has_failed, value) = match failure {
+      :timeout => (@is_unlucky(failure, sent, blocks, attempt), @luck(failure, sent, attempt))
+      :refusal if @is_final(sent) => (sent.is_refused, @hash("decision on {sent.key}"))
+      :refusal => (sent.is_refused, @luck(failure, sent, attempt))
+    }
+
+    block = blocks.first_where(one => one.failure == failure) else {
+      if has_failed and attempt.route is none { return attempt.cut_short() }
+      continue
+    }
+
+    spot = Spot { ..sent.spot, line: block.line }
+    attempt.see(spot.line, "condition", [value])
+    outcome = attempt.decide(spot, value, has_failed) else return false
+    if not outcome { continue }
+    attempt.failed_calls.push(sent.spot)
+    goes_on = @block(block.body, names, spot, edit attempt)
+    _ = attempt.failed_calls.pop()
+    return goes_on
   }
 
   true

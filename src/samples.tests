@@ -15,18 +15,24 @@ pub data Statement { line: Int, action: Action }
 
 pub type Action =
   | define(keyword: Text, name: Text, Term)
-  | call(arguments: List<Term>, key: List<Term>, keyword: Text?)  // A keyword names the answer.
+  // A keyword names the answer.
+  | call(arguments: List<Term>, key: List<Term>, keyword: Text?, List<FailureBlock>)
   | branch(Term, List<Statement>, List<Statement>)
   | repeat(Term, unique_field: Text?, List<Statement>)
   | stop
 
+pub type Failure = timeout | refusal
+
+// Its `on` has a line to itself.
+pub data FailureBlock { line: Int, failure: Failure, body: List<Statement> }
+
 // What's made on line 7 is named h7, op7, v7 (a value or an answer), x7 (an item) or n7 (its
-// position). The request is r.
-pub data Handler { line: Int, unique_field: Text?, body: List<Statement> }
+// position). The request is r, and the partner is p.
+pub data Handler { line: Int, unique_field: Text?, body: List<Statement>, keeps_refusals: Bool }
 
 pub data Sample { text: Text, handlers: List<Handler> }
 
-type Writer { rng: random.Rng, lines: List<Text> = [] }
+type Writer { rng: random.Rng, lines: List<Text> = [], handles_failures: Bool = false }
 
 // What a statement can see.
 type View {
@@ -38,19 +44,23 @@ type View {
 
 pub fn make(seed: Int) -> Sample {
   var writer = Writer { rng: random.new(seed) }, handlers = List<Handler>()
-  for _ in 0..writer.pick([1, 1, 2, 3]) { handlers.push(writer.handler()) }
+  writer.handles_failures = writer.rng.chance(0.5)  // The blocks make a safe handler rarer.
+  keeps_refusals = writer.rng.chance(0.8)
+  if writer.rng.chance(0.5) { writer.lines.push("partner other keeps refusals") }
+  if keeps_refusals { writer.lines.push("partner p keeps refusals") }
+  for _ in 0..writer.pick([1, 1, 2, 3]) { handlers.push(writer.handler(keeps_refusals)) }
   Sample { text: writer.lines.join("\n"), handlers }
 }
 
 fn Writer.pick<T: Copy>(edit self, choices: [T]) -> T { choices[@rng.below(choices.size)] }
 
-fn Writer.handler(edit self) -> Handler {
+fn Writer.handler(edit self, keeps_refusals: Bool) -> Handler {
   line = @lines.size + 1
   unique_field = @unique_field()
   @lines.push("handler h{line}(r{promise(unique_field)}) \{")
   body = @block(View { names: ["r"], identities: [:field("r", "id")] })
   @lines.push(`}`)
-  Handler { line, unique_field, body }
+  Handler { line, unique_field, body, keeps_refusals }
 }
 
 // Keys mostly use `id`, whether or not that's the field that's promised to be unique.
@@ -73,12 +83,13 @@ fn Writer.block(edit self, take outer: View) -> List<Statement> {
     if always_returns(body) { return body }
   }
 
-  if view.depth > 0 and @rng.chance(0.25) {
-    @lines.push("return")
-    body.push(Statement { line: @lines.size, action: :stop })
-  }
-
+  if view.depth > 0 and @rng.chance(0.25) { body.push(@stop()) }
   body
+}
+
+fn Writer.stop(edit self) -> Statement {
+  @lines.push("return")
+  Statement { line: @lines.size, action: :stop }
 }
 
 fn always_returns(body: [Statement]) -> Bool {
@@ -127,8 +138,40 @@ fn Writer.call(edit self, line: Int, keyword: Text?, edit view: View) -> Action 
   naming = keyword.map(word => "{word} v{line} = ") else ""
   clause = if key.is_empty() { "" } else { " key {listed(key)}" }
   @lines.push("{naming}call p.op{line}{listed(arguments)}{clause}")
+  blocks = @failure_blocks(view, must_return: keyword is not none)
   if keyword is not none { view.names.push("v{line}") }
-  :call(arguments, key, keyword)
+  :call(arguments, key, keyword, blocks)
+}
+
+fn Writer.failure_blocks(edit self, view: View, must_return: Bool) -> List<FailureBlock> {
+  if not @handles_failures or view.depth >= 3 { return [] }
+  failures: List<Failure> = match @rng.below(14) {
+    0..=3 => [:refusal]
+    4 => [:timeout]
+    5 => [:refusal, :timeout]
+    6 => [:timeout, :refusal]
+    else => []
+  }
+
+  var blocks = List<FailureBlock>()
+  for failure in failures {
+    @lines.push("on {failure.name} \{")
+    line = @lines.size
+    inner = View { ..view, depth: view.depth + 1 }
+    var body = if @rng.chance(0.5) { @fallback(inner) } else { @block(inner) }
+    if must_return and not always_returns(body) { body.push(@stop()) }
+    @lines.push(`}`)
+    blocks.push(FailureBlock { line, failure, body })
+  }
+
+  blocks
+}
+
+// The usual failure block is one call.
+fn Writer.fallback(edit self, take view: View) -> List<Statement> {
+  var inner = view
+  line = @lines.size + 1
+  [Statement { line, action: @call(line, none, edit inner) }]
 }
 
 // Any argument can be any value, but most come from the request.
@@ -213,4 +256,27 @@ fn spelled(term: Term) -> Text {
     :sum(a, b) => "({spelled(a)} + {spelled(b)})"
     :choice(condition, a, b) => "(if {spelled(condition)} then {spelled(a)} else {spelled(b)})"
   }
+}
+
+// Returns the statements, and all those inside them.
+pub fn flattened(body: [Statement]) -> List<Statement> {
+  body.flat_map(statement => {
+    inner: List<Statement> = match statement.action {
+      :call(_, _, _, blocks) => blocks.flat_map(block => flattened(block.body))
+      :branch(_, yes, no) => flattened(yes) + flattened(no)
+      :repeat(_, _, each_item) => flattened(each_item)
+      :define(_, _, _) | :stop => []
+    }
+
+    inner + [statement]
+  })
+}
+
+pub fn failure_blocks_in(body: [Statement]) -> List<FailureBlock> {
+  var found = List<FailureBlock>()
+  for statement in flattened(body) {
+    if statement.action is :call(_, _, _, blocks) { found.extend(blocks) }
+  }
+
+  found
 }

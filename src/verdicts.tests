@@ -6,6 +6,7 @@ import ./model { Attempt, Engine, Sent, Spot }
 import ./rules { Finding }
 import ./samples { Handler, Sample }
 import ./tracing
+import ./tree { Source }
 
 // Says whether the printed report calls each handler safe.
 fn verdicts_on(sample: Sample) -> List<Bool> {
@@ -17,34 +18,50 @@ fn verdicts_on(sample: Sample) -> List<Bool> {
   })
 }
 
-// Returns what each attempt sent. They overlap and crash, until the last one runs to its end.
+// The attempts overlap and crash, but for the last, which runs as far as its calls let it.
 fn attempts_at(
   handler: Handler,
   request: Int,
   edit engine: Engine,
   edit rng: random.Rng,
-) -> List<List<Sent>> {
-  var attempts = List<List<Sent>>()
+) -> List<Attempt> {
+  var attempts = List<Attempt>()
   for turn in 1..=4 {
     plan = Attempt { request, number: rng.below(3), steps_left: rng.below(8 * turn) }
-    attempts.push(engine.run(handler, plan).sent)
+    attempts.push(engine.run(handler, plan))
     if rng.chance(0.5) { engine.cache.clear() }
   }
 
-  attempts.push(engine.run(handler, Attempt { request, number: 3 }).sent)
+  attempts.push(engine.run(handler, Attempt { request, number: 3 }))
   attempts
 }
 
-fn harm_from_retries(attempts: [List<Sent>]) -> Text? {
-  whole = attempts[attempts.size - 1]
-  for sendings in attempts {
-    for at, sent in sendings {
+fn harm_from_retries(attempts: [Attempt]) -> Text? {
+  whole = attempts.max_by(attempt => attempt.sent.size)?.sent else panic("there's no attempt")
+  for attempt in attempts {
+    if not attempt.is_cut_short and whole.get(attempt.sent.size) is some(skipped) {
+      return "an attempt ended without sending line {skipped.spot.line}"
+    }
+
+    for at, sent in attempt.sent {
       line = sent.spot.line
       if sent.key.is_empty() { return "line {line} can be sent twice" }
-      if whole.get(at)?.spot != sent.spot { return "attempts differ over sending line {line}" }
+      if whole[at].spot != sent.spot { return "attempts differ over sending line {line}" }
       if whole[at].key != sent.key { return "line {line} was sent with two keys" }
       if whole[at].arguments != sent.arguments {
         return "line {line} was sent with other arguments"
+      }
+    }
+  }
+
+  none
+}
+
+fn harm_from_fallbacks(all_sent: [Sent]) -> Text? {
+  for fallback in all_sent {
+    for sent in all_sent {
+      if not sent.is_refused and fallback.instead_of.has(sent.spot) {
+        return "line {sent.spot.line} was acted on, though line {fallback.spot.line} was sent"
       }
     }
   }
@@ -64,8 +81,10 @@ fn harm_in(sample: Sample, verdicts: [Bool], world: Int) -> Text? {
     is_called_safe = verdicts[id]
     for request in 0..3 {
       attempts = attempts_at(handler, request, edit engine, edit rng)
+      all_sent = attempts.flat_map(attempt => attempt.sent)
+      if is_called_safe and harm_from_fallbacks(all_sent) is some(harm) { return harm }
       if is_called_safe and harm_from_retries(attempts) is some(harm) { return harm }
-      for sent in attempts.flat_map(sendings => sendings) {
+      for sent in all_sent {
         payment = Payment { request, spot: sent.spot, is_called_safe }
         first = accepted.get_or_insert(sent.key, payment)
         if first != payment and (is_called_safe or first.is_called_safe) {
@@ -80,23 +99,40 @@ fn harm_in(sample: Sample, verdicts: [Bool], world: Int) -> Text? {
 
 fn has_calls(body: [samples.Statement]) -> Bool {
   body.any(statement => match statement.action {
-    :call(_, _, _) => true
+    :call(_, _, _, _) => true
     :branch(_, yes, no) => has_calls(yes) or has_calls(no)
     :repeat(_, _, inner) => has_calls(inner)
     :define(_, _, _) | :stop => false
   })
 }
 
+fn has_fallback(handler: Handler) -> Bool {
+  samples.failure_blocks_in(handler.body).any(block => has_calls(block.body))
+}
+
+// Otherwise a model whose calls never failed would pass.
+test "the model finds fallbacks that pay twice, if every handler is called safe" {
+  var count = 0
+  for seed in 0..500 {
+    sample = samples.make(seed)
+    harm = harm_in(sample, sample.handlers.map(_ => true), seed) else continue
+    if harm.contains("was acted on") { count += 1 }
+  }
+
+  expect count >= 10
+}
+
 test "a handler that's called safe does no harm, wherever it crashes" {
   set_time_limit(120s)
-  first_seed = each(0..10) * 3000
-  var safe_with_calls = 0, with_neighbors = 0
-  for seed in first_seed..first_seed + 3000 {
+  first_seed = each(0..10) * 4000
+  var safe_with_calls = 0, with_neighbors = 0, with_fallbacks = 0
+  for seed in first_seed..first_seed + 4000 {
     sample = samples.make(seed)
     verdicts = verdicts_on(sample)
     var count = 0
     for id, handler in sample.handlers {
       if verdicts[id] and has_calls(handler.body) { count += 1 }
+      if verdicts[id] and has_fallback(handler) { with_fallbacks += 1 }
     }
 
     if count == 0 { continue }
@@ -110,7 +146,7 @@ test "a handler that's called safe does no harm, wherever it crashes" {
   }
 
   // Otherwise a checker that called nothing safe would pass.
-  expect safe_with_calls > 500 and with_neighbors > 50
+  expect safe_with_calls > 500 and with_neighbors > 50 and with_fallbacks > 10
 }
 
 test "the same holds for other seeds" (seed: u32, world: u16) {
@@ -134,9 +170,15 @@ type Rarity =
   | guard_from_answer
   | uuid_from_outside_loop
   | argument_after_second
+  | guard_from_refusal
+  | guard_from_timeout
 
-fn is_from_answer(traced: Flow, value: Size) -> Bool {
-  traced.graph.causes[value] is some(cause) and traced.graph.recipes[cause] == :outside(:answer)
+fn is_from(source: Source, traced: Flow, value: Size) -> Bool {
+  traced.graph.causes[value] is some(cause) and traced.graph.recipes[cause] == :outside(source)
+}
+
+fn is_guard_from(source: Source, traced: Flow, found: Finding) -> Bool {
+  found.problem is :changeable_guard(id) and is_from(source, traced, traced.decisions[id].value)
 }
 
 fn is_case_of(rarity: Rarity, traced: Flow, found: Finding) -> Bool {
@@ -145,9 +187,10 @@ fn is_case_of(rarity: Rarity, traced: Flow, found: Finding) -> Bool {
     :key_of_another_handler =>
       found.problem is :shared_key(other) and traced.calls[other].handler != call.handler
     :key_from_answer =>
-      found.problem == :changeable_key and call.key.any(part => is_from_answer(traced, part))
-    :guard_from_answer =>
-      found.problem is :changeable_guard(id) and is_from_answer(traced, traced.decisions[id].value)
+      found.problem == :changeable_key and call.key.any(part => is_from(:answer, traced, part))
+    :guard_from_answer => is_guard_from(:answer, traced, found)
+    :guard_from_refusal => is_guard_from(:refusal, traced, found)
+    :guard_from_timeout => is_guard_from(:timeout, traced, found)
     :uuid_from_outside_loop =>
       found.problem is :same_key_in_scope(_) and call.roles.any(role => role is :fresh(_, _))
     :argument_after_second => found.problem == :changeable_arguments
@@ -159,7 +202,7 @@ fn is_case_of(rarity: Rarity, traced: Flow, found: Finding) -> Bool {
 test "the samples have each of the rarer mistakes as a handler's only one" {
   set_time_limit(120s)
   var counts = List.filled(Rarity.all.size, 0)
-  for seed in 0..10_000 {
+  for seed in 0..25_000 {
     traced = tracing.add_file(Flow {}, "t.flow", samples.make(seed).text)
     errors = rules.errors(traced)
     for found in errors {
