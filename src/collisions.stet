@@ -177,7 +177,7 @@ spec fn all_nest(acts: [Act], depth: Int) -> Bool {
 
 spec fn nests(act: Act, depth: Int) -> Bool {
   match act {
-    :call(effect) => effect.site.depth == depth
+    :call(effect, on_failure) => effect.site.depth == depth and all_nest(on_failure, depth)
     :branch(_, if_true, if_false) => all_nest(if_true, depth) and all_nest(if_false, depth)
     :repeat(_, body) => all_nest(body, depth + 1)
     :stop => true
@@ -212,6 +212,8 @@ proof fn acts_send_their_calls(acts: [Act], world: World, attempt: Attempt, path
 proof fn act_sends_its_calls(act: Act, world: World, attempt: Attempt, path: [Int]) {
   require nests(act, path.size - 1)
   claim are_from(world.run(act, attempt, path).sent, effects_of(act), world, attempt)
+
+  if act is :call(_, on_failure) { acts_send_their_calls(on_failure, world, attempt, path) }
 
   // The attempt takes one of the two ways.
   if act is :branch(_, if_true, if_false) {

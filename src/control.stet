@@ -76,6 +76,8 @@ pub fn Block.new() -> Block {
 }
 
 pub fn Block.of(take step: Step) -> Block {
+  claim result.steps == [old step] and result.reach() == (old step).reach()
+
   var block = Block()
   block.push(step)
   block

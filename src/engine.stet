@@ -1,6 +1,7 @@
 // What an attempt sends, under README.md's assumptions. Only claims use this. It knows nothing of
 // stability, roles or guards, so it can say whether those rules are the right ones.
 import ./meaning { Act, Effect, Site, Term }
+import ./tree { Source }
 
 // A path is a number for the request, and then a position in each loop that's running.
 pub spec data Attempt { number: Int }
@@ -14,7 +15,8 @@ pub spec type Question =
   | request(number: Int)
   | fields(of: Datum, names: List<Text>)
   | computed(text: Text, operands: List<Datum>)
-  | outside(Site, Attempt, path: List<Int>)
+  | outside(Source, Site, Attempt, path: List<Int>)
+  | kept_refusal(partner: Text, key: List<Datum>)  // What was its first decision on the key?
   | item(list: Datum, position: Int)
   | size(list: Datum)
   | truth(Datum)
@@ -59,7 +61,9 @@ pub spec fn World.value(self, term: Term, attempt: Attempt, path: [Int]) -> Datu
     :computed(text, operands) =>
       @datum(:computed(text, operands.map(operand => @value(operand, attempt, path))))
     :outside(:uuid, site) => :uuid(site, attempt, path_to(site, path))
-    :outside(_, site) => @datum(:outside(site, attempt, path_to(site, path)))
+    :outside(source, site) => @datum(:outside(source, site, attempt, path_to(site, path)))
+    :kept_refusal(partner, key) =>
+      @datum(:kept_refusal(partner, key.map(part => @value(part, attempt, path))))
     :saved(site, inner) => @value(inner, @saver(site, path), path)
     :cached(site, inner) => @value(inner, @cacher(site, attempt, path), path)
     :unbound => :text([])
@@ -81,10 +85,12 @@ pub spec fn World.run_all(self, acts: [Act], attempt: Attempt, path: [Int]) -> R
 
 pub spec fn World.run(self, act: Act, attempt: Attempt, path: [Int]) -> Run {
   match act {
-    :call(effect) => {
+    :call(effect, on_failure) => {
       arguments = effect.arguments.map(argument => @value(argument, attempt, path))
       key = effect.key.map(part => @value(part, attempt, path))
-      Run { sent: [Sent { effect, path, arguments, key }] }
+      Run { sent: [Sent { effect, path, arguments, key }] }.then(
+        @run_all(on_failure, attempt, path)
+      )
     }
     :branch(condition, if_true, if_false) => if @is_true(condition, attempt, path) {
       @run_all(if_true, attempt, path)
@@ -109,7 +115,8 @@ pub spec fn World.run_passes(self, body: [Act], count: Int, attempt: Attempt, pa
   @run_passes(body, count - 1, attempt, path).then(@run_all(body, attempt, path + [count - 1]))
 }
 
-// What an attempt at a request sends, in order. One that crashes sends just the start of this.
+// What an attempt at a request sends, in order. One that crashes, or meets a failure that has no
+// block, sends just the start of this.
 pub spec fn World.sent(self, plan: [Act], request: Int, attempt: Attempt) -> [Sent] {
   @run_all(plan, attempt, [request]).sent
 }

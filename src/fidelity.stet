@@ -31,6 +31,7 @@ pub spec fn has_calls(flow: Flow, effects: [Effect]) -> Bool {
 pub spec fn makes(flow: Flow, call: Call, effect: Effect) -> Bool {
   call.handler == effect.site.handler
     and call.place == effect.site.place
+    and call.keeps_refusals == effect.keeps_refusals
     and call.scopes.size == 1 + effect.site.depth
     and call.arguments.size == effect.arguments.size
     and (every at, argument in effect.arguments { describes(flow, call.arguments[at], argument) })

@@ -1,7 +1,7 @@
 // What a handler's syntax tree means, as README.md describes the language. Only claims use this,
 // and it shares nothing with the tracer that it judges.
 import ./source { Place }
-import ./tree { Expression, Name, Source, Statement, Storage }
+import ./tree { Expression, Failure, Name, Source, Statement, Storage }
 
 // Something that happens once for each request, or for each item of the loop at `depth`.
 pub spec data Site { handler: Int, place: Place, depth: Int }
@@ -17,14 +17,21 @@ pub spec type Term =
   | outside(Source, Site)
   | saved(Site, Term)
   | cached(Site, Term)
-  | unbound  // A handler that has one of these is refused.
+  | kept_refusal(partner: Text, key: List<Term>)  // whether the partner refuses that key, for good
+  | unbound                                       // A handler that has one of these is refused.
 
 // A call, with the site that says which loops are around it.
-pub spec data Effect { site: Site, arguments: List<Term>, key: List<Term> }
+pub spec data Effect {
+  site: Site,
+  partner: Text,
+  keeps_refusals: Bool,
+  arguments: List<Term>,
+  key: List<Term>,
+}
 
 // A statement that calls or steers. The others only name values.
 pub spec type Act =
-  | call(Effect)
+  | call(Effect, on_failure: List<Act>)  // the branch that its failure blocks make, if it has any
   | branch(condition: Term, if_true: List<Act>, if_false: List<Act>)
   | repeat(list: Term, body: List<Act>)
   | stop
@@ -32,7 +39,7 @@ pub spec type Act =
 pub spec data Binding { name: Text, term: Term }
 
 // What a statement can see. Its depth is the number of loops around it.
-pub spec data Context { handler: Int, depth: Int, bindings: List<Binding> }
+pub spec data Context { handler: Int, keepers: List<Text>, depth: Int, bindings: List<Binding> }
 
 pub spec fn Context.site(self, place: Place) -> Site {
   Site { handler: @handler, place, depth: @depth }
@@ -81,7 +88,7 @@ pub spec fn Context.after(self, statement: Statement) -> Context {
 }
 
 pub spec fn Context.after_all(self, statements: [Statement]) -> Context {
-  claim result.handler == @handler and result.depth == @depth
+  claim result.handler == @handler and result.keepers == @keepers and result.depth == @depth
 
   last = statements.last() else return self
   @after_all(statements[..statements.size - 1]).after(last)
@@ -101,22 +108,59 @@ pub spec fn Context.inside(self, each_item: tree.Loop) -> Context {
 }
 
 pub spec fn at_start(id: Int, handler: tree.Handler) -> Context {
-  empty = Context { handler: id, depth: 0, bindings: [] }
+  empty = Context { handler: id, keepers: handler.keepers.value, depth: 0, bindings: [] }
   empty.with_name(handler.request.name, :request(handler.request.unique_field))
 }
 
 pub spec fn effect_of(call: tree.Call, context: Context) -> Effect {
   Effect {
     site: context.site(call.place),
+    partner: call.partner,
+    keeps_refusals: context.keepers.has(call.partner),
     arguments: call.arguments.map(argument => term_of(argument, context)),
     key: call.key.map(part => term_of(part, context)),
   }
 }
 
+// Whether a call fails in that way.
+pub spec fn term_of_failure(failure: Failure, effect: Effect) -> Term {
+  match failure {
+    :timeout => :outside(:timeout, effect.site)
+    :refusal if effect.keeps_refusals and not effect.key.is_empty() =>
+      :kept_refusal(effect.partner, effect.key)
+    :refusal => :outside(:refusal, effect.site)
+  }
+}
+
+// `if TIMED_OUT { ... } else if REFUSED { ... }`. A failure with no block needs no branch, since
+// it's a crash. `context` is that just after the call, though a block that uses the answer is
+// refused.
+pub spec fn acts_on_failure(call: tree.Call, effect: Effect, context: Context) -> [Act] {
+  if_in_time = acts_on_refusal(call, effect, context)
+  on_timeout = call.on_timeout else return if_in_time
+  if_late = acts_of(on_timeout.body, context)
+
+  // The two ways are in the order they're written, as their calls are. Any attempt may go either
+  // way, so it makes no difference which of them counts as true.
+  if call.on_refusal is some(on_refusal) and on_timeout.place.is_after(on_refusal.place) {
+    [:branch(term_of_failure(:timeout, effect), if_in_time, if_late)]
+  } else {
+    [:branch(term_of_failure(:timeout, effect), if_late, if_in_time)]
+  }
+}
+
+pub spec fn acts_on_refusal(call: tree.Call, effect: Effect, context: Context) -> [Act] {
+  on_refusal = call.on_refusal else return []
+  [:branch(term_of_failure(:refusal, effect), acts_of(on_refusal.body, context), [])]
+}
+
 pub spec fn act_of(statement: Statement, context: Context) -> Act? {
   match statement.action {
     :define(_, _, _) | :store(_, _) => none
-    :call(call, _) => :call(effect_of(call, context))
+    :call(call, _) => {
+      effect = effect_of(call, context)
+      :call(effect, acts_on_failure(call, effect, context.after(statement)))
+    }
     :branch(condition, if_true, if_false) =>
       :branch(term_of(condition, context), acts_of(if_true, context), acts_of(if_false, context))
     :repeat(each_item) =>
@@ -145,7 +189,7 @@ pub spec fn effects_in(acts: [Act]) -> [Effect] {
 
 pub spec fn effects_of(act: Act) -> [Effect] {
   match act {
-    :call(effect) => [effect]
+    :call(effect, on_failure) => [effect] + effects_in(on_failure)
     :branch(_, if_true, if_false) => effects_in(if_true) + effects_in(if_false)
     :repeat(_, body) => effects_in(body)
     :stop => []

@@ -2,13 +2,15 @@
 import ./keys { Role }
 import ./meaning { Act, Term }
 
-// Only a `save` makes an outside value stable.
+// Only a `save` makes an outside value stable. A kept refusal is as stable as its key.
 pub spec fn is_stable(term: Term) -> Bool {
   match term {
     :label(_) | :request(_) | :position(_) | :saved(_, _) => true
     :outside(_, _) | :unbound => false
     :item(inner, _, _) | :fields(inner, _) | :cached(_, inner) => is_stable(inner)
-    :computed(_, operands) => every operand in operands { is_stable(operand) }
+    :computed(_, operands) | :kept_refusal(_, operands) => every operand in operands {
+      is_stable(operand)
+    }
   }
 }
 
@@ -70,7 +72,7 @@ pub spec fn reach_of_all(acts: [Act]) -> Reach {
 
 pub spec fn reach_of(act: Act) -> Reach {
   match act {
-    :call(_) => Reach { has_call: true }
+    :call(_, on_failure) => Reach { has_call: true }.then(reach_of_all(on_failure))
     :branch(_, if_true, if_false) => reach_of_all(if_true).or_else(reach_of_all(if_false))
     :repeat(_, body) => reach_of_all(body).or_else(Reach {})
     :stop => Reach { may_return: true, may_finish: false }
@@ -98,7 +100,8 @@ pub spec fn are_settled(acts: [Act], is_followed: Bool) -> Bool {
 
 pub spec fn is_settled(act: Act, is_followed: Bool) -> Bool {
   match act {
-    :call(_) | :stop => true
+    :stop => true
+    :call(_, on_failure) => are_settled(on_failure, is_followed)
     :branch(condition, if_true, if_false) => (is_stable(condition)
         or not is_guard(reach_of_all(if_true), reach_of_all(if_false), is_followed))
       and are_settled(if_true, is_followed)

@@ -53,7 +53,8 @@ proof fn values_agree(term: Term, world: World, a: Attempt, b: Attempt, path: [I
     :cached(site, inner) =>
       values_agree(inner, world, world.cacher(site, a, path), world.cacher(site, b, path), path)
     // A computation depends on its operands alone.
-    :computed(_, operands) => all_values_agree(operands, world, a, b, path)
+    :computed(_, operands) | :kept_refusal(_, operands) =>
+      all_values_agree(operands, world, a, b, path)
     else => {}
   }
 }
@@ -103,9 +104,10 @@ proof fn act_agrees(
   claim agree(world.run(act, a, path), world.run(act, b, path), is_followed)
 
   match act {
-    :call(effect) => {
+    :call(effect, on_failure) => {
       all_values_agree(effect.arguments, world, a, b, path)
       all_values_agree(effect.key, world, a, b, path)
+      acts_agree(on_failure, is_followed, world, a, b, path)
     }
     :branch(condition, if_true, if_false) => {
       values_agree(condition, world, a, b, path)
@@ -181,7 +183,8 @@ proof fn act_is_within_reach(act: Act, world: World, attempt: Attempt, path: [In
     }
     :repeat(list, body) =>
       passes_are_within_reach(body, world.size(list, attempt, path), world, attempt, path)
-    :call(_) | :stop => {}
+    :call(_, on_failure) => acts_are_within_reach(on_failure, world, attempt, path)
+    :stop => {}
   }
 }
 

@@ -12,8 +12,8 @@ import ./fidelity {
 }
 import ./keys { Origin, Role }
 import ./meaning {
-  Binding, Context, Effect, Term, act_of, acts_of, effect_of, effects_in, effects_of, term_named,
-  term_of,
+  Act, Binding, Context, Effect, Term, act_of, acts_of, acts_on_failure, acts_on_refusal, effect_of,
+  effects_in, effects_of, term_named, term_of, term_of_failure,
 }
 import ./names { Bound, Names, latest }
 import ./plain
@@ -43,7 +43,12 @@ type Tracer {
   }
 
 spec fn Tracer.context(self) -> Context {
-  Context { handler: @handler, depth: @scopes.size - 1, bindings: @bindings }
+  Context {
+    handler: @handler,
+    keepers: @keepers.value,
+    depth: @scopes.size - 1,
+    bindings: @bindings,
+  }
 }
 
 spec fn Tracer.holds(self, id: ValueId, term: Term) -> Bool {
@@ -67,11 +72,25 @@ spec fn Tracer.follows(self, before: Tracer) -> Bool {
     and @flow.handlers.size == before.flow.handlers.size
     and (every id, handler in @flow.handlers { handler.name == before.flow.handlers[id].name })
     and @handler == before.handler
+    and @keepers == before.keepers
     and @scopes == before.scopes
 }
 
 spec fn Tracer.adds_values_to(self, before: Tracer) -> Bool {
   @follows(before) and @bindings == before.bindings and @effects == before.effects
+}
+
+spec fn Tracer.has_traced(self, before: Tracer, block: Block, acts: [Act]) -> Bool {
+  @follows(before)
+    and @bindings == before.bindings
+    and @effects == before.effects + effects_in(acts)
+    and outlines(@flow, @handler, block, acts)
+}
+
+spec fn Tracer.decides(self, id: DecisionId, term: Term) -> Bool {
+  id < @flow.decisions.size
+    and @flow.decisions[id].handler == @handler
+    and describes(@flow, @flow.decisions[id].value, term)
 }
 
 proof fn finds_its_binding(bound: [Bound], bindings: [Binding], name: Text) {
@@ -217,7 +236,9 @@ fn Tracer.trace_statement(edit self, statement: Statement) -> Step? {
 fn Tracer.trace_call(edit self, call: tree.Call) -> CallId {
   spec effect = effect_of(call, (old self).context())
   claim if succeeds { @follows(old self) and @bindings == old @bindings }
-  claim if succeeds { @effects == old @effects + [effect] }
+  claim if succeeds {
+    @effects == old @effects + [effect] and result == (old @effects).size
+  }
 
   arguments = @trace_values(call.arguments)
   key = @trace_values(call.key)
@@ -244,6 +265,10 @@ fn Tracer.trace_call(edit self, call: tree.Call) -> CallId {
 // The blocks steer as `if TIMED_OUT { ... } else if REFUSED { ... }`, but they're traced in the
 // order they're written, which is the order of their rows and of their calls.
 fn Tracer.trace_failures(edit self, id: CallId, call: tree.Call, answer: Name?) -> Block {
+  proved require id < @effects.size
+  spec acts = acts_on_failure(call, (old @effects)[id], (old self).context())
+  claim if succeeds { @has_traced(old self, result, acts) }
+
   on_timeout = call.on_timeout else return @trace_refusal(id, call, answer)
   if call.on_refusal is some(on_refusal) and on_timeout.place.is_after(on_refusal.place) {
     if_in_time = @trace_refusal(id, call, answer)
@@ -256,6 +281,10 @@ fn Tracer.trace_failures(edit self, id: CallId, call: tree.Call, answer: Name?) 
 }
 
 fn Tracer.trace_refusal(edit self, id: CallId, call: tree.Call, answer: Name?) -> Block {
+  proved require id < @effects.size
+  spec acts = acts_on_refusal(call, (old @effects)[id], (old self).context())
+  claim if succeeds { @has_traced(old self, result, acts) }
+
   on_refusal = call.on_refusal else return Block()
   (decision, body) = @trace_failure(id, :refusal, on_refusal, answer)
   Block.of(:branch(decision, body, Block()))
@@ -268,6 +297,12 @@ fn Tracer.trace_failure(
   block: FailureBlock,
   answer: Name?,
 ) -> (DecisionId, Block) {
+  proved require id < @effects.size
+  claim if succeeds {
+    @has_traced(old self, result.1, acts_of(block.body, (old self).context()))
+      and @decides(result.0, term_of_failure(failure, (old @effects)[id]))
+  }
+
   call = @flow.calls[id]
   recipe = recipe_for_failure(@flow.graph, call, failure)
   value = @add(recipe, Value { text: call.name(), place: call.place })
@@ -305,10 +340,7 @@ fn Tracer.trace_decision(
   place: Place,
 ) -> DecisionId {
   claim if succeeds {
-    @adds_values_to(old self)
-      and result < @flow.decisions.size
-      and @flow.decisions[result].handler == @handler
-      and describes(@flow, @flow.decisions[result].value, term_of(on, @context()))
+    @adds_values_to(old self) and @decides(result, term_of(on, @context()))
   }
 
   value = @trace_value(on)
@@ -316,6 +348,8 @@ fn Tracer.trace_decision(
 }
 
 fn Tracer.add_decision(edit self, take decision: Decision) -> DecisionId {
+  proved require decision.value < @flow.graph.causes.size
+
   id = @flow.decisions.size
   @flow.decisions.push(decision)
   @list(:decision(id))
