@@ -1,6 +1,6 @@
 // What an attempt sends, under README.md's assumptions. Only claims use this. It knows nothing of
 // stability, roles or guards, so it can say whether those rules are the right ones.
-import ./meaning { Act, Effect, Site, Term }
+import ./meaning { Act, Effect, Site, Term, term_of_failure }
 import ./tree { Source }
 
 // A path is a number for the request, and then a position in each loop that's running.
@@ -72,10 +72,15 @@ pub spec fn World.value(self, term: Term, attempt: Attempt, path: [Int]) -> Datu
 
 pub spec data Sent { effect: Effect, path: List<Int>, arguments: List<Datum>, key: List<Datum> }
 
-pub spec data Run { sent: List<Sent> = [], has_returned: Bool = false }
+pub spec data Run {
+  sent: List<Sent> = [],
+  replaced: List<Sent> = [],  // those whose failure blocks went on to send a call
+  has_returned: Bool = false,
+}
 
 pub spec fn Run.then(self, next: Run) -> Run {
-  if @has_returned { self } else { Run { ..next, sent: @sent + next.sent } }
+  if @has_returned { return self }
+  Run { ..next, sent: @sent + next.sent, replaced: @replaced + next.replaced }
 }
 
 pub spec fn World.run_all(self, acts: [Act], attempt: Attempt, path: [Int]) -> Run {
@@ -88,9 +93,9 @@ pub spec fn World.run(self, act: Act, attempt: Attempt, path: [Int]) -> Run {
     :call(effect, on_failure) => {
       arguments = effect.arguments.map(argument => @value(argument, attempt, path))
       key = effect.key.map(part => @value(part, attempt, path))
-      Run { sent: [Sent { effect, path, arguments, key }] }.then(
-        @run_all(on_failure, attempt, path)
-      )
+      sent = Sent { effect, path, arguments, key }
+      blocks = @run_all(on_failure, attempt, path)
+      Run { sent: [sent], replaced: if blocks.sent.is_empty() { [] } else { [sent] } }.then(blocks)
     }
     :branch(condition, if_true, if_false) => if @is_true(condition, attempt, path) {
       @run_all(if_true, attempt, path)
@@ -104,6 +109,11 @@ pub spec fn World.run(self, act: Act, attempt: Attempt, path: [Int]) -> Run {
 
 pub spec fn World.is_true(self, condition: Term, attempt: Attempt, path: [Int]) -> Bool {
   @number(:truth(@value(condition, attempt, path))) != 0
+}
+
+// A partner may act on any sending that it doesn't refuse, even one that times out.
+pub spec fn World.refuses(self, effect: Effect, attempt: Attempt, path: [Int]) -> Bool {
+  @is_true(term_of_failure(:refusal, effect), attempt, path)
 }
 
 pub spec fn World.size(self, list: Term, attempt: Attempt, path: [Int]) -> Int {

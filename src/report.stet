@@ -2,6 +2,7 @@
 import ./classes
 import ./collisions
 import ./explain { Explanation }
+import ./fallbacks
 import ./fidelity
 import ./flow { Flow, Handler }
 import ./meaning { plan }
@@ -25,12 +26,14 @@ pub fn check(flow: Flow, lists_values: Bool) -> Report {
   claim every id, handler in flow.handlers {
     if gives_verdict(result.sections[id], handler, true) {
       retries.never_pays_twice(plan(id, flow.sources[id]))
+        and fallbacks.never_pays_both_ways(plan(id, flow.sources[id]))
         and collisions.never_shares_a_key(flow.sources, id)
     }
   } by {
     has_one_verdict(result.sections[id], handler)
     if rules.is_handler_safe(flow, id) {
       retries.safe_handlers_never_pay_twice(flow, id)
+      fallbacks.safe_handlers_never_pay_both_ways(flow, id)
       collisions.safe_handlers_never_share_a_key(flow, id)
     }
   }

@@ -45,7 +45,7 @@ spec fn agree(one: Run, other: Run, is_followed: Bool) -> Bool {
   one.sent == other.sent and (not is_followed or one.has_returned == other.has_returned)
 }
 
-proof fn values_agree(term: Term, world: World, a: Attempt, b: Attempt, path: [Int]) {
+pub proof fn values_agree(term: Term, world: World, a: Attempt, b: Attempt, path: [Int]) {
   claim if is_stable(term) { world.value(term, a, path) == world.value(term, b, path) }
 
   match term {
@@ -163,7 +163,7 @@ spec fn is_within(run: Run, reach: Reach) -> Bool {
     and if run.has_returned { reach.may_return } else { reach.may_finish }
 }
 
-proof fn acts_are_within_reach(acts: [Act], world: World, attempt: Attempt, path: [Int]) {
+pub proof fn acts_are_within_reach(acts: [Act], world: World, attempt: Attempt, path: [Int]) {
   claim is_within(world.run_all(acts, attempt, path), reach_of_all(acts))
 
   if acts.last() is some(last) {
