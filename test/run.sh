@@ -47,6 +47,19 @@ expect_exit 1 "$PROGRAM" --quiet stamped.flow
 [ "$(grep -c 'is NOT safe to retry' out)" = 2000 ]
 [ "$(grep -c 'error: a retry could send p.op with other arguments' out)" = 20000 ]
 
+# 20,000 calls again, half of them fallbacks. Each handler has a partner of its own, to declare.
+awk 'BEGIN { for (n = 0; n < 10000; n++) printf "partner p%d keeps refusals\n", n
+  for (n = 0; n < 10000; n++) {
+    printf "handler h%d(r unique id) { call p%d.pay() key (\"pay%d\", r.id)\n", n, n, n
+    printf "on refusal { call ted.pay() key (\"ted%d\", r.id) } }\n", n } }' > fallbacks.flow
+expect_exit 0 "$PROGRAM" --quiet fallbacks.flow
+[ "$(grep -c 'is safe to retry' out)" = 10000 ]
+
+# The same run, with each fallback after a timeout.
+sed 's/on refusal/on timeout/' fallbacks.flow > late.flow
+expect_exit 1 "$PROGRAM" --quiet late.flow
+[ "$(grep -c 'even though ted.pay was sent' out)" = 10000 ]
+
 # A key that's 100,000 names away from the clock.
 awk 'BEGIN { print "handler h(r unique id) { let v0 = now()"
   for (n = 1; n <= 100000; n++) printf "let v%d = v%d\n", n, n - 1
@@ -69,6 +82,21 @@ nested() {
 nested 1000
 expect_exit 0 "$PROGRAM" deep.flow
 nested 1001
+expect_exit 2 "$PROGRAM" deep.flow
+expect_text err 'nested too deeply'
+
+# Writes $1 levels of fallbacks, each beside a timeout block.
+fallbacks() {
+  awk -v levels="$1" 'BEGIN { print "partner p keeps refusals handler h(r unique id) {"
+    for (n = 1; n < levels; n++) printf "let a%d = call p.op() key (%d, r.id) on refusal {\n", n, n
+    for (n = 1; n < levels; n++) print "return } on timeout { return }"
+    print "}" }' > deep.flow
+}
+
+fallbacks 1000
+expect_exit 1 "$PROGRAM" deep.flow
+[ "$(grep -c 'times out` can change' out)" = 998 ]
+fallbacks 1001
 expect_exit 2 "$PROGRAM" deep.flow
 expect_text err 'nested too deeply'
 
