@@ -43,6 +43,22 @@ examples/late_save.flow:4:3: error: pix.refund could be sent twice, because its 
   fix:   save the value from line 3 before it's used, as in `save NAME = uuid()`
 ```
 
+A handler can say what to do if a call fails. This is examples/fallback.flow, which is safe:
+
+```text
+# Pays by TED if Pix refuses. That's only safe because Pix never goes back on a refusal.
+partner pix keeps refusals
+
+handler pay(order unique id) {
+  call pix.send(order.payee, order.amount) key ("by pix", order.id) on refusal {
+    call ted.send(order.payee, order.amount) key ("by ted", order.id)
+  }
+}
+```
+
+Without the declaration, or with `on timeout`, it's NOT safe, and the report says that
+`pix may act on pix.send even though ted.send was sent`.
+
 ## What it reports
 
 A handler is safe if it has none of these errors:
@@ -51,7 +67,7 @@ A handler is safe if it has none of these errors:
 - A call with a stable key has an argument that can change, even a lone timestamp. The partner
   ignores the retry, which goes on with a value that the partner never used. A `save` clears it.
 - A changeable condition or list guards a call. That includes one that can `return` before a later
-  call, or before the call for a later item.
+  call, or before the call for a later item. A failure block is a condition too.
 - A key isn't sure to differ between requests, or between the items of a loop around its call. For
   each of those, it needs the `unique` field, the position, or a `uuid()` that's drawn for that one.
 - Two calls might share a key. They need a different number of parts or, at the same position,
@@ -66,6 +82,11 @@ A changeable value is no error if it neither reaches nor guards a call, as when 
   when they're checked apart.
 - **`unique` is taken on trust.** `order unique amount` with `key (order.amount)` is called safe,
   though a second order for that amount is dropped.
+- **The checker doesn't know what an answer's fields mean,** so a fallback under `if answer.failed`
+  isn't known to be one. With the answer saved, it's called safe, though the partner may still act
+  on the call when a retry sends it again. Write a fallback as `on refusal`.
+- **`keeps refusals` is taken on trust.** If the partner refuses a key and later accepts it, a
+  fallback that's called safe can pay twice.
 - **A reply isn't classed.** The list has the values with a name, and the conditions, lists and
   keys. Nothing is said of `return now()`, so a safe handler may reply differently to a retry.
 - **Nothing is evaluated,** so the checker errs toward reporting. `now() * 0` is changeable, and
@@ -82,7 +103,8 @@ A changeable value is no error if it neither reaches nor guards a call, as when 
 ## The workflow language
 
 A file holds one or more handlers, each written `handler NAME(REQUEST unique FIELD) { ... }`.
-`#` starts a comment. These are the statements:
+Any number of declarations, `partner NAME keeps refusals`, may come before the first, and nowhere
+else. `#` starts a comment. These are the statements:
 
 | Statement | Meaning |
 |-|-|
@@ -91,6 +113,7 @@ A file holds one or more handlers, each written `handler NAME(REQUEST unique FIE
 | `cache x = VALUE` | The same, but a crash may lose it. |
 | `save x`, `cache x` | Stores a value that has a name. `x` means the stored value until the block ends. |
 | `call PARTNER.OPERATION(ARGUMENTS) key (PARTS)` | An outside effect. The partner ignores a key that it has seen. To name its answer, put `let x =`, `save x =` or `cache x =` first. |
+| `call ... on refusal { ... } on timeout { ... }` | What to do if the call fails. Each block is optional, and either may come first. |
 | `if VALUE { ... } else { ... }` | The `else` is optional, and may be `else if`. |
 | `for ITEM in LIST unique FIELD { ... }` | With `for N, ITEM in`, N is the item's position. |
 | `return`, `return VALUE` | Ends the handler. |
@@ -107,6 +130,20 @@ are changeable, and so is all that's made from them without passing through a `s
 A name can't be given a second value, and ends with its block. Code that follows a certain `return`
 is refused. Statements, and values, can each nest 1,000 deep, where an `else if` is a level.
 
+### Calls that fail
+
+A call is accepted, is refused, or times out. Its blocks steer as
+`if TIMED_OUT { ... } else if REFUSED { ... }` would just after it, whichever is written first, and
+each is listed as a condition. A failure with no block stops the attempt, as a crash does. If the
+call names its answer, each of its blocks must be certain to return, and can't use that name.
+
+Whether a call times out is always changeable. Whether it's refused is changeable too, even if its
+answer is saved, unless the call has a stable key and its own file declares that its partner keeps
+refusals. That partner's answers stay changeable. So a safe handler has no call inside `on timeout`,
+and none inside the `on refusal` of a call that has both blocks.
+
+`partner`, `keeps`, `refusals`, `on`, `refusal` and `timeout` aren't reserved, so they can be names.
+
 ## What it assumes of the engine and the partners
 
 - An attempt can stop anywhere, and attempts can overlap. A retry starts from the top with the same
@@ -114,6 +151,10 @@ is refused. Statements, and values, can each nest 1,000 deep, where an `else if`
 - A checkpoint is written once, atomically, and is never lost. An engine that overwrites one, or
   lets two overlapping attempts both win, would make a "safe" verdict wrong.
 - A partner may answer a duplicate differently, so an answer is changeable until it's saved.
+- A partner didn't act on a sending that it refused. One that timed out may have been acted on, or
+  may be yet. Any sending can time out.
+- A partner may refuse one attempt and accept another, in either order. But if it's declared to keep
+  refusals, its first decision on a key, to accept or to refuse, is final.
 - Two keys are the same only if all of their parts are, compared as exact text. So the engine must
   encode the parts without ambiguity, and a partner mustn't shorten a key or forget it.
 - A uuid never repeats, and never equals a label. `now()` and `random()` may repeat.
@@ -125,16 +166,19 @@ a handler's report says that it's safe to retry, then whatever the other handler
 
 - **Nobody is paid twice.** Each of its calls has a key, and all attempts at a request send the same
   calls, in the same order, with the same keys and the same arguments, as far as each gets.
+- **No fallback pays a second time.** No request both has a call acted on and sends a call from that
+  call's failure blocks, for the same item. That takes each `keeps refusals` on trust.
 - **No payment is dropped.** No other call in the run ever sends one of its keys, and nor does the
   same call for another request or item. That takes each `unique` promise on trust.
 
 These are proved too:
 
 - Each value that's traced is classed as changeable just when it's made from the clock, randomness,
-  a `lookup` or an answer, with no `save` on the way.
-- Every call is found, with the class of each of its arguments, what each part of its key is and how
-  many loops are around it. A handler has an error for a changeable guard just when its source has
-  one, early returns included.
+  a `lookup` or an answer, with no `save` on the way. A timeout is classed as changeable, and a
+  refusal as stable just when its partner is declared and its call has a stable key.
+- Every call is found, even in a failure block, with the class of each of its arguments, what each
+  part of its key is and how many loops are around it. A handler has an error for a changeable guard
+  just when its source has one, early returns and failure blocks included.
 - A handler is called safe just when no error is found in it.
 - Once the command line is accepted, each file that it names is read and traced, or else the exit
   code is 2 and no report is printed. If the report can't be written, the code is 3. Otherwise the
@@ -142,20 +186,21 @@ These are proved too:
 
 To judge those claims, read what they're stated in: src/meaning.stet says what a handler means,
 src/engine.stet what an attempt sends, and src/plain.stet what's stable and what's a guard. The
-first two promises are at the top of src/retries.stet and src/collisions.stet. The proofs say
-nothing of a run that panics or never ends.
+first three promises are at the top of src/retries.stet, src/fallbacks.stet and src/collisions.stet.
+The proofs say nothing of a run that panics or never ends.
 
 These are only tested:
 
-- Parsing, which files are refused, and that well-chosen keys are accepted.
+- Parsing, which files are refused, and that well-chosen keys are accepted. That includes giving
+  each handler the declarations of its own file, and refusing a block that could use a missing answer.
 - All of a handler's report but its name and its verdict: its file and line, the list of values, and
-  each error, with its place, trace, crash point and fix.
+  each error, with its place, trace, crash point, harm and fix.
 
 Besides examples, the tests run thousands of random files, of one to three handlers, on a model
 engine that shares nothing with the checker or the proofs:
 
-- A handler that's called safe must do no harm when attempts crash and overlap, and its arguments
-  must never change.
+- A handler that's called safe must do no harm when attempts crash and overlap, and calls are refused
+  or time out. Its arguments must never change.
 - What's printed as stable must be the same on a retry, and what's changeable must differ.
 - Each printed crash point is acted out, and the retry must be able to do what the report says.
 
