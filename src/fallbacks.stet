@@ -96,6 +96,7 @@ proof fn act_replaces_refusals(
 
   match act {
     :call(effect, on_failure) => {
+      // A call inside the blocks may have blocks of its own.
       acts_replace_refusals(on_failure, is_followed, world, a, b, path)
 
       // If the blocks send a call, their branch is a guard. So it's stable, which a timeout isn't.
