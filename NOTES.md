@@ -7,8 +7,8 @@ None.
 1. Nobody is paid twice: if a handler is called safe, all attempts at a request send the same calls,
    with the same keys and the same arguments, as far as each gets.
 2. A value from the clock, randomness or the outside world is never called stable, unless it was
-   durably saved before it's used. The one exception is whether a call is refused, if it has a stable
-   key and its own file declares that its partner keeps refusals. A timeout is never stable.
+   durably saved before it's used. The one exception is whether a call is refused, if it has a
+   stable key and its file declares that its partner keeps refusals. A timeout is never stable.
 3. If a handler is called safe, a retry never takes a different branch to or around a call. A call's
    failure blocks are branches too: `if TIMED_OUT { ... } else if REFUSED { ... }`, just after it.
 4. No payment is dropped as a duplicate of another: if handlers are called safe, different calls,
@@ -38,9 +38,9 @@ None.
 - A condition or a list is reported once, with one of the calls that it guards.
 - A trace shows one cause for each changeable part, and at most eight names on the way to it.
 - A position is stable even in a changeable list. The list is what's reported.
-- A failure block can't give its call's answer's name to a value of its own, since that uses the name.
+- A failure block can't define a value with the name of its call's answer. That counts as a use.
 - A partner may be declared twice, or declared and never called.
-- A failure block's row and error are at its `on`, but its trace gives the line of its call. The error
-  has a `harm:` line just when the call on its `first:` line is inside that block, however deep.
-- The fix for a timeout is to remove the block. For a refusal it's the declaration, if that's missing,
-  and otherwise a stable key.
+- A failure block's row and error are at its `on`, but its trace gives the line of its call. The
+  error has a `harm:` line just when the call on its `first:` line is in that block, however deep.
+- The fix for a timeout is to remove the block. For a refusal it's the declaration, if that's
+  missing, and otherwise a stable key.

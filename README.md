@@ -103,8 +103,8 @@ A changeable value is no error if it neither reaches nor guards a call, as when 
 ## The workflow language
 
 A file holds one or more handlers, each written `handler NAME(REQUEST unique FIELD) { ... }`.
-Any number of declarations, `partner NAME keeps refusals`, may come before the first, and nowhere
-else. `#` starts a comment. These are the statements:
+Any number of declarations, `partner NAME keeps refusals`, may come before the first handler, and
+nowhere else. `#` starts a comment. These are the statements:
 
 | Statement | Meaning |
 |-|-|
@@ -192,7 +192,8 @@ The proofs say nothing of a run that panics or never ends.
 These are only tested:
 
 - Parsing, which files are refused, and that well-chosen keys are accepted. That includes giving
-  each handler the declarations of its own file, and refusing a block that could use a missing answer.
+  each handler the declarations of its own file, and refusing a block that could go on without its
+  call's answer, or that uses it.
 - All of a handler's report but its name and its verdict: its file and line, the list of values, and
   each error, with its place, trace, crash point, harm and fix.
 
