@@ -1,7 +1,12 @@
 # Notes
 
 ## Open questions
-None.
+- Should a joined key be accepted when its pieces can run together? The ticket lets a `unique` field
+  identify from inside a text, but `"pay-" + run.id + ":" + line.id` is one key for the ids `a:b`
+  and `c` and for `a` and `b:c`. Rule 4 outranks the ticket, so such a key keeps its error. To
+  accept it, the language would need a way to promise which characters an id can hold.
+- Does the engine write every uuid at the same length, and a position in decimal digits? That's
+  assumed. Nothing is assumed of a uuid's characters, so `"pay-" + order.id` might equal a bare one.
 
 ## Rules that must always hold
 1. Nobody is paid twice: if a handler is called safe, all attempts at a request send the same calls,
@@ -12,7 +17,7 @@ None.
 3. If a handler is called safe, a retry never takes a different branch to or around a call. A call's
    failure blocks are branches too: `if TIMED_OUT { ... } else if REFUSED { ... }`, just after it.
 4. No payment is dropped as a duplicate of another: if handlers are called safe, different calls,
-   items and requests never share a key.
+   items and requests never share a key. That goes by the text that's sent, however it was joined.
 5. Each report that a retry could send twice, send other arguments or branch differently names a
    crash point that leads to it, supposing that any condition can go either way, and that any
    operator's result changes with its operands.
@@ -25,6 +30,10 @@ None.
 10. No fallback pays a second time: if a handler is called safe, no request both has a call acted on
     and sends a call from that call's failure blocks, for the same item, however its attempts crash
     and overlap.
+11. Joining never changes a value's class, so a joined key with the clock or an unsaved uuid in it is
+    never called stable.
+12. Looking inside joined texts only clears errors. It adds none, and it changes nothing in a run that
+    has no joined text.
 
 ## Other rules that a user would notice
 - Checking stops at the first file that can't be read or understood, and then nothing is reported.
@@ -44,3 +53,7 @@ None.
   error has a `harm:` line just when the call on its `first:` line is in that block, however deep.
 - The fix for a timeout is to remove the block. For a refusal it's the declaration, if that's
   missing, and otherwise a stable key.
+- A `+` joins if its left side is a quoted text or a joined one, even through `let`, `save` or
+  `cache`. A number doesn't start a join, and nor does an `if` that chooses between texts.
+- `* / %` bind tighter than `+`, and a leading `not` or `-` tighter still. A value with any other
+  operator outside parentheses, such as `"a" + r.id - 1`, isn't a joined text.
