@@ -56,11 +56,12 @@ pub spec fn term_named(bindings: [Binding], name: Text) -> Term {
 
 pub spec fn term_of(expression: Expression, context: Context) -> Term {
   match expression.form {
-    :label(text) => :label(text)
+    :label(text) | :number(text) => :label(text)
     :name(name) => term_named(context.bindings, name)
     :fields(base, names) => :fields(term_of(base, context), names)
     :outside(source, _) => :outside(source, context.site(expression.place))
-    :computed(operands) => :computed(expression.text, operands.map(one => term_of(one, context)))
+    :sum(operands) | :computed(operands) =>
+      :computed(expression.text, operands.map(one => term_of(one, context)))
   }
 }
 

@@ -11,9 +11,20 @@ const reserved: List<Text> = [
   "and", "or", "not", "true", "false",
 ]
 
-const operators: List<Text> = [
-  "or", "and", "==", "!=", "<=", ">=", "<", ">", "+", "-", "*", "/", "%",
-]
+// How tightly operators bind only matters for finding the operands of a `+`. A `-` is among the
+// loosest, since whatever is added to a difference isn't joined to a text.
+table Level | tighter: Level? {
+  loose     | :sum
+  sum       | :product
+  product   | none
+}
+
+table level_of(operator: Str) -> Level? {
+  "or" or "and" or "==" or "!=" or "<=" or ">=" or "<" or ">" or "-" => :loose
+  "+"               => :sum
+  "*" or "/" or "%" => :product
+  else              => none
+}
 
 // An unknown function is refused, since it might read the clock.
 table Function | source: Source? | takes: Arity {
@@ -182,17 +193,26 @@ fn Parser.list(edit self) -> List<Expression> {
 fn Parser.expression(edit self) -> Expression {
   max_depth 1000
 
+  @chain(:loose)
+}
+
+// Reads operands with the operators of one level between them.
+fn Parser.chain(edit self, level: Level) -> Expression {
   start = @at
-  first = @operand()
-  if not @is_at_operator() { return first }
+  first = @link(level)
+  if not @is_at_operator(level) { return first }
 
   var operands: List<Expression> = [first]
-  while @is_at_operator() {
+  while @is_at_operator(level) {
     @at += 1
-    operands.push(@operand())
+    operands.push(@link(level))
   }
 
-  @since(start, :computed(operands))
+  @since(start, if level == :sum { :sum(operands) } else { :computed(operands) })
+}
+
+fn Parser.link(edit self, level: Level) -> Expression {
+  if level.tighter is some(tighter) { @chain(tighter) } else { @operand() }
 }
 
 fn Parser.operand(edit self) -> Expression {
@@ -246,7 +266,7 @@ fn literal(token: Token) -> Form? {
     return :label(token.text.trim_prefix("\"").trim_suffix("\""))
   }
 
-  if token.kind == :number and not token.text.has('.') { return :label(token.text) }
+  if token.kind == :number and not token.text.has('.') { return :number(token.text) }
   if token.kind == :number or token.text is "true" | "false" { return :computed([]) }
   none
 }
@@ -297,7 +317,7 @@ fn Parser.word(edit self, what: Str) -> Text {
 
 fn Parser.place(self) -> Place { @tokens[@at].place }
 fn Parser.is_at(self, text: Str) -> Bool { @tokens[@at].text == text }
-fn Parser.is_at_operator(self) -> Bool { operators.any(operator => @is_at(operator)) }
+fn Parser.is_at_operator(self, level: Level) -> Bool { level_of(@tokens[@at].text) == level }
 fn Parser.is_at_reserved(self) -> Bool { reserved.any(word => @is_at(word)) }
 fn Parser.is_at_name(self) -> Bool { @tokens[@at].kind == :word and not @is_at_reserved() }
 

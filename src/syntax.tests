@@ -75,6 +75,30 @@ test "an expression keeps every operand, and its text on one line" {
   expect operands.map(operand => operand.text) == ["not r.x", "1 + now()", "-2.5"]
 }
 
+// The operands of a value that's a sum at its top.
+fn summands(text: Str) -> List<Text> {
+  :define(_, _, value) = first_action("let a = {text}") else panic("not a definition")
+  if value.form is :sum(operands) { operands.map(operand => operand.text) } else { [] }
+}
+
+test "a sum's operands are what binds tighter than +" {
+  expect summands(`"a" + r.id + 1`) == [`"a"`, "r.id", "1"]
+  expect summands(`("a" + r.id) + (1 + r)`) == [`"a" + r.id`, "1 + r"]
+  expect summands(`"a" + r.id * 2 % 3 + -r / 4 + not r`)
+    == [`"a"`, "r.id * 2 % 3", "-r / 4", "not r"]
+  expect summands(`"a" + if r then 1 else 2 + r.id`) == [`"a"`, "if r then 1 else 2 + r.id"]
+}
+
+test "a value with a looser operator, or a minus, isn't a sum" {
+  operator = each("-", "==", "!=", "<", "<=", ">", ">=", "and", "or")
+  expect summands(each(`"a" + r.id _ 1`, `1 _ "a" + r.id`).replace("_", operator)) == []
+}
+
+test "a quoted text is told from a number" {
+  :call(call, _) = first_action(`call p.op() key ("1", 1)`) else panic("not a call")
+  expect call.key.map(part => part.form) == [:label("1"), :number("1")]
+}
+
 test "else if is a branch inside the else" {
   :branch(_, _, [inner]) =
     first_action(`if r.a {} else if r.b {} else { save r }`) else panic("not a branch")

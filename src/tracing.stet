@@ -394,7 +394,7 @@ fn Tracer.trace_value(edit self, expression: Expression) -> ValueId {
   var role = Role.unknown
   recipe: Recipe = match expression.form {
     :name(name) => return @find(name, expression.place)
-    :label(text) => {
+    :label(text) | :number(text) => {
       role = :label(text)
       :derived([])
     }
@@ -403,7 +403,7 @@ fn Tracer.trace_value(edit self, expression: Expression) -> ValueId {
       role = @role_of_fields(input, names)
       :derived([input])
     }
-    :computed(operands) => :derived(@trace_values(operands))
+    :sum(operands) | :computed(operands) => :derived(@trace_values(operands))
     :outside(source, arguments) => {
       _ = @trace_values(arguments)
       origin = Origin { handler: @handler, place: expression.place }

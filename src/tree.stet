@@ -52,12 +52,14 @@ pub data Loop { position: Name?, item: Subject, list: Expression, body: List<Sta
 
 pub data Expression { form: Form, text: Text, place: Place }
 
-// Nothing is ever evaluated, so the tree keeps an operator's operands and not the operator.
+// Nothing is ever evaluated, so the tree keeps no operator but `+`, which may join texts.
 pub type Form =
-  | label(Text)  // a text or a whole number, as it's spelled in a key
+  | label(Text)   // a quoted text, without its quotes
+  | number(Text)  // a whole number, as it's spelled in a key
   | name(Text)
   | fields(of: Expression, names: List<Text>)
   | outside(Source, arguments: List<Expression>)
+  | sum(operands: List<Expression>)
   | computed(operands: List<Expression>)
 
 // Where a value can come from, other than the request. Each may differ on a retry.
