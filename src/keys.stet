@@ -1,6 +1,7 @@
 // Decides whether keys are sure to differ, from what's known about each of their parts.
 //
 // A depth names a scope around a call: 0 is the request, 1 its outermost loop, and so on.
+import ./joins { Piece }
 import ./source { Place }
 
 // Where a uuid() is written: in which of the run's handlers, and where in its file.
@@ -9,17 +10,40 @@ pub data Origin { handler: Size, place: Place }
 // What a value is known to be. Naming, saving or caching it keeps that, and computing loses it.
 pub type Role =
   | label(Text)
+  | number(Text)                        // a label too, but one that doesn't start a join
   | subject(depth: Size)                // the request or the item itself
-  | identity(depth: Size)               // its unique field, or its position in the list
+  | identity(depth: Size)               // its unique field
+  | position(depth: Size)               // the item's position in the list
+  | detail                              // any other field of the request
   | fresh(origin: Origin, depth: Size)  // a uuid(), drawn once for each subject at that depth
+  | joined(Frozen<List<Piece>>)
   | unknown
+
+// If the first `+` joins then so do the others, and if it doesn't then none does.
+pub fn role_of_sum(operands: [Role]) -> Role {
+  if operands is not [:label(_) | :joined(_), ..] { return :unknown }
+  :joined(Frozen.of(operands.flat_map(pieces_of)))
+}
+
+fn pieces_of(role: Role) -> List<Piece> {
+  match role {
+    :label(text) | :number(text) => [:quoted(Frozen.of(text))]
+    :identity(depth) => [:unique(depth)]
+    :position(depth) => [:position(depth)]
+    :detail => [:detail]
+    :fresh(origin, depth) => [:uuid(origin, depth)]
+    :joined(pieces) => pieces.value
+    :subject(_) | :unknown => [:anything]
+  }
+}
 
 // Says whether the key separates the subjects at a depth, when those further out are the same.
 pub fn tells_apart(key: [Role], depth: Int) -> Bool {
   key.any(part => match part {
-    :identity(of) => of == depth
+    :identity(of) | :position(of) => of == depth
     :fresh(_, drawn_at) => drawn_at >= depth
-    :label(_) | :subject(_) | :unknown => false
+    :joined(pieces) => joins.tells_apart(pieces.value, depth)
+    :label(_) | :number(_) | :subject(_) | :detail | :unknown => false
   })
 }
 
@@ -42,9 +66,10 @@ pub spec fn are_apart(a: [Role], b: [Role]) -> Bool {
 // A request or an answer can hold anything, even a label or the uuid of an earlier payment.
 pub fn never_equal(a: Role, b: Role) -> Bool {
   match a {
-    :label(text) => b is :fresh(_, _) or (b is :label(other) and other != text)
-    :fresh(origin, _) => b is :label(_) or (b is :fresh(other, _) and other != origin)
-    :subject(_) | :identity(_) | :unknown => false
+    :label(text) | :number(text) =>
+      b is :fresh(_, _) or (b is :label(other) | :number(other) and other != text)
+    :fresh(origin, _) => b is :label(_) | :number(_) or (b is :fresh(other, _) and other != origin)
+    :subject(_) | :identity(_) | :position(_) | :detail | :joined(_) | :unknown => false
   }
 }
 
@@ -58,12 +83,12 @@ pub type Part = text(Text) | uuid(origin: Origin, path: List<Int>)
 pub spec fn fits(sending: Sending, key: [Role]) -> Bool {
   sending.parts.size == key.size and every at in 0..key.size {
     match key[at] {
-      :label(label) => sending.parts[at] is :text(text) and text == label
+      :label(label) | :number(label) => sending.parts[at] is :text(text) and text == label
       :fresh(origin, depth) => sending.parts[at] is :uuid(drawn_by, path)
         and drawn_by == origin
         and depth < sending.path.size
         and path == sending.path[..depth + 1]
-      :subject(_) | :identity(_) | :unknown => true
+      :subject(_) | :identity(_) | :position(_) | :detail | :joined(_) | :unknown => true
     }
   }
 }

@@ -372,7 +372,7 @@ fn Tracer.trace_loop(edit self, each_item: tree.Loop, place: Place) -> Step {
   @scopes.push(scope_for(each_item.item, each_item.position))
   if each_item.position is some(name) {
     // Every attempt counts 0, 1, 2. If an item can move, that's reported of the list.
-    position = @add(:derived([]), named(name, :identity(depth)))
+    position = @add(:derived([]), named(name, :position(depth)))
     @define(name, position, proof_only(:position(depth)))
     @list(:value(position))
   }
@@ -394,8 +394,12 @@ fn Tracer.trace_value(edit self, expression: Expression) -> ValueId {
   var role = Role.unknown
   recipe: Recipe = match expression.form {
     :name(name) => return @find(name, expression.place)
-    :label(text) | :number(text) => {
+    :label(text) => {
       role = :label(text)
+      :derived([])
+    }
+    :number(text) => {
+      role = :number(text)
       :derived([])
     }
     :fields(base, names) => {
@@ -403,7 +407,12 @@ fn Tracer.trace_value(edit self, expression: Expression) -> ValueId {
       role = @role_of_fields(input, names)
       :derived([input])
     }
-    :sum(operands) | :computed(operands) => :derived(@trace_values(operands))
+    :sum(operands) => {
+      inputs = @trace_values(operands)
+      role = keys.role_of_sum(inputs.map(input => @role(input)))
+      :derived(inputs)
+    }
+    :computed(operands) => :derived(@trace_values(operands))
     :outside(source, arguments) => {
       _ = @trace_values(arguments)
       origin = Origin { handler: @handler, place: expression.place }
@@ -419,7 +428,8 @@ fn Tracer.role(self, id: ValueId) -> Role { @flow.values[id].role }
 
 fn Tracer.role_of_fields(self, base: ValueId, names: [Text]) -> Role {
   :subject(depth) = @role(base) else return :unknown
-  if names is [name] and @scopes[depth].unique_field == name { :identity(depth) } else { :unknown }
+  if names is [name] and @scopes[depth].unique_field == name { return :identity(depth) }
+  if depth == 0 { :detail } else { :unknown }
 }
 
 fn Tracer.trace_values(edit self, expressions: [Expression]) -> List<ValueId> {
