@@ -5,11 +5,30 @@ import ./keys { Origin }
 // What's known of the text that a piece is written out as.
 pub type Piece =
   | quoted(Frozen<Text>)
+  | constant                           // anything, but always the same
   | detail                             // anything, but the same throughout a request
   | unique(depth: Size)                // anything, but different for each subject at that depth
   | position(depth: Size)              // one or more digits
   | uuid(origin: Origin, depth: Size)  // All are the same length.
   | anything
+
+// Sixty names that each join the last to itself would have more pieces than memory can hold.
+const kept_at_each_end = 32
+
+// Sums up the middle of a long text, but for its first piece that varies.
+pub fn abridged(take pieces: List<Piece>) -> List<Piece> {
+  if pieces.size <= 2 * kept_at_each_end { return pieces }
+  (start, end) = (kept_at_each_end, pieces.size - kept_at_each_end)
+  at = start + (pieces[start..end].find_where(piece => not is_constant(piece)) else 0)
+  middle: List<Piece> = [summary(pieces[start..at]), pieces[at], summary(pieces[at + 1..end])]
+  pieces[..start] + middle + pieces[end..]
+}
+
+fn summary(pieces: [Piece]) -> Piece {
+  if pieces.all(is_constant) { :constant } else { :anything }
+}
+
+fn is_constant(piece: Piece) -> Bool { piece is :quoted(_) | :constant }
 
 // A text can be read from either end.
 pub type End = front | back
@@ -44,7 +63,7 @@ fn differs(piece: Piece, depth: Int) -> Bool {
   match piece {
     :unique(of) | :position(of) => of == depth
     :uuid(_, drawn_at) => drawn_at >= depth
-    :quoted(_) | :detail | :anything => false
+    :quoted(_) | :constant | :detail | :anything => false
   }
 }
 
@@ -62,7 +81,7 @@ fn sure_cut(end: End, pieces: [Piece], depth: Int) -> Size? {
 
 fn keeps_length(piece: Piece, depth: Int) -> Bool {
   match piece {
-    :quoted(_) | :uuid(_, _) => true
+    :quoted(_) | :constant | :uuid(_, _) => true
     :detail => depth > 0
     :unique(of) => of == 0 and depth > 0
     :position(of) => of < depth

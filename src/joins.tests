@@ -94,3 +94,29 @@ test "a joined key with the clock or an unsaved uuid in it is changeable" {
   expect problems("{start} call p.op() key ({key})") == [:changeable_key]
   expect problems("{start} save whole = {key} call p.op() key (whole)") == []
 }
+
+// Names v0 to v`count`, each made from the one before, which `step` calls _.
+fn chain(first: Str, step: Str, count: Int) -> Text {
+  var text = "let v0 = {first}"
+  for at in 0..count { text.add(" let v{at + 1} = {step.replace("_", "v{at}")}") }
+  text
+}
+
+test "a field identifies from among any number of quoted texts" {
+  step = each(`_ + "a"`, `"a" + _`, `"a" + _ + 1`)
+  count = each(31, 32, 63, 64, 200)
+  expect problems(chain(`"" + r.id`, step, count) + " call p.op() key (v{count}, n, m)") == []
+}
+
+test "a text that's doubled again and again is checked, and still hides what it would" {
+  (first, found): (Str, List<Problem>) =
+    each((`"ab"`, []), (`"a" + r.amount`, [:same_key_in_scope(0)]))
+  expect problems(chain(first, "_ + _", 100) + " call p.op() key (v100 + r.id, n, m)") == found
+}
+
+test "another field hides the unique one, wherever it stands in a long text" {
+  for at in 0..100 {
+    key = `"a" + `.repeat(40) + "r.id" + ` + "b"`.repeat(at) + " + r.amount" + ` + "c"`.repeat(40)
+    expect separated_by(key) == []
+  }
+}

@@ -22,7 +22,7 @@ pub type Role =
 // If the first `+` joins then so do the others, and if it doesn't then none does.
 pub fn role_of_sum(operands: [Role]) -> Role {
   if operands is not [:label(_) | :joined(_), ..] { return :unknown }
-  :joined(Frozen.of(operands.flat_map(pieces_of)))
+  :joined(Frozen.of(joins.abridged(operands.flat_map(pieces_of))))
 }
 
 fn pieces_of(role: Role) -> List<Piece> {
