@@ -92,3 +92,99 @@ fn keeps_length(piece: Piece, depth: Int) -> Bool {
 fn is_digits(piece: Piece) -> Bool {
   piece is :position(_) or (piece is :quoted(text) and text.bytes.all(byte => byte.is_digit()))
 }
+
+// What's left of a text that's being read from one end: some known bytes, and the pieces beyond.
+pub data Unread { known: [u8] = "", pieces: [Piece] = [] }
+
+// Says whether the texts of two different calls differ, whatever their pieces come to.
+pub fn never_equal(a: Unread, b: Unread) -> Bool {
+  differ_from(:front, a, b) or differ_from(:back, a, b)
+}
+
+// Reads both texts in step, until they differ or one comes to a piece that could be anything.
+fn differ_from(end: End, first: Unread, second: Unread) -> Bool {
+  var a = first, b = second
+  loop {
+    a = a.opened(end)
+    b = b.opened(end)
+    count = min(a.known.size, b.known.size)
+    if count > 0 {
+      if end.nearest(a.known, count) != end.nearest(b.known, count) { return true }
+      a = a.past_bytes(end, count)
+      b = b.past_bytes(end, count)
+      continue
+    }
+
+    match compare(a.next(end), b.next(end)) {
+      :different => return true
+      :unsure => return false
+      :uuids => {
+        a = a.past_piece(end)
+        b = b.past_piece(end)
+      }
+      :numbers => {
+        a = a.past_digits(end) else return false
+        b = b.past_digits(end) else return false
+      }
+    }
+  }
+}
+
+type Next = digit | non_digit | position | uuid(Origin) | nothing | anything
+
+// Both texts may go on with a uuid, or with a number, and can then be compared beyond it.
+type Comparison = different | unsure | uuids | numbers
+
+fn compare(a: Next, b: Next) -> Comparison {
+  match (a, b) {
+    (:anything, _) | (_, :anything) | (:nothing, :nothing) => :unsure
+    (:nothing, _) | (_, :nothing) | (:position, :non_digit) | (:non_digit, :position) => :different
+    (:position, :position | :digit) | (:digit, :position) => :numbers
+    (:uuid(one), :uuid(other)) => if one == other { :uuids } else { :different }
+    else => :unsure
+  }
+}
+
+fn Unread.next(self, end: End) -> Next {
+  if not @known.is_empty() {
+    return if end.item(@known, 0).is_digit() { :digit } else { :non_digit }
+  }
+
+  if @pieces.is_empty() { return :nothing }
+  match end.item(@pieces, 0) {
+    :position(_) => :position
+    :uuid(origin, _) => :uuid(origin)
+    :quoted(_) | :constant | :detail | :unique(_) | :anything => :anything
+  }
+}
+
+// If no bytes are known, takes them from the next quoted text that has any.
+fn Unread.opened(self, end: End) -> Unread {
+  var rest = self
+  while rest.known.is_empty() and not rest.pieces.is_empty() {
+    :quoted(text) = end.item(rest.pieces, 0) else break
+    rest = Unread { known: text.bytes, pieces: end.beyond(rest.pieces, 1) }
+  }
+
+  rest
+}
+
+// Returns none if it's not clear where the digits end.
+fn Unread.past_digits(self, end: End) -> Unread? {
+  var rest = self
+  loop {
+    rest = rest.opened(end)
+    match rest.next(end) {
+      :digit => rest = rest.past_bytes(end, 1)
+      :position => rest = rest.past_piece(end)
+      :non_digit | :nothing => return rest
+      :uuid(_) | :anything => return none
+    }
+  }
+}
+
+fn Unread.past_bytes(self, end: End, count: Size) -> Unread {
+  Unread { known: end.beyond(@known, count), pieces: @pieces }
+}
+
+fn Unread.past_piece(self, end: End) -> Unread { Unread { pieces: end.beyond(@pieces, 1) } }

@@ -120,3 +120,79 @@ test "another field hides the unique one, wherever it stands in a long text" {
     expect separated_by(key) == []
   }
 }
+
+fn may_share(one: Str, other: Str) -> Bool {
+  (first, second) = each((one, other), (other, one))
+  problems("call p.a() key ({first}) call p.b() key ({second})").has(:shared_key(0))
+}
+
+test "quoted texts tell two calls apart if they differ from either end" {
+  (one, other) = each(
+    (`"pay-" + r.id`, `"fee-" + r.id`),
+    (`"pay-" + r.id + "-v1"`, `"pay-" + r.id + "-v2"`),
+    (`"p" + "" + "ay" + r.id`, `"pa" + 1 + r.id`),
+    (`"pay-" + r.id`, `"fee"`),
+    (`"pay-" + r.id`, `"pay"`),
+    (`"pay-" + r.id`, "7"),
+    (`"pay-" + r.id`, "n"),
+    (`"pay" + 1`, `"pay12"`),
+    (`"é" + r.id`, `"ê" + r.id`),
+  )
+  expect not may_share(one, other)
+}
+
+test "two calls may share a key if a field could make up the difference" {
+  (one, other) = each(
+    (`"pay-" + r.id`, `"pay-" + r.id`),
+    (`"pay-" + r.id`, `"pay-fee-" + r.id`),
+    (`"pay-" + r.id`, `"pay-" + r.id + "-fee"`),
+    (`"a" + r.id + "-v2"`, `"a" + r.id + "-fee-v2"`),
+    (`"a" + r.id + ":pay:" + x.id`, `"a" + r.id + ":fee:" + x.id`),
+    (`"pay-" + r.id`, `"pay-7"`),
+    (`"pay-" + r.id`, `"pay-"`),
+    (`"pay-" + r.id`, "r.id"),
+    (`"pay-" + r.id`, "hash(r)"),
+    (`"pay" + 1`, `"pay1"`),
+    (`"1" + r.id`, "12"),
+    (`"1" + r.id`, "n"),
+  )
+  expect may_share(one, other)
+}
+
+test "texts are compared beyond a position, which can be any digits" {
+  for (one, other) in [
+    (`":pay:" + n`, `":fee:" + n`),
+    (`":1:" + n + ":" + m`, `":2:" + m + ":" + n`),
+    (`":a" + n`, `":b0"`),
+    (`":" + n`, `":total"`),
+  ] {
+    expect not may_share(`"a" + r.id + ` + one, `"a" + r.id + ` + other)
+  }
+
+  expect not may_share(`"a" + n + "-pay" + r.id`, `"a" + m + "-fee" + r.id`)
+  for (one, other) in [
+    (`":" + n`, `":" + m`),
+    (`":" + n`, `":0"`),
+    (`":1" + n`, `":" + n + 2`),
+    (`"1" + n`, `"2" + n`),
+    (`":" + n`, `":tax:" + n`),
+  ] {
+    expect may_share(`"a" + r.id + ` + one, `"a" + r.id + ` + other)
+  }
+}
+
+test "texts are compared at a uuid and beyond it, but a uuid may have any characters" {
+  expect not may_share(`"a" + k + r.id`, `"a" + j + r.id`)
+  expect not may_share(`"a" + k + "-pay" + r.id`, `"a" + k + "-fee" + r.id`)
+  expect not may_share(`"a" + k`, each(`"a" + k + "-fee"`, `"aa" + k`, "k", "j"))
+  expect may_share(`"" + k`, "k")
+  expect may_share(`"a" + k`, `"a" + r.id`)
+  expect may_share(`"a" + r.id`, "k")
+  expect may_share(`"a" + k + r.id`, `"ab" + j + r.id`)
+}
+
+test "what's left out of a long text can't tell two calls apart" {
+  start = `"a" + `.repeat(each(10, 31, 32, 33, 70))
+  end = ` + "c"`.repeat(70)
+  expect may_share(start + `"bb"` + end, start + `"b" + "b"` + end)
+}

@@ -1,7 +1,7 @@
 // Decides whether keys are sure to differ, from what's known about each of their parts.
 //
 // A depth names a scope around a call: 0 is the request, 1 its outermost loop, and so on.
-import ./joins { Piece }
+import ./joins { Piece, Unread }
 import ./source { Place }
 
 // Where a uuid() is written: in which of the run's handlers, and where in its file.
@@ -65,11 +65,24 @@ pub spec fn are_apart(a: [Role], b: [Role]) -> Bool {
 
 // A request or an answer can hold anything, even a label or the uuid of an earlier payment.
 pub fn never_equal(a: Role, b: Role) -> Bool {
+  if a is :joined(pieces) { return is_never_joined_from(b, pieces.value) }
+  if b is :joined(pieces) { return is_never_joined_from(a, pieces.value) }
   match a {
     :label(text) | :number(text) =>
       b is :fresh(_, _) or (b is :label(other) | :number(other) and other != text)
     :fresh(origin, _) => b is :label(_) | :number(_) or (b is :fresh(other, _) and other != origin)
     :subject(_) | :identity(_) | :position(_) | :detail | :joined(_) | :unknown => false
+  }
+}
+
+fn is_never_joined_from(part: Role, pieces: [Piece]) -> Bool {
+  joined = Unread { pieces }
+  match part {
+    :label(text) | :number(text) => joins.never_equal(joined, Unread { known: text.bytes })
+    :position(depth) => joins.never_equal(joined, Unread { pieces: [:position(depth)] })
+    :fresh(origin, depth) => joins.never_equal(joined, Unread { pieces: [:uuid(origin, depth)] })
+    :joined(others) => joins.never_equal(joined, Unread { pieces: others.value })
+    :subject(_) | :identity(_) | :detail | :unknown => false
   }
 }
 

@@ -8,8 +8,8 @@ pub data Spot { line: Int, positions: List<Int> = [] }
 
 pub data Sent {
   spot: Spot,
-  key: List<Int>,
-  arguments: List<Int>,
+  key: List<Text>,
+  arguments: List<Text>,
   instead_of: List<Spot>,    // the calls whose failure blocks it was sent from
   is_refused: Bool = false,  // Otherwise the partner acts on it, even if it times out.
 }
@@ -18,7 +18,7 @@ pub data Sent {
 pub data Decided { spot: Spot, value: Int, outcome: Bool }
 
 // What a name, a key, a condition or a list came to.
-pub data Seen { line: Int, what: Text, contents: List<Int> }
+pub data Seen { line: Int, what: Text, contents: List<Text> }
 
 pub data Engine {
   world: Int,       // This seeds the requests, and what the operators do.
@@ -27,11 +27,16 @@ pub data Engine {
   cache: Map<Text, Value> = Map(),
   keeps_refusals: Bool = false,
   // the first decision on each key, if the partner keeps it
-  refusals: Map<List<Int>, Bool> = Map(),
+  refusals: Map<List<Text>, Bool> = Map(),
 }
 
-// A request or an item may have a field that's promised to be unique.
-pub data Value { content: Int, unique_field: Text? = none, id: Int = 0 }
+pub data Value {
+  content: Text,        // how it's written out
+  joins: Bool = false,  // It's a quoted text, or is joined from one.
+  // A request or an item may have a field that's promised to be unique.
+  unique_field: Text? = none,
+  id: Int = 0,
+}
 
 // An attempt crashes when it runs out of steps, or right after it sends one call. Its number fixes
 // what it draws, so running it again for more steps resumes it.
@@ -67,11 +72,11 @@ pub fn Engine.run(edit self, handler: Handler, take plan: Attempt) -> Attempt {
 
 fn Engine.hash(self, text: Str) -> Int { Int(fnv.hash_64("{text} in {@world}.") >> 20) }
 
-fn Engine.mix(self, text: Str) -> Int {
-  if @is_coarse { @hash(text) % 3 } else { @hash(text) }
+fn Engine.mix(self, text: Str) -> Text {
+  "{if @is_coarse { @hash(text) % 3 } else { @hash(text) }}"
 }
 
-fn Attempt.see(edit self, line: Int, what: Str, contents: [Int]) {
+fn Attempt.see(edit self, line: Int, what: Str, contents: [Text]) {
   @seen.push(Seen { line, what, contents: copy contents })
 }
 
@@ -131,13 +136,13 @@ fn Engine.block(
         value = @evaluate(term, names, spot, edit attempt)
         attempt.see(spot.line, "condition", [value.content])
         is_true = @hash("{value.content} > {spot.line}") % 2 == 1
-        outcome = attempt.decide(spot, value.content, is_true) else return false
+        outcome = attempt.decide(spot, @hash(value.content), is_true) else return false
         if not @block(if outcome { yes } else { no }, names, spot, edit attempt) { return false }
       }
       :repeat(term, unique_field, inner) => {
         value = @evaluate(term, names, spot, edit attempt)
         list = @hash("list {value.content} at {spot.line}")
-        attempt.see(spot.line, "list", [list])
+        attempt.see(spot.line, "list", ["{list}"])
         is_steered = attempt.route is not none
         for position in 0..if is_steered { max_steered_passes } else { 3 } {
           var within = copy spot
@@ -147,9 +152,9 @@ fn Engine.block(
           id = if is_steered { list + position } else { (list / 4 + position) % 3 }
           content = @mix("item {position} of {list}")
           names["x{spot.line}"] = Value { content, unique_field, id }
-          names["n{spot.line}"] = Value { content: position }
+          names["n{spot.line}"] = Value { content: "{position}" }
           attempt.see(spot.line, "x{spot.line}", [content])
-          attempt.see(spot.line, "n{spot.line}", [position])
+          attempt.see(spot.line, "n{spot.line}", ["{position}"])
           if not @block(inner, names, within, edit attempt) { return false }
         }
       }
@@ -205,7 +210,7 @@ fn Engine.handle_failure(
     }
 
     spot = Spot { ..sent.spot, line: block.line }
-    attempt.see(spot.line, "condition", [value])
+    attempt.see(spot.line, "condition", ["{value}"])
     outcome = attempt.decide(spot, value, has_failed) else return false
     if not outcome { continue }
     attempt.failed_calls.push(sent.spot)
@@ -239,8 +244,8 @@ fn Engine.evaluate_all(
   names: Map<Text, Value>,
   spot: Spot,
   edit attempt: Attempt,
-) -> List<Int> {
-  var contents = List<Int>()
+) -> List<Text> {
+  var contents = List<Text>()
   for term in terms {
     contents.push(@evaluate(term, names, spot, edit attempt).content)
   }
@@ -256,21 +261,27 @@ fn Engine.evaluate(
   edit attempt: Attempt,
 ) -> Value {
   match term {
-    :number(n) => Value { content: n }
-    :text(text) => Value { content: text.to_int() else @hash(text) }
+    :number(n) => Value { content: "{n}" }
+    :text(text) => Value { content: text, joins: true }
     :name(name) => names[name]
     :field(name, field) => {
-      if names[name].unique_field == field { return Value { content: names[name].id } }
+      if names[name].unique_field == field { return Value { content: "{names[name].id}" } }
       Value { content: @mix("{field} of {names[name].content}") }
     }
     :draw(function) => {
       attempt.draws += 1
       moment = "draw {attempt.draws} {spot} of attempt {attempt.number} at {attempt.request}"
-      Value { content: if function == "uuid()" { @hash(moment) } else { @mix(moment) } }
+      Value {
+        content: if function == "uuid()" { @hash(moment).zero_pad(14) } else { @mix(moment) },
+      }
     }
     :sum(a, b) => {
       left = @evaluate(a, names, spot, edit attempt)
       right = @evaluate(b, names, spot, edit attempt)
+      if left.joins {
+        return Value { content: left.content + right.content, joins: true }
+      }
+
       Value { content: @mix("{left.content} + {right.content}") }
     }
     :choice(condition, a, b) => {

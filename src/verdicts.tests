@@ -76,7 +76,7 @@ data Payment { request: Int, spot: Spot, is_called_safe: Bool }
 // handler that's called safe, or that one does to another.
 fn harm_in(sample: Sample, verdicts: [Bool], world: Int) -> Text? {
   var engine = Engine { world, is_coarse: world % 2 == 0 }, rng = random.new(world)
-  var accepted = Map<List<Int>, Payment>()
+  var accepted = Map<List<Text>, Payment>()
   for id, handler in sample.handlers {
     is_called_safe = verdicts[id]
     for request in 0..3 {
