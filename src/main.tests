@@ -490,6 +490,184 @@ test "a fallback can't share its call's key, and no new word is reserved" with s
   })
 }
 
+test "keys that are joined into one text are accepted, even for a fallback" with scenarios {
+  text = `
+    partner pix keeps refusals
+
+    handler pay(order unique id) {
+      call pix.send(order.payee, order.amount) key ("pay-" + order.id) on refusal {
+        call ted.send(order.payee, order.amount) key ("ted-" + order.id)
+      }
+      call ledger.fee(order.fee) key ("fee-" + order.id)
+    }
+    `
+  stdout = """
+    pay.flow:3: handler pay is safe to retry
+         3  stable      request    order
+         4  stable      key        pix.send ("pay-" + order.id)
+         4  stable      condition  pix.send is refused             guards ted.send
+         5  stable      key        ted.send ("ted-" + order.id)
+         7  stable      key        ledger.fee ("fee-" + order.id)
+
+    """
+  with_tool(() => {
+    write_file("pay.flow", text)
+    expect run_command("pay.flow") == CommandResult { stdout }
+  })
+}
+
+test "a joined key may be made from values that are named, saved or cached" with scenarios {
+  text = `
+    handler refund(order unique id) {
+      let prefix = "refund-"
+      cache id = order.id
+      let ref = prefix + id
+      save note = "note-" + uuid()
+      call pix.refund(order.amount) key (ref)
+      call sms.send(order.payer) key (note)
+    }
+    `
+  stdout = """
+    refund.flow:1: handler refund is safe to retry
+         1  stable      request    order
+         2  stable      value      prefix
+         3  stable      value      id
+         4  stable      value      ref
+         5  stable      value      note              saved in a checkpoint
+         6  stable      key        pix.refund (ref)
+         7  stable      key        sms.send (note)
+
+    """
+  with_tool(() => {
+    write_file("refund.flow", text)
+    expect run_command("refund.flow") == CommandResult { stdout }
+  })
+}
+
+test "a payroll's key may be joined from the run's id and a position" with scenarios {
+  text = `
+    handler payroll(run unique id) {
+      for n, line in run.lines unique id {
+        call pix.send(line.payee, line.amount) key ("salary:" + run.id + ":" + n)
+        call sms.send(line.payee) key ("told:" + run.id, line.id)
+      }
+    }
+    `
+  stdout = """
+    payroll.flow:1: handler payroll is safe to retry
+         1  stable      request    run
+         2  stable      list       run.lines                                guards pix.send
+         2  stable      value      n
+         2  stable      value      line
+         3  stable      key        pix.send ("salary:" + run.id + ":" + n)
+         4  stable      key        sms.send ("told:" + run.id, line.id)
+
+    """
+  with_tool(() => {
+    write_file("payroll.flow", text)
+    expect run_command("payroll.flow") == CommandResult { stdout }
+  })
+}
+
+test "joined keys are compared across files, and with keys that are in parts" with scenarios {
+  charge = `
+    handler charge(order unique id) {
+      call card.charge(order.amount) key ("charge-" + order.id + "-v2")
+      call mail.send(order.payer) key ("receipt", order.id)
+    }
+    `
+  cancel = `
+    handler cancel(order unique ref) {
+      call card.void(order.amount) key ("void-" + order.ref)
+    }
+    `
+  stdout = """
+    charge.flow:1: handler charge is safe to retry
+
+    cancel.flow:1: handler cancel is safe to retry
+
+    """
+  with_tool(() => {
+    write_file("charge.flow", charge)
+    write_file("cancel.flow", cancel)
+    expect run_command("-q charge.flow cancel.flow") == CommandResult { stdout }
+  })
+}
+
+test "a joined key with an unsaved uuid can change on a retry" with scenarios {
+  text = `
+    handler refund(order unique id) {
+      let ref = "refund-" + uuid()
+      call pix.refund(order.amount) key (ref)
+    }
+    `
+  stdout = """
+    nonce.flow:1: handler refund is NOT safe to retry
+
+    nonce.flow:3:3: error: pix.refund could be sent twice, because its key can change on a retry
+      key:   (ref)
+      trace: ref on line 2 <- uuid() on line 2 is random
+      crash: after pix.refund on line 3, once pix has accepted the call, and before the handler replies
+      retry: makes a different key, so pix acts on the call a second time
+      fix:   save the value from line 2 before it's used, as in `save NAME = uuid()`
+
+    """
+  with_tool(() => {
+    write_file("nonce.flow", text)
+    expect run_command("-q nonce.flow") == CommandResult { exit_code: 1, stdout }
+  })
+}
+
+test "a joined key that doesn't identify the request or the item gets its error" with scenarios {
+  text = `
+    handler pay(order unique id) {
+      call pix.send(order.amount) key ("pay-" + order.amount)
+      for line in order.lines unique id {
+        call stock.take(line.sku) key ("take-" + order.id)
+      }
+    }
+    `
+  stdout = """
+    lacks.flow:1: handler pay is NOT safe to retry
+
+    lacks.flow:2:3: error: pix.send could use one key for different requests
+      key:   ("pay-" + order.amount)
+      harm:  pix ignores the later one as a duplicate, even with no crash
+      fix:   add order.id to the key, as a part of its own
+
+    lacks.flow:4:5: error: stock.take could use one key for different items of the loop on line 3
+      key:   ("take-" + order.id)
+      harm:  stock ignores the later one as a duplicate, even with no crash
+      fix:   add line.id to the key, as a part of its own
+
+    """
+  with_tool(() => {
+    write_file("lacks.flow", text)
+    expect run_command("-q lacks.flow") == CommandResult { exit_code: 1, stdout }
+  })
+}
+
+test "a + that doesn't start from a text doesn't join" with scenarios {
+  text = `
+    handler pay(order unique id) {
+      call pix.send(order.amount) key ("pay", order.id + 1)
+    }
+    `
+  stdout = """
+    sum.flow:1: handler pay is NOT safe to retry
+
+    sum.flow:2:3: error: pix.send could use one key for different requests
+      key:   ("pay", order.id + 1)
+      harm:  pix ignores the later one as a duplicate, even with no crash
+      fix:   add order.id to the key, as a part of its own
+
+    """
+  with_tool(() => {
+    write_file("sum.flow", text)
+    expect run_command("-q sum.flow") == CommandResult { exit_code: 1, stdout }
+  })
+}
+
 test "each example gets the verdict that its comment describes" with scenarios {
   with_tool(() => {
     for (name, contents) in examples { write_file(name, contents) }
