@@ -1,4 +1,5 @@
 // Decides whether handlers are safe to retry, and finds each reason why not.
+import parallel
 import ./flow { Call, CallId, Decision, DecisionId, Flow, HandlerId }
 import ./keys
 import ./stability { Graph, ValueId, agree, are_retries }
@@ -190,7 +191,7 @@ fn shared_keys(calls: [Call]) -> List<Finding> {
 fn earlier_matches(calls: [Call]) -> List<CallId?> {
   claim are_earlier_matches(calls, result)
 
-  List.filled_by(calls.size, id => {
+  parallel.filled_by(calls.size, id => {
     roles = calls[id].roles
     calls[..id].find_where(other => keys.may_match(roles, other.roles))
   })

@@ -47,6 +47,16 @@ expect_exit 1 "$PROGRAM" --quiet stamped.flow
 [ "$(grep -c 'is NOT safe to retry' out)" = 2000 ]
 [ "$(grep -c 'error: a retry could send p.op with other arguments' out)" = 20000 ]
 
+# The same run with joined keys, which differ at the front, at the back or behind a position.
+sed 's/, r.id)/ + "-" + r.id)/' wide.flow > front.flow
+sed 's/key (\(".*"\), r.id)/key ("pay-" + r.id + \1)/' wide.flow > back.flow
+sed '/^call/s/\(.*\))$/for n, x in r.items { \1 + ":" + n) }/' back.flow > behind.flow
+for joined in front.flow back.flow behind.flow; do
+  [ "$(grep -c ' + r.id' $joined)" = 20000 ]
+  expect_exit 0 "$PROGRAM" --quiet $joined
+  [ "$(grep -c 'is safe to retry' out)" = 2000 ]
+done
+
 # 20,000 calls again, half of them fallbacks. Each handler has a partner of its own, to declare.
 awk 'BEGIN { for (n = 0; n < 10000; n++) printf "partner p%d keeps refusals\n", n
   for (n = 0; n < 10000; n++) {
@@ -67,6 +77,14 @@ awk 'BEGIN { print "handler h(r unique id) { let v0 = now()"
 expect_exit 1 "$PROGRAM" long.flow
 expect_text out '<- ... <- now() on line 1 reads the clock'
 
+# A key that's joined by way of 100,000 names, and one that has 100,000 pieces on a line.
+awk 'BEGIN { print "handler h(r unique id) { let v0 = \"a\" + r.id"
+  for (n = 1; n <= 100000; n++) printf "let v%d = \"a\" + v%d + 1\n", n, n - 1
+  printf "call p.op() key (v100000) call p.op() key (\"b\" + r.id"
+  for (n = 0; n < 100000; n++) printf " + %d", n
+  print ") }" }' > long.flow
+expect_exit 0 "$PROGRAM" --quiet long.flow
+
 # Writes a call inside $1 levels of statements, with an argument inside $1 levels of expressions.
 nested() {
   awk -v levels="$1" 'BEGIN { print "handler h(r unique id) {"
@@ -84,6 +102,11 @@ expect_exit 0 "$PROGRAM" deep.flow
 nested 1001
 expect_exit 2 "$PROGRAM" deep.flow
 expect_text err 'nested too deeply'
+
+# The deepest value, with an operator of each strength at each level.
+nested 1000
+sed 's/size(/r or "a" + 2 * -size(/g' deep.flow > mixed.flow
+expect_exit 0 "$PROGRAM" mixed.flow
 
 # Writes $1 levels of fallbacks, each beside a timeout block.
 fallbacks() {
