@@ -23,6 +23,8 @@ pub data Seen { line: Int, what: Text, contents: List<Text> }
 pub data Engine {
   world: Int,       // This seeds the requests, and what the operators do.
   is_coarse: Bool,  // Coarse values are often equal by chance, which makes keys collide.
+  // If there is one, ids and coarse values are 1 with this added a few times, and so run together.
+  filler: Text? = none,
   checkpoints: Map<Text, Value> = Map(),
   cache: Map<Text, Value> = Map(),
   keeps_refusals: Bool = false,
@@ -73,7 +75,11 @@ pub fn Engine.run(edit self, handler: Handler, take plan: Attempt) -> Attempt {
 fn Engine.hash(self, text: Str) -> Int { Int(fnv.hash_64("{text} in {@world}.") >> 20) }
 
 fn Engine.mix(self, text: Str) -> Text {
-  "{if @is_coarse { @hash(text) % 3 } else { @hash(text) }}"
+  if @is_coarse { @written(@hash(text) % 3) } else { "{@hash(text)}" }
+}
+
+fn Engine.written(self, number: Int) -> Text {
+  if @filler is some(filler) { "1" + filler.repeat(number) } else { "{number}" }
 }
 
 fn Attempt.see(edit self, line: Int, what: Str, contents: [Text]) {
@@ -265,7 +271,7 @@ fn Engine.evaluate(
     :text(text) => Value { content: text, joins: true }
     :name(name) => names[name]
     :field(name, field) => {
-      if names[name].unique_field == field { return Value { content: "{names[name].id}" } }
+      if names[name].unique_field == field { return Value { content: @written(names[name].id) } }
       Value { content: @mix("{field} of {names[name].content}") }
     }
     :draw(function) => {

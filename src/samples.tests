@@ -32,7 +32,12 @@ pub data Handler { line: Int, unique_field: Text?, body: List<Statement>, keeps_
 
 pub data Sample { text: Text, handlers: List<Handler> }
 
-type Writer { rng: random.Rng, lines: List<Text> = [], handles_failures: Bool = false }
+type Writer {
+  rng: random.Rng,
+  lines: List<Text> = [],
+  handles_failures: Bool = false,
+  joins_keys: Bool = false,
+}
 
 // What a statement can see.
 type View {
@@ -45,11 +50,47 @@ type View {
 pub fn make(seed: Int) -> Sample {
   var writer = Writer { rng: random.new(seed) }, handlers = List<Handler>()
   writer.handles_failures = writer.rng.chance(0.5)  // The blocks make a safe handler rarer.
+  writer.joins_keys = seed % 5 == 0
   keeps_refusals = writer.rng.chance(0.8)
   if writer.rng.chance(0.5) { writer.lines.push("partner other keeps refusals") }
   if keeps_refusals { writer.lines.push("partner p keeps refusals") }
   for _ in 0..writer.pick([1, 1, 2, 3]) { handlers.push(writer.handler(keeps_refusals)) }
   Sample { text: writer.lines.join("\n"), handlers }
+}
+
+// A handler with two calls in a loop, whose keys are short texts that are joined at random.
+pub fn make_joined(seed: Int) -> Sample {
+  var writer = Writer { rng: random.new(seed) }, calls = List<Statement>()
+  writer.lines = [`handler h1(r unique id) {`, "save v2 = uuid()", `for n3, x3 in r unique id {`]
+  for line in 4..=5 {
+    key: List<Term> = [writer.random_join()]
+    writer.lines.push("call p.op{line}() key {listed(key)}")
+    calls.push(Statement { line, action: :call([], key, none, []) })
+  }
+
+  body: List<Statement> = [
+    Statement { line: 2, action: :define("save", "v2", :draw("uuid()")) },
+    Statement { line: 3, action: :repeat(:name("r"), "id", calls) },
+  ]
+
+  handler = Handler { line: 1, unique_field: "id", body, keeps_refusals: false }
+  Sample { text: writer.lines.join("\n") + "\n\}\}", handlers: [handler] }
+}
+
+// It has something to identify the request and the item, so only the joining can be wrong.
+fn Writer.random_join(edit self) -> Term {
+  texts: List<Term> = [:text(""), :text("1"), :text(":"), :text(":1"), :text("1:"), :text("a")]
+  var pieces: List<Term> = [
+    @pick([Term.field("r", "id"), :field("r", "id"), :name("v2")]),
+    @pick([Term.field("x3", "id"), :name("n3")]),
+  ]
+
+  if @rng.chance(0.2) { pieces.push(:field(@pick(["r", "x3"]), "kind")) }
+  for _ in 0..@rng.below(4) { pieces.push(@pick(texts)) }
+  @rng.shuffle(edit pieces)
+  var sum = @pick(texts)
+  for piece in pieces { sum = :sum(sum, piece) }
+  sum
 }
 
 fn Writer.pick<T: Copy>(edit self, choices: [T]) -> T { choices[@rng.below(choices.size)] }
@@ -241,7 +282,21 @@ fn Writer.key(edit self, line: Int, view: View) -> List<Term> {
   }
 
   if @rng.chance(0.3) { key.push(@term(view)) }
-  key
+  if not @joins_keys { return key }
+  count = if @rng.chance(0.6) { key.size } else { @rng.between(1, key.size) }
+  [@joined(key[..count])] + key[count..]
+}
+
+// Adds the parts up, mostly from a quoted text and with a separator between them.
+fn Writer.joined(edit self, parts: [Term]) -> Term {
+  var sum = copy parts[0]
+  if sum is :number(n) and @rng.chance(0.9) { sum = :text(@pick(["{n}", "{n}:", "{n}:"])) }
+  for part in parts[1..] {
+    if @rng.chance(0.7) { sum = :sum(sum, :text(@pick([":", ":", "1", "1:"]))) }
+    sum = :sum(sum, part)
+  }
+
+  if @rng.chance(0.2) { :sum(sum, @label(@rng.below(3))) } else { sum }
 }
 
 fn listed(terms: [Term]) -> Text { "({terms.map(spelled).join(", ")})" }
@@ -253,9 +308,13 @@ fn spelled(term: Term) -> Text {
     :name(name) => name
     :field(name, field) => "{name}.{field}"
     :draw(function) => function
-    :sum(a, b) => "({spelled(a)} + {spelled(b)})"
+    :sum(_, _) => "({spelled_sum(term)})"
     :choice(condition, a, b) => "(if {spelled(condition)} then {spelled(a)} else {spelled(b)})"
   }
+}
+
+fn spelled_sum(term: Term) -> Text {
+  if term is :sum(a, b) { "{spelled_sum(a)} + {spelled(b)}" } else { spelled(term) }
 }
 
 // Returns the statements, and all those inside them.

@@ -72,10 +72,20 @@ fn harm_from_fallbacks(all_sent: [Sent]) -> Text? {
 // One outside effect that's meant to happen.
 data Payment { request: Int, spot: Spot, is_called_safe: Bool }
 
+const world_count = 16
+
+fn engine_for(world: Int) -> Engine {
+  match world % world_count {
+    12 | 13 => Engine { world, is_coarse: true, filler: "1" }
+    14 | 15 => Engine { world, is_coarse: true, filler: ":1" }
+    else => Engine { world, is_coarse: world % 2 == 0 }
+  }
+}
+
 // Runs a few requests of every handler against one partner, and returns any harm that comes to a
 // handler that's called safe, or that one does to another.
 fn harm_in(sample: Sample, verdicts: [Bool], world: Int) -> Text? {
-  var engine = Engine { world, is_coarse: world % 2 == 0 }, rng = random.new(world)
+  var engine = engine_for(world), rng = random.new(world)
   var accepted = Map<List<Text>, Payment>()
   for id, handler in sample.handlers {
     is_called_safe = verdicts[id]
@@ -110,6 +120,28 @@ fn has_fallback(handler: Handler) -> Bool {
   samples.failure_blocks_in(handler.body).any(block => has_calls(block.body))
 }
 
+// A call whose whole key is a sum can only be safe if that's a joined text.
+fn has_joined_key(handler: Handler) -> Bool {
+  samples.flattened(handler.body).any(statement => statement.action is :call(_, [:sum(_, _)], _, _))
+}
+
+test "joined keys that are called safe are never shared, even if an id holds their separator" {
+  set_time_limit(120s)
+  var safe = 0, harmful = 0
+  for seed in 0..3000 {
+    sample = samples.make_joined(seed)
+    harm =
+      List.filled_by(4, n => 12 + n).filter_map(world => harm_in(sample, [true], world)).first()
+    if harm is not none { harmful += 1 }
+    if verdicts_on(sample) == [false] { continue }
+    if harm is some(found) { panic("{found}:\n{sample.text}") }
+    safe += 1
+  }
+
+  // Otherwise a checker that refused them all would pass, or a model whose pieces stayed apart.
+  expect safe > 200 and harmful > 1000
+}
+
 // Otherwise a model whose calls never failed would pass.
 test "the model finds fallbacks that pay twice, if every handler is called safe" {
   var count = 0
@@ -124,21 +156,22 @@ test "the model finds fallbacks that pay twice, if every handler is called safe"
 
 test "a handler that's called safe does no harm, wherever it crashes" {
   set_time_limit(120s)
-  first_seed = each(0..10) * 4000
-  var safe_with_calls = 0, with_neighbors = 0, with_fallbacks = 0
-  for seed in first_seed..first_seed + 4000 {
+  first_seed = each(0..10) * 5000
+  var safe_with_calls = 0, with_neighbors = 0, with_fallbacks = 0, with_joins = 0
+  for seed in first_seed..first_seed + 5000 {
     sample = samples.make(seed)
     verdicts = verdicts_on(sample)
     var count = 0
     for id, handler in sample.handlers {
       if verdicts[id] and has_calls(handler.body) { count += 1 }
       if verdicts[id] and has_fallback(handler) { with_fallbacks += 1 }
+      if verdicts[id] and has_joined_key(handler) { with_joins += 1 }
     }
 
     if count == 0 { continue }
     safe_with_calls += count
     if count > 1 { with_neighbors += count }
-    for world in 0..12 {
+    for world in 0..world_count {
       if harm_in(sample, verdicts, world) is some(harm) {
         panic("{harm}, in world {world}:\n{sample.text}")
       }
@@ -146,7 +179,7 @@ test "a handler that's called safe does no harm, wherever it crashes" {
   }
 
   // Otherwise a checker that called nothing safe would pass.
-  expect safe_with_calls > 500 and with_neighbors > 50 and with_fallbacks > 10
+  expect safe_with_calls > 500 and with_neighbors > 50 and with_fallbacks > 10 and with_joins > 10
 }
 
 test "the same holds for other seeds" (seed: u32, world: u16) {
