@@ -1,12 +1,13 @@
 // Proves that no payment is dropped as a duplicate, from the handlers' source to what they send.
-import ./engine { Attempt, Datum, Sent, World }
+import ./engine { Attempt, Datum, Draw, Sent, Uuids, World }
 import ./fidelity { is_faithful }
 import ./flow { Flow, HandlerId }
-import ./keys { Role, first_differ_at }
+import ./joins { Piece, Setting, all_fit, all_relate, whole }
+import ./keys { Role, Sending, first_differ_at }
 import ./meaning {
   Act, Context, Effect, Term, act_of, acts_of, all_effects, effects_in, effects_of, plan,
 }
-import ./plain { has_role, unstored }
+import ./plain { has_role, pieces_of, unstored }
 import ./rules
 import ./tree
 
@@ -20,26 +21,55 @@ pub spec fn never_shares_a_key(sources: [tree.Handler], id: Int) -> Bool {
 }
 
 // Any two attempts, at the same request or at different ones.
-pub spec data Pair { world: World, requests: (Int, Int), attempts: (Attempt, Attempt) }
+pub spec data Pair {
+  world: World,
+  uuids: Uuids,
+  requests: (Size, Size),
+  attempts: (Attempt, Attempt),
+}
 
 spec fn keeps_apart(ours: [Act], theirs: [Act], pair: Pair) -> Bool {
   every a in pair.world.sent(ours, pair.requests.0, pair.attempts.0) {
     every b in pair.world.sent(theirs, pair.requests.1, pair.attempts.1) {
-      if a.effect != b.effect or (a.path != b.path and keeps_promises(pair.world, a, b)) {
-        a.key != b.key
-      }
+      if must_differ(pair, a, b) { a.key != b.key }
     }
+  }
+}
+
+spec fn must_differ(pair: Pair, a: Sent, b: Sent) -> Bool {
+  (a.effect != b.effect or (a.path != b.path and keeps_promises(pair.world, a, b)))
+    and (every part in a.effect.key { has_true_uuids(part, pair, pair.attempts.0, a.path) })
+    and every part in b.effect.key { has_true_uuids(part, pair, pair.attempts.1, b.path) }
+}
+
+// The uuids in a part never repeat and are all as long, and none of its labels is a uuid.
+spec fn has_true_uuids(term: Term, pair: Pair, attempt: Attempt, path: [Int]) -> Bool {
+  Pair { world, uuids, .. } = pair
+  match term {
+    :label(text) | :number(text) => uuids.draw_of(text.bytes) is none
+    :outside(:uuid, site) => uuids.has(world.value(term, attempt, path), Draw {
+      handler: site.handler,
+      place: site.place,
+      path: engine.path_to(site, path),
+    })
+    :joined(operands) => every operand in operands { has_true_uuids(operand, pair, attempt, path) }
+    :saved(site, inner) => has_true_uuids(inner, pair, world.saver(site, path), path)
+    :cached(site, inner) => has_true_uuids(inner, pair, world.cacher(site, attempt, path), path)
+    else => true
   }
 }
 
 // `unique` is taken on trust, for each request or item that the key takes a field from.
 spec fn keeps_promises(world: World, a: Sent, b: Sent) -> Bool {
-  every part in a.effect.key {
-    if unstored(part) is :fields(base, _) {
-      keeps_promise(world, unstored(base), a.path, b.path)
-    } else {
-      true
-    }
+  every part in a.effect.key { keeps_promises_in(world, part, a.path, b.path) }
+}
+
+spec fn keeps_promises_in(world: World, term: Term, a: [Int], b: [Int]) -> Bool {
+  match term {
+    :fields(base, _) => keeps_promise(world, unstored(base), a, b)
+    :joined(operands) => every operand in operands { keeps_promises_in(world, operand, a, b) }
+    :saved(_, inner) | :cached(_, inner) => keeps_promises_in(world, inner, a, b)
+    else => true
   }
 }
 
@@ -79,7 +109,7 @@ proof fn handlers_keep_apart(flow: Flow, id: HandlerId, other: Int, pair: Pair) 
   spec theirs = plan(other, flow.sources[other])
   claim keeps_apart(ours, theirs, pair)
 
-  Pair { world, requests, attempts } = pair
+  Pair { world, requests, attempts, .. } = pair
 
   // Whatever either handler sends is one of the run's calls, with a position for each loop.
   fidelity.has_its_calls(flow.sources, id)
@@ -90,17 +120,20 @@ proof fn handlers_keep_apart(flow: Flow, id: HandlerId, other: Int, pair: Pair) 
   acts_send_their_calls(theirs, world, attempts.1, [requests.1])
   prove every a in world.sent(ours, requests.0, attempts.0) {
     every b in world.sent(theirs, requests.1, attempts.1) {
-      if a.effect != b.effect or (a.path != b.path and keeps_promises(world, a, b)) {
-        a.key != b.key
-      }
+      if must_differ(pair, a, b) { a.key != b.key }
     }
   } by {
     keys_differ(flow, pair, a, b)
   }
 }
 
+spec fn is_path(path: [Int]) -> Bool {
+  every number in path { number >= 0 }
+}
+
 spec fn is_sent_by(sent: Sent, world: World, attempt: Attempt) -> Bool {
   sent.path.size == 1 + sent.effect.site.depth
+    and is_path(sent.path)
     and sent.key == sent.effect.key.map(part => world.value(part, attempt, sent.path))
 }
 
@@ -111,43 +144,228 @@ proof fn keys_differ(flow: Flow, pair: Pair, a: Sent, b: Sent) {
   require rules.is_handler_safe(flow, a.effect.site.handler)
   require is_sent_by(a, pair.world, pair.attempts.0), is_sent_by(b, pair.world, pair.attempts.1)
 
-  claim if a.effect != b.effect or (a.path != b.path and keeps_promises(pair.world, a, b)) {
-    a.key != b.key
-  }
+  claim if must_differ(pair, a, b) { a.key != b.key }
 
-  if effects.find(a.effect) is some(first) and effects.find(b.effect) is some(second) {
-    (ours, theirs) = (flow.calls[first].roles, flow.calls[second].roles)
+  if must_differ(pair, a, b)
+      and effects.find(a.effect) is some(first)
+      and effects.find(b.effect) is some(second) {
+    ours = sending(a, pair.world, pair.attempts.0)
+    theirs = sending(b, pair.world, pair.attempts.1)
+    key_fits(a, flow.calls[first].roles, pair, pair.attempts.0)
+    key_fits(b, flow.calls[second].roles, pair, pair.attempts.1)
     if a.effect != b.effect {
-      prove keys.are_apart(ours, theirs)
-      prove every at in 0..min(ours.size, theirs.size) {
-        if keys.never_equal(ours[at], theirs[at]) { a.key[at] != b.key[at] }
-      } by {
-        is_made(a.effect.key[at], pair.world, pair.attempts.0, a.path)
-        is_made(b.effect.key[at], pair.world, pair.attempts.1, b.path)
-      }
-    } else if a.path != b.path and keeps_promises(pair.world, a, b) {
-      depth = keys.first_difference(a.path, b.path, 0)
-      prove first_differ_at(a.path, b.path, depth) and keys.tells_apart(ours, depth)
-      prove every at, role in ours {
-        if keys.tells_apart([role], depth) { a.key[at] != b.key[at] }
-      } by {
-        part_differs(a.effect.key[at], role, depth, pair, a.path, b.path)
-      }
+      rules.calls_have_own_keys(flow, first, second, ours, theirs, pair.uuids)
+    } else {
+      keys_relate(a, b, flow.calls[first].roles, pair)
+      rules.items_have_own_keys(flow, flow.calls[first], ours, theirs, pair.uuids)
     }
   }
 }
 
-proof fn part_differs(part: Term, role: Role, depth: Int, pair: Pair, a: [Int], b: [Int]) {
-  require has_role(part, role), keys.tells_apart([role], depth), first_differ_at(a, b, depth)
-  require if unstored(part) is :fields(base, _) { keeps_promise(pair.world, unstored(base), a, b) }
-  claim pair.world.value(part, pair.attempts.0, a) != pair.world.value(part, pair.attempts.1, b)
+// A key that was sent, cut into the pieces that the checker knows it by.
+spec fn sending(sent: Sent, world: World, attempt: Attempt) -> Sending {
+  Sending {
+    path: sent.path,
+    parts: sent.effect.key.map(part => texts_of(part, world, attempt, sent.path)),
+  }
+}
 
-  Pair { world, attempts, .. } = pair
-  is_made(part, world, attempts.0, a)
-  is_made(part, world, attempts.1, b)
-  if unstored(part) is :fields(base, _) {
-    is_made(base, world, maker(part, world, attempts.0, a), a)
-    is_made(base, world, maker(part, world, attempts.1, b), b)
+spec fn texts_of(term: Term, world: World, attempt: Attempt, path: [Int]) -> List<Datum> {
+  match term {
+    :saved(site, inner) => texts_of(inner, world, world.saver(site, path), path)
+    :cached(site, inner) => texts_of(inner, world, world.cacher(site, attempt, path), path)
+    :joined(operands) => joins.regrouped(
+      operands.flat_map(operand => pieces_of(operand)),
+      operands.flat_map(operand => texts_of(operand, world, attempt, path)),
+    )
+    else => [world.value(term, attempt, path)]
+  }
+}
+
+spec fn all_pieces(terms: [Term]) -> [Piece] { terms.flat_map(term => pieces_of(term)) }
+
+spec fn all_texts(terms: [Term], world: World, attempt: Attempt, path: [Int]) -> [Datum] {
+  terms.flat_map(term => texts_of(term, world, attempt, path))
+}
+
+spec fn has_roles(key: [Term], roles: [Role]) -> Bool {
+  roles.size == key.size and every at, part in key { has_role(part, roles[at]) }
+}
+
+proof fn key_fits(sent: Sent, roles: [Role], pair: Pair, attempt: Attempt) {
+  require has_roles(sent.effect.key, roles), is_sent_by(sent, pair.world, attempt)
+  require every part in sent.effect.key { has_true_uuids(part, pair, attempt, sent.path) }
+
+  spec cut = sending(sent, pair.world, attempt)
+  claim keys.fits(cut, roles, pair.uuids) and cut.key() == sent.key
+
+  prove every at, part in sent.effect.key {
+    all_fit(keys.pieces_in(roles[at]), cut.parts[at], Setting {
+      uuids: pair.uuids,
+      path: sent.path,
+    }) and whole(cut.parts[at]) == sent.key[at]
+  } by {
+    plain.roles_have_their_pieces(part, roles[at])
+    value_fits(part, pair, attempt, sent.path)
+  }
+}
+
+proof fn value_fits(term: Term, pair: Pair, attempt: Attempt, path: [Int]) {
+  require has_true_uuids(term, pair, attempt, path), is_path(path)
+
+  spec texts = texts_of(term, pair.world, attempt, path)
+  claim all_fit(pieces_of(term), texts, Setting { uuids: pair.uuids, path })
+  claim whole(texts) == pair.world.value(term, attempt, path)
+
+  match term {
+    :saved(site, inner) => value_fits(inner, pair, pair.world.saver(site, path), path)
+    :cached(site, inner) => value_fits(inner, pair, pair.world.cacher(site, attempt, path), path)
+    :joined(operands) => {
+      values_fit(operands, pair, attempt, path)
+      joins.abridged_pieces_fit(
+        all_pieces(operands),
+        all_texts(operands, pair.world, attempt, path),
+        Setting { uuids: pair.uuids, path },
+      )
+    }
+    else => {}
+  }
+}
+
+proof fn values_fit(terms: [Term], pair: Pair, attempt: Attempt, path: [Int]) {
+  require is_path(path), every term in terms { has_true_uuids(term, pair, attempt, path) }
+
+  spec texts = all_texts(terms, pair.world, attempt, path)
+  claim all_fit(all_pieces(terms), texts, Setting { uuids: pair.uuids, path })
+  claim whole(texts) == terms.flat_map(term => pair.world.value(term, attempt, path))
+
+  if terms.last() is some(last) {
+    earlier = terms[..terms.size - 1]
+    values_fit(earlier, pair, attempt, path)
+    value_fits(last, pair, attempt, path)
+    prove all_pieces(terms) == all_pieces(earlier) + pieces_of(last)
+    prove texts
+      == all_texts(earlier, pair.world, attempt, path) + texts_of(last, pair.world, attempt, path)
+  }
+}
+
+proof fn keys_relate(a: Sent, b: Sent, roles: [Role], pair: Pair) {
+  require has_roles(a.effect.key, roles),
+    a.effect == b.effect,
+    a.path != b.path,
+    must_differ(pair, a, b)
+  require is_sent_by(a, pair.world, pair.attempts.0), is_sent_by(b, pair.world, pair.attempts.1)
+
+  spec ours = sending(a, pair.world, pair.attempts.0)
+  spec theirs = sending(b, pair.world, pair.attempts.1)
+  claim keys.identities_differ(roles, ours, theirs)
+
+  depth = keys.first_difference(a.path, b.path, 0)
+  prove first_differ_at(a.path, b.path, depth)
+  prove every at, part in a.effect.key {
+    all_relate(keys.pieces_in(roles[at]), ours.parts[at], theirs.parts[at], depth)
+  } by {
+    plain.roles_have_their_pieces(part, roles[at])
+    value_relates(part, pair, pair.attempts.0, a.path, pair.attempts.1, b.path, depth)
+  }
+}
+
+spec fn is_as_assumed(
+  term: Term,
+  pair: Pair,
+  one: Attempt,
+  a: [Int],
+  other: Attempt,
+  b: [Int],
+) -> Bool {
+  has_true_uuids(term, pair, one, a)
+    and has_true_uuids(term, pair, other, b)
+    and keeps_promises_in(pair.world, term, a, b)
+}
+
+proof fn value_relates(
+  term: Term,
+  pair: Pair,
+  one: Attempt,
+  a: [Int],
+  other: Attempt,
+  b: [Int],
+  depth: Int,
+) {
+  require is_as_assumed(term, pair, one, a, other, b),
+    is_path(a),
+    is_path(b),
+    first_differ_at(a, b, depth)
+
+  spec world = pair.world
+  claim all_relate(
+    pieces_of(term),
+    texts_of(term, world, one, a),
+    texts_of(term, world, other, b),
+    depth,
+  )
+
+  match term {
+    :saved(site, inner) =>
+      value_relates(inner, pair, world.saver(site, a), a, world.saver(site, b), b, depth)
+    :cached(site, inner) => value_relates(
+      inner,
+      pair,
+      world.cacher(site, one, a),
+      a,
+      world.cacher(site, other, b),
+      b,
+      depth,
+    )
+    :joined(operands) => {
+      values_fit(operands, pair, one, a)
+      values_fit(operands, pair, other, b)
+      values_relate(operands, pair, one, a, other, b, depth)
+      settings = (Setting { uuids: pair.uuids, path: a }, Setting { uuids: pair.uuids, path: b })
+      joins.abridged_pieces_relate(
+        all_pieces(operands),
+        all_texts(operands, world, one, a),
+        all_texts(operands, world, other, b),
+        joins.Twice { settings, depth },
+      )
+    }
+    :fields(base, _) => {
+      is_made(base, world, one, a)
+      is_made(base, world, other, b)
+    }
+    else => {}
+  }
+}
+
+proof fn values_relate(
+  terms: [Term],
+  pair: Pair,
+  one: Attempt,
+  a: [Int],
+  other: Attempt,
+  b: [Int],
+  depth: Int,
+) {
+  require is_path(a), is_path(b), first_differ_at(a, b, depth)
+  require every term in terms { is_as_assumed(term, pair, one, a, other, b) }
+
+  spec world = pair.world
+  claim all_relate(
+    all_pieces(terms),
+    all_texts(terms, world, one, a),
+    all_texts(terms, world, other, b),
+    depth,
+  )
+
+  if terms.last() is some(last) {
+    earlier = terms[..terms.size - 1]
+    values_relate(earlier, pair, one, a, other, b, depth)
+    value_relates(last, pair, one, a, other, b, depth)
+    prove all_pieces(terms) == all_pieces(earlier) + pieces_of(last)
+    prove all_texts(terms, world, one, a)
+      == all_texts(earlier, world, one, a) + texts_of(last, world, one, a)
+    prove all_texts(terms, world, other, b)
+      == all_texts(earlier, world, other, b) + texts_of(last, world, other, b)
   }
 }
 
@@ -200,7 +418,7 @@ spec fn are_from(all_sent: [Sent], effects: [Effect], world: World, attempt: Att
 }
 
 proof fn acts_send_their_calls(acts: [Act], world: World, attempt: Attempt, path: [Int]) {
-  require all_nest(acts, path.size - 1)
+  require all_nest(acts, path.size - 1), is_path(path)
   claim are_from(world.run_all(acts, attempt, path).sent, effects_in(acts), world, attempt)
 
   if acts.last() is some(last) {
@@ -210,7 +428,7 @@ proof fn acts_send_their_calls(acts: [Act], world: World, attempt: Attempt, path
 }
 
 proof fn act_sends_its_calls(act: Act, world: World, attempt: Attempt, path: [Int]) {
-  require nests(act, path.size - 1)
+  require nests(act, path.size - 1), is_path(path)
   claim are_from(world.run(act, attempt, path).sent, effects_of(act), world, attempt)
 
   if act is :call(_, on_failure) { acts_send_their_calls(on_failure, world, attempt, path) }
@@ -233,7 +451,7 @@ proof fn passes_send_their_calls(
   attempt: Attempt,
   path: [Int],
 ) {
-  require all_nest(body, path.size)
+  require all_nest(body, path.size), is_path(path)
   claim are_from(
     world.run_passes(body, count, attempt, path).sent,
     effects_in(body),

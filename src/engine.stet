@@ -1,14 +1,28 @@
 // What an attempt sends, under README.md's assumptions. Only claims use this. It knows nothing of
 // stability, roles or guards, so it can say whether those rules are the right ones.
 import ./meaning { Act, Effect, Site, Term, term_of_failure }
+import ./source { Place }
 import ./tree { Source }
 
 // A path is a number for the request, and then a position in each loop that's running.
 pub spec data Attempt { number: Int }
 
-// A uuid never repeats, so it stands for where and when it was drawn. Any other value, even a
-// record or a list, can be spelled as a text.
-pub spec type Datum = text(List<u8>) | uuid(Site, Attempt, path: List<Int>)
+// Any value, even a record or a list, can be spelled as a text.
+pub type Datum = List<u8>
+
+// A uuid never repeats, so its text says where it was drawn, and for which request and items.
+pub spec data Draw { handler: Int, place: Place, path: List<Int> }
+pub spec data Uuids { size: Int, draws: List<(Datum, Draw)> }
+
+pub spec fn Uuids.draw_of(self, text: Datum) -> Draw? {
+  opaque
+  at = @draws.find_where(entry => entry.0 == text) else return none
+  @draws[at].1
+}
+
+pub spec fn Uuids.has(self, text: Datum, draw: Draw) -> Bool {
+  text.size == @size and @size > 0 and @draw_of(text) == draw
+}
 
 // All that the checker can't know. Each answer may depend on everything that its question holds.
 pub spec type Question =
@@ -28,7 +42,7 @@ pub spec data World { data: List<(Question, Datum)>, numbers: List<(Question, In
 
 pub spec fn World.datum(self, question: Question) -> Datum {
   opaque
-  at = @data.find_where(entry => entry.0 == question) else return :text([])
+  at = @data.find_where(entry => entry.0 == question) else return []
   @data[at].1
 }
 
@@ -53,20 +67,20 @@ pub spec fn World.cacher(self, site: Site, attempt: Attempt, path: [Int]) -> Att
 
 pub spec fn World.value(self, term: Term, attempt: Attempt, path: [Int]) -> Datum {
   match term {
-    :label(text) => :text(text.bytes)
+    :label(text) | :number(text) => text.bytes
     :request(_) => @datum(:request(path.get(0) else 0))
     :item(list, depth, _) => @datum(:item(@value(list, attempt, path), path.get(depth) else 0))
-    :position(depth) => :text(signed_decimal(path.get(depth) else 0))
+    :position(depth) => signed_decimal(path.get(depth) else 0)
     :fields(base, names) => @datum(:fields(@value(base, attempt, path), names))
     :computed(text, operands) =>
       @datum(:computed(text, operands.map(operand => @value(operand, attempt, path))))
-    :outside(:uuid, site) => :uuid(site, attempt, path_to(site, path))
+    :joined(operands) => operands.flat_map(operand => @value(operand, attempt, path))
     :outside(source, site) => @datum(:outside(source, site, attempt, path_to(site, path)))
     :kept_refusal(partner, key) =>
       @datum(:kept_refusal(partner, key.map(part => @value(part, attempt, path))))
     :saved(site, inner) => @value(inner, @saver(site, path), path)
     :cached(site, inner) => @value(inner, @cacher(site, attempt, path), path)
-    :unbound => :text([])
+    :unbound => []
   }
 }
 

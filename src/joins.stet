@@ -1,6 +1,9 @@
 // Decides what can be told from a joined text, whose pieces may run into each other: "1" + "23" is
 // the same key as "12" + "3".
-import ./keys { Origin }
+part join_proofs
+
+import ./engine { Datum, Uuids }
+import ./keys { Origin, first_differ_at }
 
 // What's known of the text that a piece is written out as.
 pub type Piece =
@@ -17,6 +20,8 @@ const kept_at_each_end = 32
 
 // Sums up the middle of a long text, but for its first piece that varies.
 pub fn abridged(take pieces: List<Piece>) -> List<Piece> {
+  claim result == abridgement(old pieces)
+
   if pieces.size <= 2 * kept_at_each_end { return pieces }
   (start, end) = (kept_at_each_end, pieces.size - kept_at_each_end)
   at = start + (pieces[start..end].find_where(piece => not is_constant(piece)) else 0)
@@ -35,20 +40,28 @@ pub type End = front | back
 
 // Returns the item that's `offset` away from this end.
 fn End.item<T>(self, items: [T], offset: Size) -> read T {
+  require offset < items.size
+
   if self == :front { items[offset] } else { items[items.size - 1 - offset] }
 }
 
 fn End.nearest<T>(self, items: [T], count: Size) -> [T] {
+  require count <= items.size
+
   if self == :front { items[..count] } else { items[items.size - count..] }
 }
 
 fn End.beyond<T>(self, items: [T], count: Size) -> [T] {
+  require count <= items.size
+
   if self == :front { items[count..] } else { items[..items.size - count] }
 }
 
 // Says whether the text separates the subjects at a depth, when those further out are the same.
 // For that, a piece that separates them has to be cut loose from all the others.
-pub fn tells_apart(pieces: [Piece], depth: Int) -> Bool {
+pub fn tells_apart(pieces: [Piece], depth: Size) -> Bool {
+  claim result == separates(pieces, depth)
+
   if pieces is [only] { return differs(only, depth) }
   for end in End.all {
     count = sure_cut(end, pieces, depth) else continue
@@ -59,7 +72,7 @@ pub fn tells_apart(pieces: [Piece], depth: Int) -> Bool {
   false
 }
 
-fn differs(piece: Piece, depth: Int) -> Bool {
+fn differs(piece: Piece, depth: Size) -> Bool {
   match piece {
     :unique(of) | :position(of) => of == depth
     :uuid(_, drawn_at) => drawn_at >= depth
@@ -69,17 +82,25 @@ fn differs(piece: Piece, depth: Int) -> Bool {
 
 // Returns how many pieces at one end are sure to be as long in one sending as in another, if the
 // two texts are the same. It's neither none of them nor all.
-fn sure_cut(end: End, pieces: [Piece], depth: Int) -> Size? {
+fn sure_cut(end: End, pieces: [Piece], depth: Size) -> Size? {
+  claim result == cut_from(end, pieces, depth)
+
   if pieces.size < 2 { return none }
   if keeps_length(end.item(pieces, 0), depth) { return 1 }
 
   // Digits end at a quoted text that has some other character in it.
   var count = 0
-  while count < pieces.size and is_digits(end.item(pieces, count)) { count += 1 }
+  while count < pieces.size and is_digits(end.item(pieces, count)) {
+    invariant 0 <= count <= pieces.size
+      and digit_run(end, pieces, count) == digit_run(end, pieces, 0)
+
+    count += 1
+  }
+
   if count < pieces.size and end.item(pieces, count) is :quoted(_) { count } else { none }
 }
 
-fn keeps_length(piece: Piece, depth: Int) -> Bool {
+fn keeps_length(piece: Piece, depth: Size) -> Bool {
   match piece {
     :quoted(_) | :constant | :uuid(_, _) => true
     :detail => depth > 0
@@ -98,14 +119,20 @@ pub data Unread { known: [u8] = "", pieces: [Piece] = [] }
 
 // Says whether the texts of two different calls differ, whatever their pieces come to.
 pub fn never_equal(a: Unread, b: Unread) -> Bool {
+  claim result == are_apart(a, b)
+
   differ_from(:front, a, b) or differ_from(:back, a, b)
 }
 
 // Reads both texts in step, until they differ or one comes to a piece that could be anything.
 // It's inline so that each end gets code of its own, which is nearly twice as fast.
 inline fn differ_from(end: End, first: Unread, second: Unread) -> Bool {
+  claim result == part_ways(end, first, second)
+
   var a = first, b = second
   loop {
+    invariant part_ways(end, a, b) == part_ways(end, first, second)
+
     a = a.opened(end)
     b = b.opened(end)
     count = min(a.known.size, b.known.size)
@@ -161,8 +188,12 @@ fn Unread.next(self, end: End) -> Next {
 
 // If no bytes are known, takes them from the next quoted text that has any.
 fn Unread.opened(self, end: End) -> Unread {
+  claim result == opening(end, self)
+
   var rest = self
   while rest.known.is_empty() and not rest.pieces.is_empty() {
+    invariant opening(end, rest) == opening(end, self)
+
     :quoted(text) = end.item(rest.pieces, 0) else break
     rest = Unread { known: text.bytes, pieces: end.beyond(rest.pieces, 1) }
   }
@@ -172,8 +203,12 @@ fn Unread.opened(self, end: End) -> Unread {
 
 // Returns none if it's not clear where the digits end.
 fn Unread.past_digits(self, end: End) -> Unread? {
+  claim result == after_digits(end, self)
+
   var rest = self
   loop {
+    invariant after_digits(end, rest) == after_digits(end, self)
+
     rest = rest.opened(end)
     match rest.next(end) {
       :digit => rest = rest.past_bytes(end, 1)
@@ -185,7 +220,13 @@ fn Unread.past_digits(self, end: End) -> Unread? {
 }
 
 fn Unread.past_bytes(self, end: End, count: Size) -> Unread {
+  require count <= @known.size
+
   Unread { known: end.beyond(@known, count), pieces: @pieces }
 }
 
-fn Unread.past_piece(self, end: End) -> Unread { Unread { pieces: end.beyond(@pieces, 1) } }
+fn Unread.past_piece(self, end: End) -> Unread {
+  require @known.is_empty(), not @pieces.is_empty()
+
+  Unread { pieces: end.beyond(@pieces, 1) }
+}

@@ -1,7 +1,8 @@
 // Decides whether keys are sure to differ, from what's known about each of their parts.
 //
 // A depth names a scope around a call: 0 is the request, 1 its outermost loop, and so on.
-import ./joins { Piece, Unread }
+import ./engine { Datum, Uuids }
+import ./joins { Piece, Setting, Unread, whole }
 import ./source { Place }
 
 // Where a uuid() is written: in which of the run's handlers, and where in its file.
@@ -21,11 +22,20 @@ pub type Role =
 
 // If the first `+` joins then so do the others, and if it doesn't then none does.
 pub fn role_of_sum(operands: [Role]) -> Role {
+  claim if operands is [:label(_) | :joined(_), ..] {
+    result is :joined(pieces)
+      and pieces.value == joins.abridgement(operands.flat_map(operand => pieces_in(operand)))
+  } else {
+    result is :unknown
+  }
+
   if operands is not [:label(_) | :joined(_), ..] { return :unknown }
   :joined(Frozen.of(joins.abridged(operands.flat_map(pieces_of))))
 }
 
 fn pieces_of(role: Role) -> List<Piece> {
+  claim result == pieces_in(role)
+
   match role {
     :label(text) | :number(text) => [:quoted(Frozen.of(text))]
     :identity(depth) => [:unique(depth)]
@@ -37,8 +47,26 @@ fn pieces_of(role: Role) -> List<Piece> {
   }
 }
 
+pub spec fn pieces_in(role: Role) -> [Piece] {
+  match role {
+    :label(text) | :number(text) => [:quoted(Frozen.of(text))]
+    :identity(depth) => [:unique(depth)]
+    :position(depth) => [:position(depth)]
+    :detail => [:detail]
+    :fresh(origin, depth) => [:uuid(origin, depth)]
+    :joined(pieces) => pieces.value
+    :subject(_) | :unknown => [:anything]
+  }
+}
+
+pub spec fn separates(key: [Role], depth: Size) -> Bool {
+  any part in key { joins.separates(pieces_in(part), depth) }
+}
+
 // Says whether the key separates the subjects at a depth, when those further out are the same.
-pub fn tells_apart(key: [Role], depth: Int) -> Bool {
+pub fn tells_apart(key: [Role], depth: Size) -> Bool {
+  claim result == separates(key, depth)
+
   key.any(part => match part {
     :identity(of) | :position(of) => of == depth
     :fresh(_, drawn_at) => drawn_at >= depth
@@ -60,13 +88,29 @@ pub fn may_match(a: [Role], b: [Role]) -> Bool {
 }
 
 pub spec fn are_apart(a: [Role], b: [Role]) -> Bool {
-  a.size != b.size or any at in 0..a.size { never_equal(a[at], b[at]) }
+  a.size != b.size or any at in 0..a.size { are_unlike(a[at], b[at]) }
+}
+
+pub spec fn are_unlike(a: Role, b: Role) -> Bool {
+  if a is :joined(_) or b is :joined(_) {
+    joins.are_apart(unread(a), unread(b))
+  } else {
+    are_distinct(a, b)
+  }
+}
+
+spec fn unread(role: Role) -> Unread { Unread { pieces: pieces_in(role) } }
+
+fn never_equal(a: Role, b: Role) -> Bool {
+  claim result == are_unlike(a, b)
+
+  if a is :joined(pieces) { return is_never_joined_from(b, pieces.value) }
+  if b is :joined(pieces) { return is_never_joined_from(a, pieces.value) }
+  are_distinct(a, b)
 }
 
 // A request or an answer can hold anything, even a label or the uuid of an earlier payment.
-pub fn never_equal(a: Role, b: Role) -> Bool {
-  if a is :joined(pieces) { return is_never_joined_from(b, pieces.value) }
-  if b is :joined(pieces) { return is_never_joined_from(a, pieces.value) }
+fn are_distinct(a: Role, b: Role) -> Bool {
   match a {
     :label(text) | :number(text) =>
       b is :fresh(_, _) or (b is :label(other) | :number(other) and other != text)
@@ -76,6 +120,8 @@ pub fn never_equal(a: Role, b: Role) -> Bool {
 }
 
 fn is_never_joined_from(part: Role, pieces: [Piece]) -> Bool {
+  claim result == joins.are_apart(Unread { pieces }, unread(part))
+
   joined = Unread { pieces }
   match part {
     :label(text) | :number(text) => joins.never_equal(joined, Unread { known: text.bytes })
@@ -87,31 +133,29 @@ fn is_never_joined_from(part: Role, pieces: [Piece]) -> Bool {
 }
 
 // One sending of a call. Its path has a number for the request, and then its position in each loop.
-pub data Sending { path: List<Int>, parts: List<Part> }
+// Each part of its key has a text for each of its pieces.
+pub spec data Sending { path: List<Int>, parts: List<List<Datum>> }
 
-// A uuid is assumed never to repeat, so it can stand for where and when it was drawn.
-pub type Part = text(Text) | uuid(origin: Origin, path: List<Int>)
+// All that the partner sees.
+pub spec fn Sending.key(self) -> [Datum] { @parts.map(texts => whole(texts)) }
 
-// A part with any other role may be anything at all, even a copy of some uuid.
-pub spec fn fits(sending: Sending, key: [Role]) -> Bool {
+// A piece that nothing is known of may be anything at all, even a copy of some uuid.
+pub spec fn fits(sending: Sending, key: [Role], uuids: Uuids) -> Bool {
   sending.parts.size == key.size and every at in 0..key.size {
-    match key[at] {
-      :label(label) | :number(label) => sending.parts[at] is :text(text) and text == label
-      :fresh(origin, depth) => sending.parts[at] is :uuid(drawn_by, path)
-        and drawn_by == origin
-        and depth < sending.path.size
-        and path == sending.path[..depth + 1]
-      :subject(_) | :identity(_) | :position(_) | :detail | :joined(_) | :unknown => true
-    }
+    joins.all_fit(pieces_in(key[at]), sending.parts[at], Setting { uuids, path: sending.path })
   }
 }
 
-// What `unique` promises: two requests, or two items of one list, differ in that field.
+// What `unique` promises: two requests, or two items of one list, differ in that field. And the
+// items of one request have its fields in common.
 pub spec fn identities_differ(key: [Role], a: Sending, b: Sending) -> Bool {
-  every at in 0..key.size {
-    if key[at] is :identity(depth) and first_differ_at(a.path, b.path, depth) {
-      a.parts.get(at) != b.parts.get(at)
-    }
+  a.parts.size == key.size and b.parts.size == key.size and every at in 0..key.size {
+    joins.all_relate(
+      pieces_in(key[at]),
+      a.parts[at],
+      b.parts[at],
+      first_difference(a.path, b.path, 0),
+    )
   }
 }
 
@@ -122,14 +166,60 @@ pub spec fn first_differ_at(a: [Int], b: [Int], depth: Int) -> Bool {
 }
 
 // A key that tells subjects apart at every depth is never sent for two requests, or two items.
-pub proof fn subjects_never_share(key: [Role], a: Sending, b: Sending) {
-  require fits(a, key), fits(b, key), identities_differ(key, a, b)
-  require a.path.size == b.path.size, a.path != b.path
-  require every depth in 0..a.path.size { tells_apart(key, depth) }
-  claim a.parts != b.parts
+pub proof fn subjects_never_share(key: [Role], a: Sending, b: Sending, uuids: Uuids) {
+  require fits(a, key, uuids), fits(b, key, uuids), identities_differ(key, a, b)
+  require a.path.size == b.path.size, a.path.size <= Size.max_items(), a.path != b.path
+  require every depth in 0..a.path.size { separates(key, depth) }
+  claim a.key() != b.key()
 
   spec depth = first_difference(a.path, b.path, 0)
-  prove first_differ_at(a.path, b.path, depth) and tells_apart(key, depth)
+  prove first_differ_at(a.path, b.path, depth) and separates(key, depth)
+  twice = joins.Twice {
+    settings: (Setting { uuids, path: a.path }, Setting { uuids, path: b.path }),
+    depth,
+  }
+
+  prove every at in 0..key.size {
+    if joins.separates(pieces_in(key[at]), depth) { a.key()[at] != b.key()[at] }
+  } by {
+    joins.separated_texts_differ(pieces_in(key[at]), a.parts[at], b.parts[at], twice, depth)
+  }
+}
+
+// Keys that are apart are never the same, for any requests and items.
+pub proof fn calls_never_share(ours: [Role], a: Sending, theirs: [Role], b: Sending, uuids: Uuids) {
+  require fits(a, ours, uuids), fits(b, theirs, uuids), are_apart(ours, theirs)
+  claim a.key() != b.key()
+
+  prove every at in 0..min(ours.size, theirs.size) {
+    if are_unlike(ours[at], theirs[at]) { a.key()[at] != b.key()[at] }
+  } by {
+    parts_differ(ours[at], a.parts[at], a.path, theirs[at], b.parts[at], b.path, uuids)
+  }
+}
+
+proof fn parts_differ(
+  ours: Role,
+  a: [Datum],
+  a_path: [Int],
+  theirs: Role,
+  b: [Datum],
+  b_path: [Int],
+  uuids: Uuids,
+) {
+  spec one = Setting { uuids, path: a_path }
+  spec other = Setting { uuids, path: b_path }
+
+  require joins.all_fit(pieces_in(ours), a, one), joins.all_fit(pieces_in(theirs), b, other)
+  require are_unlike(ours, theirs)
+
+  claim whole(a) != whole(b)
+
+  if ours is :joined(_) or theirs is :joined(_) {
+    joins.apart_texts_differ(unread(ours), a, one, unread(theirs), b, other)
+  } else {
+    prove whole(a) == a[0] and whole(b) == b[0]
+  }
 }
 
 pub spec fn first_difference(a: [Int], b: [Int], from: Int) -> Int {

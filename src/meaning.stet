@@ -9,10 +9,12 @@ pub spec data Site { handler: Int, place: Place, depth: Int }
 // A value, with each name replaced by what it stands for.
 pub spec type Term =
   | label(Text)
+  | number(Text)
   | request(unique_field: Text?)
   | item(list: Term, depth: Int, unique_field: Text?)
   | position(depth: Int)
   | fields(of: Term, names: List<Text>)
+  | joined(operands: List<Term>)
   | computed(text: Text, operands: List<Term>)
   | outside(Source, Site)
   | saved(Site, Term)
@@ -56,12 +58,29 @@ pub spec fn term_named(bindings: [Binding], name: Text) -> Term {
 
 pub spec fn term_of(expression: Expression, context: Context) -> Term {
   match expression.form {
-    :label(text) | :number(text) => :label(text)
+    :label(text) => :label(text)
+    :number(text) => :number(text)
     :name(name) => term_named(context.bindings, name)
     :fields(base, names) => :fields(term_of(base, context), names)
     :outside(source, _) => :outside(source, context.site(expression.place))
-    :sum(operands) | :computed(operands) =>
-      :computed(expression.text, operands.map(one => term_of(one, context)))
+    :sum(operands) => {
+      terms = operands.map(one => term_of(one, context))
+      if terms is [first, ..] and is_text(first) {
+        :joined(terms)
+      } else {
+        :computed(expression.text, terms)
+      }
+    }
+    :computed(operands) => :computed(expression.text, operands.map(one => term_of(one, context)))
+  }
+}
+
+// A `+` joins when the value on its left is a quoted text, or is itself joined.
+pub spec fn is_text(term: Term) -> Bool {
+  match term {
+    :label(_) | :joined(_) => true
+    :saved(_, inner) | :cached(_, inner) => is_text(inner)
+    else => false
   }
 }
 

@@ -1,16 +1,17 @@
 // The checker's rules, stated plainly on what a handler means. The tracer is proved to apply them.
-import ./keys { Role }
+import ./joins { Piece }
+import ./keys { Origin, Role }
 import ./meaning { Act, Term }
 
 // Only a `save` makes an outside value stable. A kept refusal is as stable as its key.
 pub spec fn is_stable(term: Term) -> Bool {
   match term {
-    :label(_) | :request(_) | :position(_) | :saved(_, _) => true
+    :label(_) | :number(_) | :request(_) | :position(_) | :saved(_, _) => true
     :outside(_, _) | :unbound => false
     :item(inner, _, _) | :fields(inner, _) | :cached(_, inner) => is_stable(inner)
-    :computed(_, operands) | :kept_refusal(_, operands) => every operand in operands {
-      is_stable(operand)
-    }
+    :joined(operands)
+      | :computed(_, operands)
+      | :kept_refusal(_, operands) => every operand in operands { is_stable(operand) }
   }
 }
 
@@ -24,7 +25,7 @@ pub spec data Subject { depth: Int, unique_field: Text? }
 pub spec fn as_subject(term: Term) -> Subject? {
   match unstored(term) {
     :request(unique_field) => Subject { depth: 0, unique_field }
-    :item(_, depth, unique_field) => Subject { depth, unique_field }
+    :item(_, depth, unique_field) if depth > 0 => Subject { depth, unique_field }
     else => none
   }
 }
@@ -32,13 +33,17 @@ pub spec fn as_subject(term: Term) -> Subject? {
 pub spec fn has_role(term: Term, role: Role) -> Bool {
   match unstored(term) {
     :label(text) => role is :label(label) and label == text
+    :number(text) => role is :number(number) and number == text
+    :joined(_) => role is :joined(pieces) and pieces.value == pieces_of(term)
     :request(_) => role is :subject(0)
-    :item(_, depth, _) => role is :subject(of) and of == depth
-    :position(depth) => role is :identity(of) and of == depth
+    :item(_, depth, _) => role is :subject(of) and of == depth and depth > 0
+    :position(depth) => role is :position(of) and of == depth
     :fields(base, names) => if as_subject(base) is some(subject)
         and names is [name]
         and subject.unique_field == name {
       role is :identity(of) and of == subject.depth
+    } else if as_subject(base)?.depth == 0 {
+      role is :detail
     } else {
       role is :unknown
     }
@@ -47,6 +52,60 @@ pub spec fn has_role(term: Term, role: Role) -> Bool {
       and origin.place == site.place
       and depth == site.depth
     else => role is :unknown
+  }
+}
+
+// What's known of the pieces that a value is written out from.
+pub spec fn pieces_of(term: Term) -> [Piece] {
+  match term {
+    :saved(_, inner) | :cached(_, inner) => pieces_of(inner)
+    :joined(operands) => joins.abridgement(operands.flat_map(operand => pieces_of(operand)))
+    else => [piece_of(term)]
+  }
+}
+
+// A term's texts and numbers have no limit, but those of a term that has a role all fit.
+pub spec fn piece_of(term: Term) -> Piece {
+  match term {
+    :label(text) | :number(text) if text.size <= Size.max_items() => :quoted(Frozen.of(text))
+    :position(depth) if is_size(depth) => :position(depth)
+    :fields(base, names) if as_subject(base) is some(subject) and is_size(subject.depth) => if names
+          is [name]
+        and subject.unique_field == name {
+      :unique(subject.depth)
+    } else if subject.depth == 0 {
+      :detail
+    } else {
+      :anything
+    }
+    :outside(:uuid, site) if is_size(site.handler) and is_size(site.depth) =>
+      :uuid(Origin { handler: site.handler, place: site.place }, site.depth)
+    else => :anything
+  }
+}
+
+spec fn is_size(number: Int) -> Bool { 0 <= number <= 1 << 56 }
+
+pub proof fn roles_have_their_pieces(term: Term, role: Role) {
+  require has_role(term, role)
+  claim keys.pieces_in(role) == pieces_of(term)
+  claim meaning.is_text(term) == (role is :label(_) | :joined(_))
+
+  if term is :saved(_, inner) | :cached(_, inner) { roles_have_their_pieces(inner, role) }
+}
+
+pub proof fn operands_have_their_pieces(terms: [Term], roles: [Role]) {
+  require terms.size == roles.size, every at, term in terms { has_role(term, roles[at]) }
+  claim roles.flat_map(role => keys.pieces_in(role)) == terms.flat_map(term => pieces_of(term))
+  claim if not terms.is_empty() {
+    meaning.is_text(terms[0]) == (roles[0] is :label(_) | :joined(_))
+  }
+
+  prove every at, term in terms {
+    keys.pieces_in(roles[at]) == pieces_of(term)
+      and meaning.is_text(term) == (roles[at] is :label(_) | :joined(_))
+  } by {
+    roles_have_their_pieces(term, roles[at])
   }
 }
 

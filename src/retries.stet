@@ -53,7 +53,7 @@ pub proof fn values_agree(term: Term, world: World, a: Attempt, b: Attempt, path
     :cached(site, inner) =>
       values_agree(inner, world, world.cacher(site, a, path), world.cacher(site, b, path), path)
     // A computation depends on its operands alone.
-    :computed(_, operands) | :kept_refusal(_, operands) =>
+    :joined(operands) | :computed(_, operands) | :kept_refusal(_, operands) =>
       all_values_agree(operands, world, a, b, path)
     else => {}
   }

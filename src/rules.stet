@@ -1,5 +1,6 @@
 // Decides whether handlers are safe to retry, and finds each reason why not.
 import parallel
+import ./engine { Uuids }
 import ./flow { Call, CallId, Decision, DecisionId, Flow, HandlerId }
 import ./keys
 import ./stability { Graph, ValueId, agree, are_retries }
@@ -129,7 +130,7 @@ spec fn separates_subjects(flow: Flow, handler: Int) -> Bool {
 }
 
 spec fn tells_subjects_apart(call: Call) -> Bool {
-  call.key.size == 0 or every depth in 0..call.scopes.size { keys.tells_apart(call.roles, depth) }
+  call.key.size == 0 or every depth in 0..call.scopes.size { keys.separates(call.roles, depth) }
 }
 
 fn keys_repeated_in_scope(flow: Flow) -> List<Finding> {
@@ -247,15 +248,21 @@ pub proof fn retries_decide_alike(flow: Flow, attempts: [List<Int>], decision: D
 }
 
 // No payment is dropped as a duplicate of another request's, or another item's.
-pub proof fn items_have_own_keys(flow: Flow, call: Call, a: keys.Sending, b: keys.Sending) {
+pub proof fn items_have_own_keys(
+  flow: Flow,
+  call: Call,
+  a: keys.Sending,
+  b: keys.Sending,
+  uuids: Uuids,
+) {
   require is_handler_safe(flow, call.handler), flow.calls.has(call)
-  require keys.fits(a, call.roles),
-    keys.fits(b, call.roles),
+  require keys.fits(a, call.roles, uuids),
+    keys.fits(b, call.roles, uuids),
     keys.identities_differ(call.roles, a, b)
   require a.path.size == call.scopes.size, b.path.size == call.scopes.size, a.path != b.path
-  claim a.parts != b.parts
+  claim a.key() != b.key()
 
-  keys.subjects_never_share(call.roles, a, b)
+  keys.subjects_never_share(call.roles, a, b, uuids)
 }
 
 // No payment is dropped as a duplicate of another call, even in a handler that isn't safe.
@@ -265,9 +272,13 @@ pub proof fn calls_have_own_keys(
   second: CallId,
   a: keys.Sending,
   b: keys.Sending,
+  uuids: Uuids,
 ) {
   require first < flow.calls.size, second < flow.calls.size, first != second
   require is_handler_safe(flow, flow.calls[first].handler)
-  require keys.fits(a, flow.calls[first].roles), keys.fits(b, flow.calls[second].roles)
-  claim a.parts != b.parts
+  require keys.fits(a, flow.calls[first].roles, uuids),
+    keys.fits(b, flow.calls[second].roles, uuids)
+  claim a.key() != b.key()
+
+  keys.calls_never_share(flow.calls[first].roles, a, flow.calls[second].roles, b, uuids)
 }

@@ -357,6 +357,7 @@ fn Tracer.add_decision(edit self, take decision: Decision) -> DecisionId {
 }
 
 fn Tracer.trace_loop(edit self, each_item: tree.Loop, place: Place) -> Step {
+  require not @scopes.is_empty()  // Depth 0 is the request's.
   spec acts = acts_of(each_item.body, (old self).context().inside(each_item))
   claim if succeeds { @follows(old self) and @bindings == old @bindings }
   claim if succeeds { @effects == old @effects + effects_in(acts) }
@@ -409,7 +410,9 @@ fn Tracer.trace_value(edit self, expression: Expression) -> ValueId {
     }
     :sum(operands) => {
       inputs = @trace_values(operands)
-      role = keys.role_of_sum(inputs.map(input => @role(input)))
+      roles = inputs.map(input => @role(input))
+      proof plain.operands_have_their_pieces(operands.map(one => term_of(one, @context())), roles)
+      role = keys.role_of_sum(roles)
       :derived(inputs)
     }
     :computed(operands) => :derived(@trace_values(operands))

@@ -1,0 +1,519 @@
+// Proves joins.stet's answers right, for any bytes that the pieces could come to.
+part of joins
+
+// What a sending's pieces are written from.
+pub spec data Setting { uuids: Uuids, path: List<Int> }
+
+// The piece could be written as this text.
+pub spec fn fits(piece: Piece, text: Datum, setting: Setting) -> Bool {
+  Setting { uuids, path } = setting
+  match piece {
+    :quoted(quoted) => text == quoted.bytes and uuids.draw_of(text) is none
+    :position(depth) =>
+      (path.get(depth) else 0) >= 0 and text == signed_decimal(path.get(depth) else 0)
+    :uuid(origin, depth) => uuids.has(text, engine.Draw {
+      handler: origin.handler,
+      place: origin.place,
+      path: path[..min(depth + 1, path.size)],
+    })
+    :constant | :detail | :unique(_) | :anything => true
+  }
+}
+
+pub spec fn all_fit(pieces: [Piece], texts: [Datum], setting: Setting) -> Bool {
+  texts.size == pieces.size and every at in 0..pieces.size { fits(pieces[at], texts[at], setting) }
+}
+
+// The piece could be written as these two texts, for subjects that first differ at `depth`.
+pub spec fn relates(piece: Piece, a: Datum, b: Datum, depth: Int) -> Bool {
+  match piece {
+    :constant => a == b
+    :detail => depth == 0 or a == b
+    :unique(of) => if of == depth { a != b } else { of != 0 or a == b }
+    :quoted(_) | :position(_) | :uuid(_, _) | :anything => true
+  }
+}
+
+pub spec fn all_relate(pieces: [Piece], a: [Datum], b: [Datum], depth: Int) -> Bool {
+  a.size == pieces.size
+    and b.size == pieces.size
+    and every at in 0..pieces.size { relates(pieces[at], a[at], b[at], depth) }
+}
+
+pub spec fn whole(texts: [Datum]) -> Datum { texts.flat_map(text => text) }
+
+spec fn End.pick<T: Exact>(self, items: [T], offset: Int) -> T {
+  require 0 <= offset < items.size
+
+  if self == :front { items[offset] } else { items[items.size - 1 - offset] }
+}
+
+spec fn End.near<T: Exact>(self, items: [T], count: Int) -> [T] {
+  require 0 <= count <= items.size
+
+  if self == :front { items[..count] } else { items[items.size - count..] }
+}
+
+spec fn End.far<T: Exact>(self, items: [T], count: Int) -> [T] {
+  require 0 <= count <= items.size
+
+  if self == :front { items[count..] } else { items[..items.size - count] }
+}
+
+spec fn End.glue(self, near: Datum, far: Datum) -> Datum {
+  if self == :front { near + far } else { far + near }
+}
+
+proof fn splits(end: End, texts: [Datum], count: Int) {
+  require 0 <= count <= texts.size
+  claim whole(texts) == end.glue(whole(end.near(texts, count)), whole(end.far(texts, count)))
+
+  at = if end == :front { count } else { texts.size - count }
+  prove texts == texts[..at] + texts[at..]
+  flat_map_join(texts[..at], texts[at..], text => text)
+}
+
+spec fn are_digits(text: Datum) -> Bool {
+  every byte in text { '0' <= byte <= '9' }
+}
+
+spec fn End.without_digits(self, text: Datum) -> Datum {
+  decreases text.size
+
+  if text.is_empty() or not ('0' <= @pick(text, 0) <= '9') { return text }
+  @without_digits(@far(text, 1))
+}
+
+proof fn digits_go(end: End, digits: Datum, rest: Datum) {
+  require are_digits(digits)
+  claim end.without_digits(end.glue(digits, rest)) == end.without_digits(rest)
+  decreases digits.size
+
+  if not digits.is_empty() {
+    prove end.far(end.glue(digits, rest), 1) == end.glue(end.far(digits, 1), rest)
+    digits_go(end, end.far(digits, 1), rest)
+  }
+}
+
+proof fn digits_stop(end: End, text: Datum, rest: Datum) {
+  require not are_digits(text)
+  claim end.without_digits(end.glue(text, rest)).size == end.without_digits(text).size + rest.size
+  decreases text.size
+
+  if '0' <= end.pick(text, 0) <= '9' {
+    prove end.far(end.glue(text, rest), 1) == end.glue(end.far(text, 1), rest)
+    digits_stop(end, end.far(text, 1), rest)
+  }
+}
+
+// Abridging
+
+spec fn kept_in_middle(pieces: [Piece]) -> Int {
+  require pieces.size > 2 * kept_at_each_end
+  claim kept_at_each_end <= result < pieces.size - kept_at_each_end
+
+  middle = pieces[kept_at_each_end..pieces.size - kept_at_each_end]
+  kept_at_each_end + (middle.find_where(piece => not is_constant(piece)) else 0)
+}
+
+spec fn summed_up(pieces: [Piece]) -> Piece {
+  if every piece in pieces { is_constant(piece) } { :constant } else { :anything }
+}
+
+pub spec fn abridgement(pieces: [Piece]) -> [Piece] {
+  if pieces.size <= 2 * kept_at_each_end { return pieces }
+  (start, at, end) = (kept_at_each_end, kept_in_middle(pieces), pieces.size - kept_at_each_end)
+  pieces[..start]
+    + [summed_up(pieces[start..at]), pieces[at], summed_up(pieces[at + 1..end])]
+    + pieces[end..]
+}
+
+// The texts of the abridged pieces.
+pub spec fn regrouped(pieces: [Piece], texts: [Datum]) -> [Datum] {
+  if pieces.size <= 2 * kept_at_each_end or texts.size != pieces.size { return texts }
+  (start, at, end) = (kept_at_each_end, kept_in_middle(pieces), pieces.size - kept_at_each_end)
+  texts[..start] + [whole(texts[start..at]), texts[at], whole(texts[at + 1..end])] + texts[end..]
+}
+
+pub proof fn abridged_pieces_fit(pieces: [Piece], texts: [Datum], setting: Setting) {
+  require all_fit(pieces, texts, setting)
+  claim all_fit(abridgement(pieces), regrouped(pieces, texts), setting)
+  claim whole(regrouped(pieces, texts)) == whole(texts)
+
+  if pieces.size > 2 * kept_at_each_end {
+    (start, at, end) = (kept_at_each_end, kept_in_middle(pieces), pieces.size - kept_at_each_end)
+    prove texts
+      == texts[..start] + texts[start..at] + [texts[at]] + texts[at + 1..end] + texts[end..]
+  }
+}
+
+// Two sendings of one joined text, for subjects that first differ at `depth`.
+pub spec data Twice { settings: (Setting, Setting), depth: Int }
+
+pub spec fn Twice.has(self, pieces: [Piece], a: [Datum], b: [Datum]) -> Bool {
+  @settings.0.uuids == @settings.1.uuids
+    and first_differ_at(@settings.0.path, @settings.1.path, @depth)
+    and all_fit(pieces, a, @settings.0)
+    and all_fit(pieces, b, @settings.1)
+    and all_relate(pieces, a, b, @depth)
+}
+
+pub proof fn abridged_pieces_relate(pieces: [Piece], a: [Datum], b: [Datum], twice: Twice) {
+  require twice.has(pieces, a, b)
+  claim all_relate(abridgement(pieces), regrouped(pieces, a), regrouped(pieces, b), twice.depth)
+
+  if pieces.size > 2 * kept_at_each_end {
+    (start, at, end) = (kept_at_each_end, kept_in_middle(pieces), pieces.size - kept_at_each_end)
+    prove if summed_up(pieces[start..at]) == :constant { a[start..at] == b[start..at] }
+    prove if summed_up(pieces[at + 1..end]) == :constant { a[at + 1..end] == b[at + 1..end] }
+  }
+}
+
+// Telling subjects apart
+
+// Returns where the pieces that are only digits end, going on from `from`.
+spec fn digit_run(end: End, pieces: [Piece], from: Int) -> Int {
+  require 0 <= from <= pieces.size
+  claim from <= result <= pieces.size
+  claim every at in from..result { is_digits(end.pick(pieces, at)) }
+  claim result == pieces.size or not is_digits(end.pick(pieces, result))
+  decreases pieces.size - from
+
+  if from < pieces.size and is_digits(end.pick(pieces, from)) {
+    digit_run(end, pieces, from + 1)
+  } else {
+    from
+  }
+}
+
+spec fn cut_from(end: End, pieces: [Piece], depth: Size) -> Int? {
+  claim if result is some(count) { 0 < count < pieces.size }
+
+  if pieces.size < 2 { return none }
+  if keeps_length(end.pick(pieces, 0), depth) { return 1 }
+  count = digit_run(end, pieces, 0)
+  if count < pieces.size and end.pick(pieces, count) is :quoted(_) { count } else { none }
+}
+
+pub spec fn separates(pieces: [Piece], depth: Size) -> Bool {
+  decreases pieces.size
+
+  if pieces is [only] { return differs(only, depth) }
+  end: End = if cut_from(:front, pieces, depth) is none { :back } else { :front }
+  count = cut_from(end, pieces, depth) else return false
+  separates(end.near(pieces, count), depth) or separates(end.far(pieces, count), depth)
+}
+
+pub proof fn separated_texts_differ(
+  pieces: [Piece],
+  a: [Datum],
+  b: [Datum],
+  twice: Twice,
+  depth: Size,
+) {
+  require twice.has(pieces, a, b), depth == twice.depth, separates(pieces, depth)
+  claim whole(a) != whole(b)
+  decreases pieces.size
+
+  end: End = if cut_from(:front, pieces, depth) is none { :back } else { :front }
+  if cut_from(end, pieces, depth) is some(count) {
+    splits(end, a, count)
+    splits(end, b, count)
+    cuts_alike(end, pieces, a, b, twice, depth, count)
+    if separates(end.near(pieces, count), depth) {
+      separated_texts_differ(
+        end.near(pieces, count),
+        end.near(a, count),
+        end.near(b, count),
+        twice,
+        depth,
+      )
+    } else {
+      separated_texts_differ(
+        end.far(pieces, count),
+        end.far(a, count),
+        end.far(b, count),
+        twice,
+        depth,
+      )
+    }
+  }
+}
+
+proof fn cuts_alike(
+  end: End,
+  pieces: [Piece],
+  a: [Datum],
+  b: [Datum],
+  twice: Twice,
+  depth: Size,
+  count: Int,
+) {
+  require twice.has(pieces, a, b), depth == twice.depth, cut_from(end, pieces, depth) == count
+  claim if whole(a) == whole(b) {
+    whole(end.near(a, count)).size == whole(end.near(b, count)).size
+  }
+
+  if not keeps_length(end.pick(pieces, 0), depth) {
+    run_is_measured(end, pieces, a, twice.settings.0, count)
+    run_is_measured(end, pieces, b, twice.settings.1, count)
+    prove end.pick(a, count) == end.pick(b, count)
+  }
+}
+
+// A text starts with the digits of the run, and then those of the quoted text that ends it.
+proof fn run_is_measured(end: End, pieces: [Piece], texts: [Datum], setting: Setting, count: Int) {
+  require all_fit(pieces, texts, setting), count == digit_run(end, pieces, 0), count < pieces.size
+  require end.pick(pieces, count) is :quoted(_)
+
+  spec last = end.pick(texts, count)
+  claim whole(texts).size - end.without_digits(whole(texts)).size
+    == whole(end.near(texts, count)).size + last.size - end.without_digits(last).size
+
+  rest = end.far(texts, count)
+  splits(end, texts, count)
+  splits(end, rest, 1)
+  prove every text in end.near(texts, count) { are_digits(text) }
+  digits_go(end, whole(end.near(texts, count)), whole(rest))
+  digits_stop(end, last, whole(end.far(rest, 1)))
+}
+
+// Telling calls apart
+
+spec fn opening(end: End, unread: Unread) -> Unread {
+  claim result.pieces.size <= unread.pieces.size
+  claim result.pieces.size < unread.pieces.size or result == unread
+  decreases unread.pieces.size
+
+  if not unread.known.is_empty() or unread.pieces.is_empty() { return unread }
+  :quoted(text) = end.item(unread.pieces, 0) else return unread
+  opening(end, Unread { known: text.bytes, pieces: end.beyond(unread.pieces, 1) })
+}
+
+spec fn after_digits(end: End, unread: Unread) -> Unread? {
+  claim if result is some(rest) {
+    rest.pieces.size <= unread.pieces.size
+      and (rest.pieces.size < unread.pieces.size or unread.next(end) != :position)
+  }
+
+  decreases (unread.pieces.size, unread.known.size)
+
+  rest = opening(end, unread)
+  match rest.next(end) {
+    :digit => after_digits(end, rest.past_bytes(end, 1))
+    :position => after_digits(end, rest.past_piece(end))
+    :non_digit | :nothing => rest
+    :uuid(_) | :anything => none
+  }
+}
+
+spec fn part_ways(end: End, first: Unread, second: Unread) -> Bool {
+  decreases (first.pieces.size + second.pieces.size, first.known.size)
+
+  (a, b) = (opening(end, first), opening(end, second))
+  count = min(a.known.size, b.known.size)
+  if count > 0 {
+    return end.nearest(a.known, count) != end.nearest(b.known, count)
+      or part_ways(end, a.past_bytes(end, count), b.past_bytes(end, count))
+  }
+
+  match compare(a.next(end), b.next(end)) {
+    :different => true
+    :unsure => false
+    :uuids => part_ways(end, a.past_piece(end), b.past_piece(end))
+    :numbers => after_digits(end, a) is some(one)
+      and after_digits(end, b) is some(other)
+      and part_ways(end, one, other)
+  }
+}
+
+pub spec fn are_apart(a: Unread, b: Unread) -> Bool {
+  part_ways(:front, a, b) or part_ways(:back, a, b)
+}
+
+pub proof fn apartness_is_mutual(a: Unread, b: Unread) {
+  about are_apart
+  claim are_apart(a, b) == are_apart(b, a)
+
+  either_may_come_first(:front, a, b)
+  either_may_come_first(:back, a, b)
+}
+
+proof fn either_may_come_first(end: End, first: Unread, second: Unread) {
+  claim part_ways(end, first, second) == part_ways(end, second, first)
+  decreases (first.pieces.size + second.pieces.size, first.known.size)
+
+  (a, b) = (opening(end, first), opening(end, second))
+  count = min(a.known.size, b.known.size)
+  if count > 0 {
+    either_may_come_first(end, a.past_bytes(end, count), b.past_bytes(end, count))
+  } else if compare(a.next(end), b.next(end)) == :uuids {
+    either_may_come_first(end, a.past_piece(end), b.past_piece(end))
+  } else if compare(a.next(end), b.next(end)) == :numbers
+      and after_digits(end, a) is some(one)
+      and after_digits(end, b) is some(other) {
+    either_may_come_first(end, one, other)
+  }
+}
+
+// The texts of all of a sending's pieces, read or not.
+spec data Reading { end: End, texts: List<Datum>, setting: Setting }
+
+spec fn Reading.left(self, unread: Unread) -> [Datum] {
+  @end.far(@texts, max(@texts.size - unread.pieces.size, 0))
+}
+
+spec fn Reading.allows(self, unread: Unread) -> Bool {
+  all_fit(unread.pieces, @left(unread), @setting)
+}
+
+spec fn Reading.text(self, unread: Unread) -> Datum {
+  @end.glue(unread.known, whole(@left(unread)))
+}
+
+// Returns the next piece's text.
+spec fn Reading.next(self, unread: Unread) -> Datum {
+  if @left(unread).is_empty() { [] } else { @end.pick(@left(unread), 0) }
+}
+
+proof fn reads_a_piece(reading: Reading, unread: Unread) {
+  require reading.allows(unread), unread.known.is_empty(), not unread.pieces.is_empty()
+
+  spec rest = unread.past_piece(reading.end)
+  claim reading.allows(rest)
+  claim fits(reading.end.item(unread.pieces, 0), reading.next(unread), reading.setting)
+  claim reading.text(unread) == reading.end.glue(reading.next(unread), reading.text(rest))
+
+  splits(reading.end, reading.left(unread), 1)
+  prove reading.left(rest) == reading.end.far(reading.left(unread), 1)
+  prove reading.end.near(reading.left(unread), 1) == [reading.next(unread)]
+}
+
+proof fn opening_keeps_the_text(reading: Reading, unread: Unread) {
+  require reading.allows(unread)
+
+  spec rest = opening(reading.end, unread)
+  claim reading.allows(rest) and reading.text(rest) == reading.text(unread)
+
+  decreases unread.pieces.size
+
+  end = reading.end
+  if unread.known.is_empty()
+      and not unread.pieces.is_empty()
+      and end.item(unread.pieces, 0) is :quoted(text) {
+    reads_a_piece(reading, unread)
+    opening_keeps_the_text(reading, Unread {
+      known: text.bytes,
+      pieces: end.beyond(unread.pieces, 1),
+    })
+  }
+}
+
+proof fn reads_the_digits(reading: Reading, unread: Unread) {
+  require reading.allows(unread)
+  claim if after_digits(reading.end, unread) is some(rest) {
+    reading.allows(rest) and reading.text(rest) == reading.end.without_digits(reading.text(unread))
+  }
+
+  decreases (unread.pieces.size, unread.known.size)
+
+  end = reading.end
+  rest = opening(end, unread)
+  opening_keeps_the_text(reading, unread)
+  if rest.next(end) == :digit {
+    prove reading.text(rest.past_bytes(end, 1)) == end.far(reading.text(rest), 1)
+    reads_the_digits(reading, rest.past_bytes(end, 1))
+  } else if rest.next(end) == :position {
+    reads_a_piece(reading, rest)
+    digits_go(end, reading.next(rest), reading.text(rest.past_piece(end)))
+    reads_the_digits(reading, rest.past_piece(end))
+  }
+}
+
+// What `next` says is true of the text.
+proof fn sees_the_start(reading: Reading, unread: Unread) {
+  require reading.allows(unread)
+
+  spec text = reading.text(unread)
+  claim match unread.next(reading.end) {
+    :nothing => text.is_empty()
+    :digit | :position => not text.is_empty() and '0' <= reading.end.pick(text, 0) <= '9'
+    :non_digit => not text.is_empty() and not ('0' <= reading.end.pick(text, 0) <= '9')
+    :uuid(_) => not text.is_empty()
+    :anything => true
+  }
+
+  if unread.known.is_empty() and not unread.pieces.is_empty() { reads_a_piece(reading, unread) }
+}
+
+proof fn glue_comes_apart(end: End, a: Datum, a_rest: Datum, b: Datum, b_rest: Datum) {
+  require a.size == b.size
+  claim if end.glue(a, a_rest) == end.glue(b, b_rest) { a == b and a_rest == b_rest }
+
+  prove a == end.near(end.glue(a, a_rest), a.size)
+    and a_rest == end.far(end.glue(a, a_rest), a.size)
+  prove b == end.near(end.glue(b, b_rest), b.size)
+    and b_rest == end.far(end.glue(b, b_rest), b.size)
+}
+
+pub proof fn apart_texts_differ(
+  first: Unread,
+  a: [Datum],
+  one: Setting,
+  second: Unread,
+  b: [Datum],
+  other: Setting,
+) {
+  require first.known.is_empty(), second.known.is_empty(), are_apart(first, second)
+  require all_fit(first.pieces, a, one), all_fit(second.pieces, b, other), one.uuids == other.uuids
+  claim whole(a) != whole(b)
+
+  end: End = if part_ways(:front, first, second) { :front } else { :back }
+  parted_texts_differ(
+    Reading { end, texts: a, setting: one },
+    first,
+    Reading { end, texts: b, setting: other },
+    second,
+  )
+}
+
+proof fn parted_texts_differ(ours: Reading, first: Unread, theirs: Reading, second: Unread) {
+  require ours.end == theirs.end, ours.setting.uuids == theirs.setting.uuids
+  require ours.allows(first), theirs.allows(second), part_ways(ours.end, first, second)
+  claim ours.text(first) != theirs.text(second)
+  decreases (first.pieces.size + second.pieces.size, first.known.size)
+
+  end = ours.end
+  (a, b) = (opening(end, first), opening(end, second))
+  opening_keeps_the_text(ours, first)
+  opening_keeps_the_text(theirs, second)
+  count = min(a.known.size, b.known.size)
+  if count > 0 {
+    (one, other) = (a.past_bytes(end, count), b.past_bytes(end, count))
+    prove ours.text(a) == end.glue(end.nearest(a.known, count), ours.text(one))
+    prove theirs.text(b) == end.glue(end.nearest(b.known, count), theirs.text(other))
+    glue_comes_apart(
+      end,
+      end.nearest(a.known, count),
+      ours.text(one),
+      end.nearest(b.known, count),
+      theirs.text(other),
+    )
+    if part_ways(end, one, other) { parted_texts_differ(ours, one, theirs, other) }
+  } else if a.next(end) is :uuid(_) and b.next(end) is :uuid(_) {
+    (one, other) = (a.past_piece(end), b.past_piece(end))
+    reads_a_piece(ours, a)
+    reads_a_piece(theirs, b)
+    glue_comes_apart(end, ours.next(a), ours.text(one), theirs.next(b), theirs.text(other))
+    if part_ways(end, one, other) { parted_texts_differ(ours, one, theirs, other) }
+  } else if compare(a.next(end), b.next(end)) == :numbers {
+    reads_the_digits(ours, a)
+    reads_the_digits(theirs, b)
+    if after_digits(end, a) is some(one) and after_digits(end, b) is some(other) {
+      parted_texts_differ(ours, one, theirs, other)
+    }
+  } else {
+    sees_the_start(ours, a)
+    sees_the_start(theirs, b)
+  }
+}
