@@ -243,9 +243,6 @@ proof fn values_fit(terms: [Term], pair: Pair, attempt: Attempt, path: [Int]) {
     earlier = terms[..terms.size - 1]
     values_fit(earlier, pair, attempt, path)
     value_fits(last, pair, attempt, path)
-    prove all_pieces(terms) == all_pieces(earlier) + pieces_of(last)
-    prove texts
-      == all_texts(earlier, pair.world, attempt, path) + texts_of(last, pair.world, attempt, path)
   }
 }
 
@@ -261,7 +258,6 @@ proof fn keys_relate(a: Sent, b: Sent, roles: [Role], pair: Pair) {
   claim keys.identities_differ(roles, ours, theirs)
 
   depth = keys.first_difference(a.path, b.path, 0)
-  prove first_differ_at(a.path, b.path, depth)
   prove every at, part in a.effect.key {
     all_relate(keys.pieces_in(roles[at]), ours.parts[at], theirs.parts[at], depth)
   } by {
@@ -361,11 +357,6 @@ proof fn values_relate(
     earlier = terms[..terms.size - 1]
     values_relate(earlier, pair, one, a, other, b, depth)
     value_relates(last, pair, one, a, other, b, depth)
-    prove all_pieces(terms) == all_pieces(earlier) + pieces_of(last)
-    prove all_texts(terms, world, one, a)
-      == all_texts(earlier, world, one, a) + texts_of(last, world, one, a)
-    prove all_texts(terms, world, other, b)
-      == all_texts(earlier, world, other, b) + texts_of(last, world, other, b)
   }
 }
 

@@ -67,10 +67,6 @@ spec fn End.glue(self, near: Datum, far: Datum) -> Datum {
 proof fn splits(end: End, texts: [Datum], count: Int) {
   require 0 <= count <= texts.size
   claim whole(texts) == end.glue(whole(end.near(texts, count)), whole(end.far(texts, count)))
-
-  at = if end == :front { count } else { texts.size - count }
-  prove texts == texts[..at] + texts[at..]
-  flat_map_join(texts[..at], texts[at..], text => text)
 }
 
 spec fn are_digits(text: Datum) -> Bool {
@@ -89,10 +85,7 @@ proof fn digits_go(end: End, digits: Datum, rest: Datum) {
   claim end.without_digits(end.glue(digits, rest)) == end.without_digits(rest)
   decreases digits.size
 
-  if not digits.is_empty() {
-    prove end.far(end.glue(digits, rest), 1) == end.glue(end.far(digits, 1), rest)
-    digits_go(end, end.far(digits, 1), rest)
-  }
+  if not digits.is_empty() { digits_go(end, end.far(digits, 1), rest) }
 }
 
 proof fn digits_stop(end: End, text: Datum, rest: Datum) {
@@ -100,14 +93,10 @@ proof fn digits_stop(end: End, text: Datum, rest: Datum) {
   claim end.without_digits(end.glue(text, rest)).size == end.without_digits(text).size + rest.size
   decreases text.size
 
-  if '0' <= end.pick(text, 0) <= '9' {
-    prove end.far(end.glue(text, rest), 1) == end.glue(end.far(text, 1), rest)
-    digits_stop(end, end.far(text, 1), rest)
-  }
+  if '0' <= end.pick(text, 0) <= '9' { digits_stop(end, end.far(text, 1), rest) }
 }
 
-// Abridging
-
+// Returns where the piece stands that `abridged` keeps from the middle.
 spec fn kept_in_middle(pieces: [Piece]) -> Int {
   require pieces.size > 2 * kept_at_each_end
   claim kept_at_each_end <= result < pieces.size - kept_at_each_end
@@ -139,12 +128,6 @@ pub proof fn abridged_pieces_fit(pieces: [Piece], texts: [Datum], setting: Setti
   require all_fit(pieces, texts, setting)
   claim all_fit(abridgement(pieces), regrouped(pieces, texts), setting)
   claim whole(regrouped(pieces, texts)) == whole(texts)
-
-  if pieces.size > 2 * kept_at_each_end {
-    (start, at, end) = (kept_at_each_end, kept_in_middle(pieces), pieces.size - kept_at_each_end)
-    prove texts
-      == texts[..start] + texts[start..at] + [texts[at]] + texts[at + 1..end] + texts[end..]
-  }
 }
 
 // Two sendings of one joined text, for subjects that first differ at `depth`.
@@ -165,11 +148,11 @@ pub proof fn abridged_pieces_relate(pieces: [Piece], a: [Datum], b: [Datum], twi
   if pieces.size > 2 * kept_at_each_end {
     (start, at, end) = (kept_at_each_end, kept_in_middle(pieces), pieces.size - kept_at_each_end)
     prove if summed_up(pieces[start..at]) == :constant { a[start..at] == b[start..at] }
+
+    // The same goes for the pieces after the one that's kept.
     prove if summed_up(pieces[at + 1..end]) == :constant { a[at + 1..end] == b[at + 1..end] }
   }
 }
-
-// Telling subjects apart
 
 // Returns where the pieces that are only digits end, going on from `from`.
 spec fn digit_run(end: End, pieces: [Piece], from: Int) -> Int {
@@ -204,6 +187,7 @@ pub spec fn separates(pieces: [Piece], depth: Size) -> Bool {
   separates(end.near(pieces, count), depth) or separates(end.far(pieces, count), depth)
 }
 
+// A text that's said to separate two subjects is never the same for both.
 pub proof fn separated_texts_differ(
   pieces: [Piece],
   a: [Datum],
@@ -257,7 +241,6 @@ proof fn cuts_alike(
   if not keeps_length(end.pick(pieces, 0), depth) {
     run_is_measured(end, pieces, a, twice.settings.0, count)
     run_is_measured(end, pieces, b, twice.settings.1, count)
-    prove end.pick(a, count) == end.pick(b, count)
   }
 }
 
@@ -278,8 +261,7 @@ proof fn run_is_measured(end: End, pieces: [Piece], texts: [Datum], setting: Set
   digits_stop(end, last, whole(end.far(rest, 1)))
 }
 
-// Telling calls apart
-
+// This and the next two say what `opened`, `past_digits` and `differ_from` return.
 spec fn opening(end: End, unread: Unread) -> Unread {
   claim result.pieces.size <= unread.pieces.size
   claim result.pieces.size < unread.pieces.size or result == unread
@@ -336,7 +318,7 @@ pub proof fn apartness_is_mutual(a: Unread, b: Unread) {
   claim are_apart(a, b) == are_apart(b, a)
 
   either_may_come_first(:front, a, b)
-  either_may_come_first(:back, a, b)
+  either_may_come_first(:back, a, b)  // the other end
 }
 
 proof fn either_may_come_first(end: End, first: Unread, second: Unread) {
@@ -385,8 +367,6 @@ proof fn reads_a_piece(reading: Reading, unread: Unread) {
   claim reading.text(unread) == reading.end.glue(reading.next(unread), reading.text(rest))
 
   splits(reading.end, reading.left(unread), 1)
-  prove reading.left(rest) == reading.end.far(reading.left(unread), 1)
-  prove reading.end.near(reading.left(unread), 1) == [reading.next(unread)]
 }
 
 proof fn opening_keeps_the_text(reading: Reading, unread: Unread) {
@@ -421,7 +401,6 @@ proof fn reads_the_digits(reading: Reading, unread: Unread) {
   rest = opening(end, unread)
   opening_keeps_the_text(reading, unread)
   if rest.next(end) == :digit {
-    prove reading.text(rest.past_bytes(end, 1)) == end.far(reading.text(rest), 1)
     reads_the_digits(reading, rest.past_bytes(end, 1))
   } else if rest.next(end) == :position {
     reads_a_piece(reading, rest)
@@ -449,13 +428,9 @@ proof fn sees_the_start(reading: Reading, unread: Unread) {
 proof fn glue_comes_apart(end: End, a: Datum, a_rest: Datum, b: Datum, b_rest: Datum) {
   require a.size == b.size
   claim if end.glue(a, a_rest) == end.glue(b, b_rest) { a == b and a_rest == b_rest }
-
-  prove a == end.near(end.glue(a, a_rest), a.size)
-    and a_rest == end.far(end.glue(a, a_rest), a.size)
-  prove b == end.near(end.glue(b, b_rest), b.size)
-    and b_rest == end.far(end.glue(b, b_rest), b.size)
 }
 
+// Texts that are said to be apart are never the same.
 pub proof fn apart_texts_differ(
   first: Unread,
   a: [Datum],
@@ -490,15 +465,10 @@ proof fn parted_texts_differ(ours: Reading, first: Unread, theirs: Reading, seco
   count = min(a.known.size, b.known.size)
   if count > 0 {
     (one, other) = (a.past_bytes(end, count), b.past_bytes(end, count))
+
+    // Each text is the bytes that were compared, and then the rest.
     prove ours.text(a) == end.glue(end.nearest(a.known, count), ours.text(one))
-    prove theirs.text(b) == end.glue(end.nearest(b.known, count), theirs.text(other))
-    glue_comes_apart(
-      end,
-      end.nearest(a.known, count),
-      ours.text(one),
-      end.nearest(b.known, count),
-      theirs.text(other),
-    )
+      and theirs.text(b) == end.glue(end.nearest(b.known, count), theirs.text(other))
     if part_ways(end, one, other) { parted_texts_differ(ours, one, theirs, other) }
   } else if a.next(end) is :uuid(_) and b.next(end) is :uuid(_) {
     (one, other) = (a.past_piece(end), b.past_piece(end))

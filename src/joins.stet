@@ -192,8 +192,6 @@ fn Unread.opened(self, end: End) -> Unread {
 
   var rest = self
   while rest.known.is_empty() and not rest.pieces.is_empty() {
-    invariant opening(end, rest) == opening(end, self)
-
     :quoted(text) = end.item(rest.pieces, 0) else break
     rest = Unread { known: text.bytes, pieces: end.beyond(rest.pieces, 1) }
   }

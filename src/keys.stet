@@ -173,7 +173,6 @@ pub proof fn subjects_never_share(key: [Role], a: Sending, b: Sending, uuids: Uu
   claim a.key() != b.key()
 
   spec depth = first_difference(a.path, b.path, 0)
-  prove first_differ_at(a.path, b.path, depth) and separates(key, depth)
   twice = joins.Twice {
     settings: (Setting { uuids, path: a.path }, Setting { uuids, path: b.path }),
     depth,
@@ -217,8 +216,6 @@ proof fn parts_differ(
 
   if ours is :joined(_) or theirs is :joined(_) {
     joins.apart_texts_differ(unread(ours), a, one, unread(theirs), b, other)
-  } else {
-    prove whole(a) == a[0] and whole(b) == b[0]
   }
 }
 
