@@ -187,6 +187,22 @@ test "the same holds for other seeds" (seed: u32, world: u16) {
   expect harm_in(sample, verdicts_on(sample), world) is none
 }
 
+// A `-` is treated as a `+` that doesn't join is.
+test "joining adds no error, and changes no value's class" {
+  for seed in 0..2000 {
+    text = samples.make(seed).text
+    joined = tracing.add_file(Flow {}, "t.flow", text)
+    unjoined = tracing.add_file(Flow {}, "t.flow", text.replace(" + ", " - "))
+    expect joined.graph.causes == unjoined.graph.causes
+    before = rules.errors(unjoined)
+    for found in rules.errors(joined) {
+      expect before.has(found)
+        or (found.problem is :shared_key(_)
+          and before.any(other => other.call == found.call and other.problem is :shared_key(_)))
+    }
+  }
+}
+
 test "every error that's found is printed, under its own handler" {
   for seed in 0..1000 {
     text = samples.make(seed).text
