@@ -30,10 +30,10 @@
 10. No fallback pays a second time: if a handler is called safe, no request both has a call acted on
     and sends a call from that call's failure blocks, for the same item, however its attempts crash
     and overlap.
-11. Joining never changes a value's class, so a joined key with the clock or an unsaved uuid in it is
-    never called stable.
-12. Looking inside joined texts only clears errors. It adds none, and it changes nothing in a run that
-    has no joined text.
+11. Joining never changes a value's class, so a joined key with the clock or an unsaved uuid in it
+    is never called stable.
+12. Looking inside joined texts only clears errors. It adds none, and it changes nothing in a run
+    that has no joined text.
 
 ## Other rules that a user would notice
 - Checking stops at the first file that can't be read or understood, and then nothing is reported.

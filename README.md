@@ -59,6 +59,18 @@ handler pay(order unique id) {
 Without the declaration, or with `on timeout`, it's NOT safe, and the report says that
 `pix may act on pix.send even though ted.send was sent`.
 
+A key can be joined into one text. This is examples/payroll.flow, which is safe:
+
+```text
+# Each key is one text. A position is only digits, so the ":" shows where the run's id ends.
+handler pay_salaries(run unique id) {
+  call bank.debit(run.total) key ("debit:" + run.id)
+  for n, line in run.lines {
+    call pix.send(line.payee, line.amount) key ("salary:" + run.id + ":" + n)
+  }
+}
+```
+
 ## What it reports
 
 A handler is safe if it has none of these errors:
@@ -72,9 +84,40 @@ A handler is safe if it has none of these errors:
   each of those, it needs the `unique` field, the position, or a `uuid()` that's drawn for that one.
 - Two calls might share a key. They need a different number of parts or, at the same position,
   different labels, different uuids, or a label and a uuid. A label is a text or a whole number.
-  That goes for calls to different partners, on opposite branches and in different handlers too.
+  Joined texts that are sure to differ will do too. That goes for calls to different partners, on
+  opposite branches and in different handlers too.
 
 A changeable value is no error if it neither reaches nor guards a call, as when it's only returned.
+
+### Which joined keys are accepted
+
+A `+` joins when the value on its left is a quoted text, or is itself joined. The text may be a
+whole key or one part, and it or its pieces may be named, saved or cached first. Joining changes no
+class.
+
+The partner sees only the text, and a field can hold anything, even your separator. So a `unique`
+field, a position or a uuid identifies only if it's clear where that piece starts and ends. The
+checker cuts pieces off both ends of the text, until it has cut that one off or has nothing else
+left. It can cut off a quoted text, a number, a uuid, and a position that comes to a quoted text
+with something other than a digit in it. To tell items apart, it can cut off the request's fields
+and the outer loops' positions too.
+
+| Key | Accepted? |
+|-|-|
+| `"pay-" + order.id + "-v2"` | Yes |
+| `"pay-" + nonce + order.amount`, with a saved uuid | Yes |
+| `"salary:" + run.id + ":" + n` | Yes |
+| `"salary:" + run.id, line.id` | Yes |
+| `"salary:" + run.id + n` | No. Run 1 at position 11 has the key of run 11 at position 1. |
+| `"salary:" + run.id + ":" + line.id` | No. The ids `a:b` and `c` give the key of `a` and `b:c`. |
+| `"pay-" + order.id + "-" + order.amount` | No, for the same reason. |
+| `order.id + "-pay"`, `"pay-" + (order.id + 1)` | No. A `+` after `order.id` doesn't join. |
+
+Two calls' texts are compared from the front and from the back, as far as the first field or other
+unknown value. On the way they have to differ in a character, a uuid or their length, where a
+position may be any digits. So `"pay-" + order.id` is told from `"fee-" + order.id`, and from
+`"pay"`. It isn't told from `"pay-fee-" + order.id` or `"pay-" + order.id + "-fee"`, since an id
+could start or end with the difference.
 
 ## Limits
 
@@ -91,12 +134,17 @@ A changeable value is no error if it neither reaches nor guards a call, as when 
   keys. Nothing is said of `return now()`, so a safe handler may reply differently to a retry.
 - **Nothing is evaluated,** so the checker errs toward reporting. `now() * 0` is changeable, and
   `if now() > 0 then 1 else 1` gets a crash point that can't happen. Saving the value clears it. Any
-  path is taken to be possible, and `"pay-" + order.id` isn't known to identify a request: write
-  `("pay", order.id)`.
+  path is taken to be possible.
+- **Some good joined keys are still reported.** Nothing is known of a uuid's characters, so
+  `"pay-" + order.id` isn't told from a key that's just a uuid. A piece that the checker can't cut
+  off, such as `1.5` or an outer item's id, hides a field beside it. And so that joining a text to
+  itself can't fill memory, one of over 64 pieces is known only by 32 at each end, the first between
+  them that varies, and whether the others do.
 - **A run is meant for up to 20,000 calls.** More aren't refused, but every pair of keys is
   compared, so time grows with the square of the calls. 20,000 with keys such as
-  `("pay_1", order.id)` take about two seconds, in one handler or in thousands. With two shared
-  labels before the one that differs, they take about five. 60,000 take over 20 seconds.
+  `("pay_1", order.id)` take about a second on four cores, in one handler or in thousands. With
+  joined keys, or two shared labels before the one that differs, they take two or three. On one core
+  it's up to four times as long.
 - **Only the language below is read.** SPEC.md gives no syntax, so it was defined here. To read
   another, replace src/tokens.stet and src/syntax.stet.
 
@@ -122,10 +170,12 @@ nowhere else. `#` starts a comment. These are the statements:
 of the list, have the same value there. FIELD is one name, and not a path such as `payer.cpf`.
 
 A value is a number, a `"text"` (with no escapes), `true`, `false`, a name, a field such as
-`order.payer.bank`, or `if A then B else C`. Values combine with `+ - * / % == != < <= > >= and or
-not`, parentheses, and the functions `size`, `min`, `max` and `hash`. The request and constants are
-stable. `now()`, `random()`, `uuid()`, `lookup(...)`, which reads a database, and a partner's answer
-are changeable, and so is all that's made from them without passing through a `save`.
+`order.payer.bank`, or `if A then B else C`. Values combine with
+`+ - * / % == != < <= > >= and or not`, parentheses, and the functions `size`, `min`, `max` and
+`hash`. A `+` after a text writes the value on its right out as text, and puts it at the end. The
+request and constants are stable. `now()`, `random()`, `uuid()`, `lookup(...)`, which reads a
+database, and a partner's answer are changeable, and so is all that's made from them without passing
+through a `save`.
 
 A name can't be given a second value, and ends with its block. Code that follows a certain `return`
 is refused. Statements, and values, can each nest 1,000 deep, where an `else if` is a level.
@@ -158,6 +208,8 @@ and none inside the `on refusal` of a call that has both blocks.
 - Two keys are the same only if all of their parts are, compared as exact text. So the engine must
   encode the parts without ambiguity, and a partner mustn't shorten a key or forget it.
 - A uuid never repeats, and never equals a label. `now()` and `random()` may repeat.
+- A value is written out in a joined text as it is in a part of its own. A position is written in
+  decimal digits, and all uuids are the same length.
 
 ## What's proved, and what's only tested
 
@@ -169,7 +221,8 @@ a handler's report says that it's safe to retry, then whatever the other handler
 - **No fallback pays a second time.** No request both has a call acted on and sends a call from that
   call's failure blocks, for the same item. That takes each `keeps refusals` on trust.
 - **No payment is dropped.** No other call in the run ever sends one of its keys, and nor does the
-  same call for another request or item. That takes each `unique` promise on trust.
+  same call for another request or item. Joined keys are compared as the texts that they come to,
+  whatever the fields hold. That takes each `unique` promise on trust.
 
 These are proved too:
 
@@ -193,7 +246,8 @@ These are only tested:
 
 - Parsing, which files are refused, and that well-chosen keys are accepted. That includes giving
   each handler the declarations of its own file, and refusing a block that could go on without its
-  call's answer, or that uses it.
+  call's answer, or that uses it. It also includes finding the operands of a `+`, and that looking
+  inside joined texts adds no error.
 - All of a handler's report but its name and its verdict: its file and line, the list of values, and
   each error, with its place, trace, crash point, harm and fix.
 
@@ -201,7 +255,8 @@ Besides examples, the tests run thousands of random files, of one to three handl
 engine that shares nothing with the checker or the proofs:
 
 - A handler that's called safe must do no harm when attempts crash and overlap, and calls are refused
-  or time out. Its arguments must never change.
+  or time out. Its arguments must never change. The engine really joins texts, and some of its ids
+  hold the separators.
 - What's printed as stable must be the same on a retry, and what's changeable must differ.
 - Each printed crash point is acted out, and the retry must be able to do what the report says.
 
