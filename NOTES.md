@@ -5,8 +5,8 @@
   identify from inside a text, but `"pay-" + run.id + ":" + line.id` is one key for the ids `a:b`
   and `c` and for `a` and `b:c`. Rule 4 outranks the ticket, so such a key keeps its error. To
   accept it, the language would need a way to promise which characters an id can hold.
-- Does the engine write every uuid at the same length, and a position in decimal digits? That's
-  assumed. Nothing is assumed of a uuid's characters, so `"pay-" + order.id` might equal a bare one.
+- Does the engine write a position in decimal digits, and a uuid in the standard way? It's assumed
+  that all uuids are the same length, with eight hex digits at each end.
 
 ## Rules that must always hold
 1. Nobody is paid twice: if a handler is called safe, all attempts at a request send the same calls,

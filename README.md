@@ -115,9 +115,9 @@ and the outer loops' positions too.
 
 Two calls' texts are compared from the front and from the back, as far as the first field or other
 unknown value. On the way they have to differ in a character, a uuid or their length, where a
-position may be any digits. So `"pay-" + order.id` is told from `"fee-" + order.id`, and from
-`"pay"`. It isn't told from `"pay-fee-" + order.id` or `"pay-" + order.id + "-fee"`, since an id
-could start or end with the difference.
+position may be any digits. So `"pay-" + order.id` is told from `"fee-" + order.id`, from `"pay"`
+and from a uuid. It isn't told from `"pay-fee-" + order.id` or `"pay-" + order.id + "-fee"`, since
+an id could start or end with the difference.
 
 ## Limits
 
@@ -135,11 +135,10 @@ could start or end with the difference.
 - **Nothing is evaluated,** so the checker errs toward reporting. `now() * 0` is changeable, and
   `if now() > 0 then 1 else 1` gets a crash point that can't happen. Saving the value clears it. Any
   path is taken to be possible.
-- **Some good joined keys are still reported.** Nothing is known of a uuid's characters, so
-  `"pay-" + order.id` isn't told from a key that's just a uuid. A piece that the checker can't cut
-  off, such as `1.5` or an outer item's id, hides a field beside it. And so that joining a text to
-  itself can't fill memory, one of over 64 pieces is known only by 32 at each end, the first between
-  them that varies, and whether the others do.
+- **Some good joined keys are still reported.** A piece that the checker can't cut off, such as
+  `1.5` or an outer item's id, hides a field beside it. And so that joining a text to itself can't
+  fill memory, one of over 64 pieces is known only by 32 at each end, the first between them that
+  varies, and whether the others do.
 - **A run is meant for up to 20,000 calls.** More aren't refused, but every pair of keys is
   compared, so time grows with the square of the calls. 20,000 with keys such as
   `("pay_1", order.id)` take about a second on four cores, in one handler or in thousands. With
@@ -209,7 +208,7 @@ and none inside the `on refusal` of a call that has both blocks.
   encode the parts without ambiguity, and a partner mustn't shorten a key or forget it.
 - A uuid never repeats, and never equals a label. `now()` and `random()` may repeat.
 - A value is written out in a joined text as it is in a part of its own. A position is written in
-  decimal digits, and all uuids are the same length.
+  decimal digits, and all uuids are the same length, with eight hex digits at each end.
 
 ## What's proved, and what's only tested
 

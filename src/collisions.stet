@@ -42,7 +42,7 @@ spec fn must_differ(pair: Pair, a: Sent, b: Sent) -> Bool {
     and every part in b.effect.key { has_true_uuids(part, pair, pair.attempts.1, b.path) }
 }
 
-// The uuids in a part never repeat and are all as long, and none of its labels is a uuid.
+// The uuids in a part never repeat and are all of one form, and none of its labels is a uuid.
 spec fn has_true_uuids(term: Term, pair: Pair, attempt: Attempt, path: [Int]) -> Bool {
   Pair { world, uuids, .. } = pair
   match term {

@@ -21,7 +21,14 @@ pub spec fn Uuids.draw_of(self, text: Datum) -> Draw? {
 }
 
 pub spec fn Uuids.has(self, text: Datum, draw: Draw) -> Bool {
-  text.size == @size and @size > 0 and @draw_of(text) == draw
+  text.size == @size
+    and @size >= 8
+    and (every at in 0..8 { is_hex(text[at]) and is_hex(text[@size - 1 - at]) })
+    and @draw_of(text) == draw
+}
+
+spec fn is_hex(byte: u8) -> Bool {
+  '0' <= byte <= '9' or 'a' <= byte <= 'f' or 'A' <= byte <= 'F'
 }
 
 // All that the checker can't know. Each answer may depend on everything that its question holds.

@@ -299,7 +299,7 @@ spec fn part_ways(end: End, first: Unread, second: Unread) -> Bool {
       or part_ways(end, a.past_bytes(end, count), b.past_bytes(end, count))
   }
 
-  match compare(a.next(end), b.next(end)) {
+  match compare(end, a, b) {
     :different => true
     :unsure => false
     :uuids => part_ways(end, a.past_piece(end), b.past_piece(end))
@@ -329,9 +329,9 @@ proof fn either_may_come_first(end: End, first: Unread, second: Unread) {
   count = min(a.known.size, b.known.size)
   if count > 0 {
     either_may_come_first(end, a.past_bytes(end, count), b.past_bytes(end, count))
-  } else if compare(a.next(end), b.next(end)) == :uuids {
+  } else if compare(end, a, b) == :uuids {
     either_may_come_first(end, a.past_piece(end), b.past_piece(end))
-  } else if compare(a.next(end), b.next(end)) == :numbers
+  } else if compare(end, a, b) == :numbers
       and after_digits(end, a) is some(one)
       and after_digits(end, b) is some(other) {
     either_may_come_first(end, one, other)
@@ -476,13 +476,15 @@ proof fn parted_texts_differ(ours: Reading, first: Unread, theirs: Reading, seco
     reads_a_piece(theirs, b)
     glue_comes_apart(end, ours.next(a), ours.text(one), theirs.next(b), theirs.text(other))
     if part_ways(end, one, other) { parted_texts_differ(ours, one, theirs, other) }
-  } else if compare(a.next(end), b.next(end)) == :numbers {
+  } else if compare(end, a, b) == :numbers {
     reads_the_digits(ours, a)
     reads_the_digits(theirs, b)
     if after_digits(end, a) is some(one) and after_digits(end, b) is some(other) {
       parted_texts_differ(ours, one, theirs, other)
     }
   } else {
+    if a.next(end) is :uuid(_) { reads_a_piece(ours, a) }
+    if b.next(end) is :uuid(_) { reads_a_piece(theirs, b) }  // the other text
     sees_the_start(ours, a)
     sees_the_start(theirs, b)
   }

@@ -143,7 +143,7 @@ inline fn differ_from(end: End, first: Unread, second: Unread) -> Bool {
       continue
     }
 
-    match compare(a.next(end), b.next(end)) {
+    match compare(end, a, b) {
       :different => return true
       :unsure => return false
       :uuids => {
@@ -163,14 +163,22 @@ type Next = digit | non_digit | position | uuid(Origin) | nothing | anything
 // Both texts may go on with a uuid, or with a number, and can then be compared beyond it.
 type Comparison = different | unsure | uuids | numbers
 
-fn compare(a: Next, b: Next) -> Comparison {
-  match (a, b) {
+fn compare(end: End, a: Unread, b: Unread) -> Comparison {
+  match (a.next(end), b.next(end)) {
     (:anything, _) | (_, :anything) | (:nothing, :nothing) => :unsure
     (:nothing, _) | (_, :nothing) | (:position, :non_digit) | (:non_digit, :position) => :different
     (:position, :position | :digit) | (:digit, :position) => :numbers
     (:uuid(one), :uuid(other)) => if one == other { :uuids } else { :different }
+    (:uuid(_), _) if b.rules_out_a_uuid(end) => :different
+    (_, :uuid(_)) if a.rules_out_a_uuid(end) => :different
     else => :unsure
   }
+}
+
+// A uuid has eight hex digits at each end, so neither "pay-" nor "fee-" can start one.
+fn Unread.rules_out_a_uuid(self, end: End) -> Bool {
+  end.nearest(@known, min(@known.size, 8))
+    .any(byte => byte is not '0'..='9' | 'a'..='f' | 'A'..='F')
 }
 
 fn Unread.next(self, end: End) -> Next {

@@ -181,7 +181,7 @@ test "texts are compared beyond a position, which can be any digits" {
   }
 }
 
-test "texts are compared at a uuid and beyond it, but a uuid may have any characters" {
+test "texts are compared at a uuid and beyond it" {
   expect not may_share(`"a" + k + r.id`, `"a" + j + r.id`)
   expect not may_share(`"a" + k + "-pay" + r.id`, `"a" + k + "-fee" + r.id`)
   expect not may_share(`"a" + k`, each(`"a" + k + "-fee"`, `"aa" + k`, "k", "j"))
@@ -195,4 +195,15 @@ test "what's left out of a long text can't tell two calls apart" {
   start = `"a" + `.repeat(each(10, 31, 32, 33, 70))
   end = ` + "c"`.repeat(70)
   expect may_share(start + `"bb"` + end, start + `"b" + "b"` + end)
+}
+
+test "a text is told from a uuid if it can't have eight hex digits at each end" {
+  for text in [`"pay-" + r.id`, `"fee-" + r.id`, `"1234567-" + r.id`, `"" + r.id + "-v2"`] {
+    expect not may_share(text, "k")
+  }
+
+  expect not may_share(`"pay-" + k`, `"pay-fee-" + r.id`)
+  for text in [`"Fee" + r.id`, `"12345678-" + r.id`, `"" + r.id + "-12345678"`, `"" + n + r.id`] {
+    expect may_share(text, "k")
+  }
 }

@@ -677,6 +677,7 @@ test "each example gets the verdict that its comment describes" with scenarios {
       == CommandResult { stdout: "fallback.flow:4: handler pay is safe to retry\n" }
     expect run_command("-q payroll.flow")
       == CommandResult { stdout: "payroll.flow:2: handler pay_salaries is safe to retry\n" }
+    expect run_command("-q payout.flow fallback.flow payroll.flow").exit_code == 0
     checked = run_command("-q late_save.flow mistakes.flow")
     expect checked.exit_code == 1
     expect checked.stdout.lines().filter(line => line.contains(": error: ")) == [
