@@ -147,10 +147,10 @@ pub proof fn abridged_pieces_relate(pieces: [Piece], a: [Datum], b: [Datum], twi
 
   if pieces.size > 2 * kept_at_each_end {
     (start, at, end) = (kept_at_each_end, kept_in_middle(pieces), pieces.size - kept_at_each_end)
-    prove if summed_up(pieces[start..at]) == :constant { a[start..at] == b[start..at] }
 
-    // The same goes for the pieces after the one that's kept.
-    prove if summed_up(pieces[at + 1..end]) == :constant { a[at + 1..end] == b[at + 1..end] }
+    // Constant pieces are written alike in both, on each side of the one that's kept.
+    prove (summed_up(pieces[start..at]) != :constant or a[start..at] == b[start..at])
+      and (summed_up(pieces[at + 1..end]) != :constant or a[at + 1..end] == b[at + 1..end])
   }
 }
 
@@ -425,11 +425,6 @@ proof fn sees_the_start(reading: Reading, unread: Unread) {
   if unread.known.is_empty() and not unread.pieces.is_empty() { reads_a_piece(reading, unread) }
 }
 
-proof fn glue_comes_apart(end: End, a: Datum, a_rest: Datum, b: Datum, b_rest: Datum) {
-  require a.size == b.size
-  claim if end.glue(a, a_rest) == end.glue(b, b_rest) { a == b and a_rest == b_rest }
-}
-
 // Texts that are said to be apart are never the same.
 pub proof fn apart_texts_differ(
   first: Unread,
@@ -474,7 +469,6 @@ proof fn parted_texts_differ(ours: Reading, first: Unread, theirs: Reading, seco
     (one, other) = (a.past_piece(end), b.past_piece(end))
     reads_a_piece(ours, a)
     reads_a_piece(theirs, b)
-    glue_comes_apart(end, ours.next(a), ours.text(one), theirs.next(b), theirs.text(other))
     if part_ways(end, one, other) { parted_texts_differ(ours, one, theirs, other) }
   } else if compare(end, a, b) == :numbers {
     reads_the_digits(ours, a)
