@@ -212,25 +212,31 @@ and none inside the `on refusal` of a call that has both blocks.
 
 ## What's proved, and what's only tested
 
-The proofs start from the parsed handlers, and rest on the assumptions above. If the line that opens
-a handler's report says that it's safe to retry, then whatever the other handlers' verdicts are:
+The proofs start from the parsed handlers. They rest on the assumptions above, and take each `unique`
+and `keeps refusals` on trust. They also suppose that every attempt at a request runs the same
+handler. **If you change a key while a payment is in flight, it can be paid twice,** even if both
+versions are called safe, and even if a report's fix asked for the change.
+
+If a handler is called safe, on the first line of its report, then these hold even when other
+handlers in the run aren't safe:
 
 - **Nobody is paid twice.** Each of its calls has a key, and all attempts at a request send the same
   calls, in the same order, with the same keys and the same arguments, as far as each gets.
-- **No fallback pays a second time.** No request both has a call acted on and sends a call from that
-  call's failure blocks, for the same item. That takes each `keeps refusals` on trust.
+- **No fallback pays a second time.** If a call is sent from another call's `on refusal` or
+  `on timeout` block, the partner never acts on that other call, for the same request and item. A
+  fallback that's written any other way, as under `if answer.failed`, isn't covered.
 - **No payment is dropped.** No other call in the run ever sends one of its keys, and nor does the
-  same call for another request or item. Joined keys are compared as the texts that they come to,
-  whatever the fields hold. That takes each `unique` promise on trust.
+  same call for another request or item. That goes for joined keys too, whatever their fields hold.
 
 These are proved too:
 
-- Each value that's traced is classed as changeable just when it's made from the clock, randomness,
-  a `lookup` or an answer, with no `save` on the way. A timeout is classed as changeable, and a
-  refusal as stable just when its partner is declared and its call has a stable key.
-- Every call is found, even in a failure block, with the class of each of its arguments, what each
-  part of its key is and how many loops are around it. A handler has an error for a changeable guard
-  just when its source has one, early returns and failure blocks included.
+- A value is classed as changeable just when it's made from the clock, randomness, a `lookup` or an
+  answer, with no `save` on the way. A timeout is always changeable. A refusal is stable just when
+  its partner is declared to keep refusals and its call has a stable key.
+- Every call is checked, even in a failure block, with all of its arguments, its whole key and each
+  loop around it.
+- A handler gets an error for a changeable condition or list just when one guards a call. That
+  includes early returns and failure blocks.
 - A handler is called safe just when no error is found in it.
 - Once the command line is accepted, each file that it names is read and traced, or else the exit
   code is 2 and no report is printed. If the report can't be written, the code is 3. Otherwise the
