@@ -76,5 +76,5 @@ Each was tried, and looks deliberate.
 - Each example cut short at every byte, an empty file, a Latin-1 file, a folder, a pipe, one file
   named twice or through a link, and a full or closed output. Texts with accents, `#` and `}`.
 - 20,000 joined keys, on four cores: 1.4 s for short ones, under 2 s in 20,000 files, and 3 to 5 s
-  with 6 to 15 pieces. The slowest was 10.5 s, with 10 pieces, where the last 10,000 share a key.
+  with 6 to 14 pieces. The slowest was 10.5 s, with 10 pieces, where the last 10,000 share a key.
   That's more than README.md's two or three, but still seconds.
