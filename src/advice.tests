@@ -1,4 +1,4 @@
-// Mends the keys of random handlers, by doing just what the report's fixes say.
+// Tests the report's fixes on random handlers: that they work, and that the risky ones say so.
 import ./helpers { sections_for }
 import ./samples { Handler }
 
@@ -69,3 +69,46 @@ test "doing what the fixes say gives each request and each item a key of its own
 }
 
 test "the same holds for other seeds" (seed: u32) { _ = mend(seed) }
+
+// Returns each error's paragraph, with the handler that it's about.
+fn errors_in(sample: samples.Sample) -> List<(Text, Handler)> {
+  var errors = List<(Text, Handler)>()
+  for id, section in sections_for(sample.text) {
+    for paragraph in section.split_text("\n\n").list()[1..] {
+      errors.push((paragraph.trim_end(), sample.handlers[id]))
+    }
+  }
+
+  errors
+}
+
+fn action_on(line: Int?, handler: Handler) -> samples.Action? {
+  samples.flattened(handler.body).first_where(statement => statement.line == line)?.action
+}
+
+// If the error is at an `if`, and its fix is to save a call's answer, returns that call's line.
+fn tested_call(paragraph: Str, handler: Handler) -> Int? {
+  line = paragraph.split(':').get(1)?.to_int()
+  if action_on(line, handler) is not some(:branch(_, _, _)) { return none }
+  fix = try paragraph.cut_text("save the value from line ").1
+  saved = fix.cut(' ').0.to_int()
+  if action_on(saved, handler) is some(:call(_, _, _, _)) { saved } else { none }
+}
+
+test "an error warns of a fallback just when its fix would let an if go by a call's answer" {
+  var warned = 0
+  for seed in 0..3000 {
+    for (paragraph, handler) in errors_in(samples.make(seed)) {
+      line = tested_call(paragraph, handler) else {
+        expect not paragraph.contains("may still act")
+        continue
+      }
+
+      advice = "use `on refusal` instead, since p may still act on a retry"
+      expect paragraph.ends_with("\n  note:  if this tests whether p.op{line} failed, {advice}")
+      warned += 1
+    }
+  }
+
+  expect warned >= 20
+}
