@@ -127,7 +127,8 @@ an id could start or end with the difference.
   though a second order for that amount is dropped.
 - **The checker doesn't know what an answer's fields mean,** so a fallback under `if answer.failed`
   isn't known to be one. With the answer saved, it's called safe, though the partner may still act
-  on the call when a retry sends it again. Write a fallback as `on refusal`.
+  on the call when a retry sends it again. Write a fallback as `on refusal`. Whenever the fix for an
+  `if` is to save a call's answer, the error ends with a note that says so.
 - **`keeps refusals` is taken on trust.** If the partner refuses a key and later accepts it, a
   fallback that's called safe can pay twice.
 - **A reply isn't classed.** The list has the values with a name, and the conditions, lists and

@@ -94,9 +94,19 @@ fn changeable_guard(flow: Flow, decision: Decision) -> Explanation {
     details.push(detail("fix", failure_fix(failed, failure)))
   } else {
     details.push(save_first(flow, decision.value))
+    if decision.kind == :condition and answering_call(flow, decision.value) is some(name) {
+      details.push(fallback_note(name))
+    }
   }
 
   Explanation { place: decision.place, summary, details }
+}
+
+// Once its answer is saved, a fallback is called safe like any other `if`.
+fn fallback_note(call_name: Str) -> Detail {
+  (partner, _) = call_name.cut('.')
+  advice = "use `on refusal` instead, since {partner} may still act on a retry"
+  detail("note", "if this tests whether {call_name} failed, {advice}")
 }
 
 // A save is no help here, since a retry sends the call again.
@@ -211,7 +221,13 @@ fn trace(flow: Flow, start: ValueId, used: Place) -> List<Detail> {
 fn save_first(flow: Flow, id: ValueId) -> Detail {
   cause = flow.graph.causes[id] else panic("the value is changeable")
   value = flow.values[cause]
-  is_answer = flow.graph.recipes[cause] == :outside(:answer)
-  example = "save NAME = " + if is_answer { "call {value.text}(...)" } else { value.text }
+  source = if answering_call(flow, id) is some(name) { "call {name}(...)" } else { value.text }
+  example = "save NAME = {source}"
   detail("fix", "save the value from line {value.place.line} before it's used, as in `{example}`")
+}
+
+// If a call's answer is what makes the value changeable, returns that call's name.
+fn answering_call(flow: Flow, id: ValueId) -> Str? {
+  cause = try flow.graph.causes[id]
+  if flow.graph.recipes[cause] == :outside(:answer) { flow.values[cause].text } else { none }
 }
