@@ -756,6 +756,43 @@ test "a list or an argument from an answer isn't, and nor is any other if" with 
   })
 }
 
+test "a fix that changes a stable key warns of the calls in flight" with scenarios {
+  text = `
+    handler pay(order unique id) {
+      call pix.send(order.amount) key ("pay-" + order.id + "-" + order.amount)
+      call ledger.fee(order.fee) key ("ledger", order.id)
+      call ledger.tax(order.tax) key ("ledger", order.id)
+      call sms.send(order.phone)
+    }
+    `
+  stdout = """
+    rekey.flow:1: handler pay is NOT safe to retry
+
+    rekey.flow:2:3: error: pix.send could use one key for different requests
+      key:   ("pay-" + order.id + "-" + order.amount)
+      harm:  pix ignores the later one as a duplicate, even with no crash
+      fix:   add order.id to the key, as a part of its own
+      note:  a new key can repeat a call that's in flight, so let open requests finish first
+
+    rekey.flow:4:3: error: ledger.tax could share its key with ledger.fee on line 3
+      key:   ("ledger", order.id)
+      other: ("ledger", order.id)
+      harm:  whichever is sent second can be ignored as a duplicate, even with no crash
+      fix:   start each key with a label that no other call uses
+      note:  a new key can repeat a call that's in flight, so let open requests finish first
+
+    rekey.flow:5:3: error: sms.send could be sent twice, because it has no key
+      crash: after sms.send on line 5, once sms has accepted the call, and before the handler replies
+      retry: sends it again, and sms can't tell that it's a duplicate
+      fix:   add `key (...)`, with a label for this call and the request's unique field
+
+    """
+  with_tool(() => {
+    write_file("rekey.flow", text)
+    expect run_command("-q rekey.flow") == CommandResult { exit_code: 1, stdout }
+  })
+}
+
 test "each example gets the verdict that its comment describes" with scenarios {
   with_tool(() => {
     for (name, contents) in examples { write_file(name, contents) }
