@@ -112,3 +112,20 @@ test "an error warns of a fallback just when its fix would let an if go by a cal
 
   expect warned >= 20
 }
+
+test "an error warns of calls in flight just when it's about a key that drops a payment" {
+  note = "a new key can repeat a call that's in flight, so let open requests finish first"
+  var warned = 0
+  for seed in 0..1000 {
+    for (paragraph, _) in errors_in(samples.make(seed)) {
+      if paragraph.contains("as a duplicate, even with no crash") {
+        expect paragraph.ends_with("\n  note:  {note}")
+        warned += 1
+      } else {
+        expect not paragraph.contains(note)
+      }
+    }
+  }
+
+  expect warned >= 1000
+}
