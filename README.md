@@ -87,6 +87,9 @@ A handler is safe if it has none of these errors:
   Joined texts that are sure to differ will do too. That goes for calls to different partners, on
   opposite branches and in different handlers too.
 
+The last two are mended by changing a key, which can repeat a call that's in flight. So they end
+with a note to let open requests finish first.
+
 A changeable value is no error if it neither reaches nor guards a call, as when it's only returned.
 
 ### Which joined keys are accepted

@@ -128,8 +128,13 @@ fn same_key_in_scope(flow: Flow, call: Call, depth: Size) -> Explanation {
       detail("key", flow.key_text(call)),
       detail("harm", "{call.partner} ignores the later one as a duplicate, even with no crash"),
       add_identity(call, depth),
+      new_key_note(),
     ],
   }
+}
+
+fn new_key_note() -> Detail {
+  detail("note", "a new key can repeat a call that's in flight, so let open requests finish first")
 }
 
 // Says what would tell the requests apart, or the items of one of the loops around the call.
@@ -164,6 +169,7 @@ fn shared_key(flow: Flow, call: Call, other: Call) -> Explanation {
       detail("other", flow.key_text(other)),
       detail("harm", "whichever is sent second can be ignored as a duplicate, even with no crash"),
       detail("fix", "start each key with a label that no other call uses"),
+      new_key_note(),
     ],
   }
 }

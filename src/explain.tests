@@ -87,6 +87,7 @@ test "a key that repeats in a loop says what to add" {
     "key: (r.id)",
     "harm: a ignores the later one as a duplicate, even with no crash",
     "fix: add x.code to the key, as a part of its own",
+    "note: a new key can repeat a call that's in flight, so let open requests finish first",
   ]
   expect explained(`for n, x in r.items { call a.pay() key (r.id) }`)[3].starts_with("fix: add n ")
   expect explained(`for x in r.items { call a.pay() key (r.id) }`)[3].starts_with("fix: declare")

@@ -191,6 +191,7 @@ test "a cached timestamp comes after its call's other error, and leaves the next
       key:   ("salary", run.id)
       harm:  pix ignores the later one as a duplicate, even with no crash
       fix:   add employee.cpf to the key, as a part of its own
+      note:  a new key can repeat a call that's in flight, so let open requests finish first
 
     two.flow:4:5: error: a retry could send pix.send with other arguments, under the same key
       trace: paid_at on line 2 <- now() on line 2 reads the clock
@@ -482,6 +483,7 @@ test "a fallback can't share its call's key, and no new word is reserved" with s
       other: ("pay", order.id)
       harm:  whichever is sent second can be ignored as a duplicate, even with no crash
       fix:   start each key with a label that no other call uses
+      note:  a new key can repeat a call that's in flight, so let open requests finish first
 
     """
   with_tool(() => {
@@ -634,11 +636,13 @@ test "a joined key that doesn't identify the request or the item gets its error"
       key:   ("pay-" + order.amount)
       harm:  pix ignores the later one as a duplicate, even with no crash
       fix:   add order.id to the key, as a part of its own
+      note:  a new key can repeat a call that's in flight, so let open requests finish first
 
     lacks.flow:4:5: error: stock.take could use one key for different items of the loop on line 3
       key:   ("take-" + order.id)
       harm:  stock ignores the later one as a duplicate, even with no crash
       fix:   add line.id to the key, as a part of its own
+      note:  a new key can repeat a call that's in flight, so let open requests finish first
 
     """
   with_tool(() => {
@@ -660,6 +664,7 @@ test "a + that doesn't start from a text doesn't join" with scenarios {
       key:   ("pay", order.id + 1)
       harm:  pix ignores the later one as a duplicate, even with no crash
       fix:   add order.id to the key, as a part of its own
+      note:  a new key can repeat a call that's in flight, so let open requests finish first
 
     """
   with_tool(() => {
