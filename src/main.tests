@@ -798,6 +798,76 @@ test "a fix that changes a stable key warns of the calls in flight" with scenari
   })
 }
 
+test "a label that's written in pieces is told from a uuid" with scenarios {
+  text = `
+    handler pay(order unique id) {
+      save nonce = uuid()
+      call pix.send(order.amount) key (nonce)
+    }
+    handler fee(order unique id) {
+      let kind = "fee"
+      call ledger.fee(order.fee) key (kind + "-" + order.id)
+      call ledger.add(order.tax) key ("a" + "d" + "d" + "-" + order.id)
+    }
+    handler refund(order unique id) {
+      save nonce = uuid()
+      call pix.refund(order.amount) key ("refund", nonce)
+      call ledger.refund(order.amount) key ("refund", "" + order.id + "-v" + 2)
+    }
+    `
+  stdout = """
+    pieces.flow:1: handler pay is safe to retry
+
+    pieces.flow:5: handler fee is safe to retry
+
+    pieces.flow:10: handler refund is safe to retry
+
+    """
+  with_tool(() => {
+    write_file("pieces.flow", text)
+    expect run_command("-q pieces.flow") == CommandResult { stdout }
+  })
+}
+
+test "pieces that could start a uuid, and an item's named field, keep their errors" with scenarios {
+  text = `
+    handler pay(order unique id) {
+      save nonce = uuid()
+      call pix.send(order.amount) key (nonce)
+      call ledger.fee(order.fee) key ("f" + "ee" + order.id)
+    }
+    handler salary(run unique id) {
+      for line in run.lines unique id {
+        let payee = line.payee
+        call pix.send(line.amount) key ("salary:" + run.id, "bank:" + payee.bank + ":" + line.id)
+      }
+    }
+    `
+  stdout = """
+    still_bad.flow:1: handler pay is NOT safe to retry
+
+    still_bad.flow:4:3: error: ledger.fee could share its key with pix.send on line 3
+      key:   ("f" + "ee" + order.id)
+      other: (nonce)
+      harm:  whichever is sent second can be ignored as a duplicate, even with no crash
+      fix:   start each key with a label that no other call uses
+      note:  a new key can repeat a call that's in flight, so let open requests finish first
+
+    still_bad.flow:6: handler salary is NOT safe to retry
+
+    still_bad.flow:9:5: error: pix.send could use one key for different items of the loop on line 7
+      key:   ("salary:" + run.id, "bank:" + payee.bank + ":" + line.id)
+      harm:  pix ignores the later one as a duplicate, even with no crash
+      fix:   add line.id to the key, as a part of its own
+      note:  a new key can repeat a call that's in flight, so let open requests finish first
+
+    """
+  with_tool(() => {
+    write_file("still_bad.flow", text)
+    expect run_command("-q still_bad.flow") == CommandResult { exit_code: 1, stdout }
+  })
+}
+
 test "each example gets the verdict that its comment describes" with scenarios {
   with_tool(() => {
     for (name, contents) in examples { write_file(name, contents) }
