@@ -83,7 +83,8 @@ A handler is safe if it has none of these errors:
 - A key isn't sure to differ between requests, or between the items of a loop around its call. For
   each of those, it needs the `unique` field, the position, or a `uuid()` that's drawn for that one.
 - Two calls might share a key. They need a different number of parts or, at the same position,
-  different labels, different uuids, or a label and a uuid. A label is a text or a whole number.
+  different labels, different uuids, a label and a uuid, or an item's position and a label that
+  isn't a string of digits. A label is a fixed text, in one piece or several, or a whole number.
   Joined texts that are sure to differ will do too. That goes for calls to different partners, on
   opposite branches and in different handlers too.
 
@@ -210,7 +211,8 @@ and none inside the `on refusal` of a call that has both blocks.
   refusals, its first decision on a key, to accept or to refuse, is final.
 - Two keys are the same only if all of their parts are, compared as exact text. So the engine must
   encode the parts without ambiguity, and a partner mustn't shorten a key or forget it.
-- A uuid never repeats, and never equals a label. `now()` and `random()` may repeat.
+- A uuid never repeats, and never equals a label, even one that's written in pieces. `now()` and
+  `random()` may repeat.
 - A value is written out in a joined text as it is in a part of its own. A position is written in
   decimal digits, and all uuids are the same length, with eight hex digits at each end.
 

@@ -52,10 +52,22 @@ spec fn has_true_uuids(term: Term, pair: Pair, attempt: Attempt, path: [Int]) ->
       place: site.place,
       path: engine.path_to(site, path),
     })
-    :joined(operands) => every operand in operands { has_true_uuids(operand, pair, attempt, path) }
+    :joined(operands) => (every operand in operands {
+      has_true_uuids(operand, pair, attempt, path)
+    }) and (not is_label(term) or uuids.draw_of(world.value(term, attempt, path)) is none)
     :saved(site, inner) => has_true_uuids(inner, pair, world.saver(site, path), path)
     :cached(site, inner) => has_true_uuids(inner, pair, world.cacher(site, attempt, path), path)
     else => true
+  }
+}
+
+// A label may be written in pieces.
+spec fn is_label(term: Term) -> Bool {
+  match term {
+    :label(_) | :number(_) => true
+    :joined(operands) => every operand in operands { is_label(operand) }
+    :saved(_, inner) | :cached(_, inner) => is_label(inner)
+    else => false
   }
 }
 
@@ -200,13 +212,36 @@ proof fn key_fits(sent: Sent, roles: [Role], pair: Pair, attempt: Attempt) {
   claim keys.fits(cut, roles, pair.uuids) and cut.key() == sent.key
 
   prove every at, part in sent.effect.key {
-    all_fit(keys.pieces_in(roles[at]), cut.parts[at], Setting {
+    keys.part_fits(keys.pieces_in(roles[at]), cut.parts[at], Setting {
       uuids: pair.uuids,
       path: sent.path,
     }) and whole(cut.parts[at]) == sent.key[at]
   } by {
     plain.roles_have_their_pieces(part, roles[at])
     value_fits(part, pair, attempt, sent.path)
+    label_is_no_uuid(part, pair, attempt, sent.path)
+  }
+}
+
+proof fn label_is_no_uuid(term: Term, pair: Pair, attempt: Attempt, path: [Int]) {
+  require has_true_uuids(term, pair, attempt, path)
+  claim if joins.never_vary(pieces_of(term)) {
+    is_label(term) and pair.uuids.draw_of(pair.world.value(term, attempt, path)) is none
+  }
+
+  match term {
+    :saved(site, inner) => label_is_no_uuid(inner, pair, pair.world.saver(site, path), path)
+    :cached(site, inner) =>
+      label_is_no_uuid(inner, pair, pair.world.cacher(site, attempt, path), path)
+    :joined(operands) => {
+      joins.abridged_pieces_vary_alike(all_pieces(operands))
+      prove every operand in operands {
+        if joins.never_vary(pieces_of(operand)) { is_label(operand) }
+      } by {
+        label_is_no_uuid(operand, pair, attempt, path)
+      }
+    }
+    else => {}
   }
 }
 

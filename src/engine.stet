@@ -27,7 +27,7 @@ pub spec fn Uuids.has(self, text: Datum, draw: Draw) -> Bool {
     and @draw_of(text) == draw
 }
 
-spec fn is_hex(byte: u8) -> Bool {
+pub spec fn is_hex(byte: u8) -> Bool {
   '0' <= byte <= '9' or 'a' <= byte <= 'f' or 'A' <= byte <= 'F'
 }
 

@@ -8,7 +8,7 @@ pub spec data Setting { uuids: Uuids, path: List<Int> }
 pub spec fn fits(piece: Piece, text: Datum, setting: Setting) -> Bool {
   Setting { uuids, path } = setting
   match piece {
-    :quoted(quoted) => text == quoted.bytes and uuids.draw_of(text) is none
+    :quoted(quoted) => text == quoted.bytes
     :position(depth) =>
       (path.get(depth) else 0) >= 0 and text == signed_decimal(path.get(depth) else 0)
     :uuid(origin, depth) => uuids.has(text, engine.Draw {
@@ -105,8 +105,12 @@ spec fn kept_in_middle(pieces: [Piece]) -> Int {
   kept_at_each_end + (middle.find_where(piece => not is_constant(piece)) else 0)
 }
 
+pub spec fn never_vary(pieces: [Piece]) -> Bool {
+  every piece in pieces { is_constant(piece) }
+}
+
 spec fn summed_up(pieces: [Piece]) -> Piece {
-  if every piece in pieces { is_constant(piece) } { :constant } else { :anything }
+  if never_vary(pieces) { :constant } else { :anything }
 }
 
 pub spec fn abridgement(pieces: [Piece]) -> [Piece] {
@@ -128,6 +132,10 @@ pub proof fn abridged_pieces_fit(pieces: [Piece], texts: [Datum], setting: Setti
   require all_fit(pieces, texts, setting)
   claim all_fit(abridgement(pieces), regrouped(pieces, texts), setting)
   claim whole(regrouped(pieces, texts)) == whole(texts)
+}
+
+pub proof fn abridged_pieces_vary_alike(pieces: [Piece]) {
+  claim never_vary(abridgement(pieces)) == never_vary(pieces)
 }
 
 // Two sendings of one joined text, for subjects that first differ at `depth`.
@@ -259,6 +267,15 @@ proof fn run_is_measured(end: End, pieces: [Piece], texts: [Datum], setting: Set
   prove every text in end.near(texts, count) { are_digits(text) }
   digits_go(end, whole(end.near(texts, count)), whole(rest))
   digits_stop(end, last, whole(end.far(rest, 1)))
+}
+
+// One of the next `count` bytes is known, as are those before it, and isn't a hex digit.
+spec fn has_non_hex(end: End, unread: Unread, count: Int) -> Bool {
+  decreases count
+
+  rest = opening(end, unread)
+  if count <= 0 or rest.known.is_empty() { return false }
+  not engine.is_hex(end.item(rest.known, 0)) or has_non_hex(end, rest.past_bytes(end, 1), count - 1)
 }
 
 // This and the next two say what `opened`, `past_digits` and `differ_from` return.
@@ -425,6 +442,32 @@ proof fn sees_the_start(reading: Reading, unread: Unread) {
   if unread.known.is_empty() and not unread.pieces.is_empty() { reads_a_piece(reading, unread) }
 }
 
+proof fn sees_no_non_hex(reading: Reading, unread: Unread, count: Int) {
+  spec text = reading.text(unread)
+
+  require reading.allows(unread), count <= text.size
+  require every at in 0..count { engine.is_hex(reading.end.pick(text, at)) }
+
+  claim not has_non_hex(reading.end, unread, count)
+
+  decreases count
+
+  rest = opening(reading.end, unread)
+  opening_keeps_the_text(reading, unread)
+  if count > 0 and not rest.known.is_empty() {
+    sees_no_non_hex(reading, rest.past_bytes(reading.end, 1), count - 1)
+  }
+}
+
+// A text that's the same as one that goes on with a uuid doesn't rule that out.
+proof fn admits_the_uuid(ours: Reading, a: Unread, theirs: Reading, b: Unread) {
+  require ours.end == theirs.end, ours.allows(a), theirs.allows(b), a.next(ours.end) is :uuid(_)
+  claim ours.text(a) != theirs.text(b) or not has_non_hex(ours.end, b, 8)
+
+  reads_a_piece(ours, a)
+  if ours.text(a) == theirs.text(b) { sees_no_non_hex(theirs, b, 8) }
+}
+
 // Texts that are said to be apart are never the same.
 pub proof fn apart_texts_differ(
   first: Unread,
@@ -477,8 +520,8 @@ proof fn parted_texts_differ(ours: Reading, first: Unread, theirs: Reading, seco
       parted_texts_differ(ours, one, theirs, other)
     }
   } else {
-    if a.next(end) is :uuid(_) { reads_a_piece(ours, a) }
-    if b.next(end) is :uuid(_) { reads_a_piece(theirs, b) }  // the other text
+    if a.next(end) is :uuid(_) { admits_the_uuid(ours, a, theirs, b) }
+    if b.next(end) is :uuid(_) { admits_the_uuid(theirs, b, ours, a) }  // the other text
     sees_the_start(ours, a)
     sees_the_start(theirs, b)
   }

@@ -30,8 +30,10 @@ pub fn abridged(take pieces: List<Piece>) -> List<Piece> {
 }
 
 fn summary(pieces: [Piece]) -> Piece {
-  if pieces.all(is_constant) { :constant } else { :anything }
+  if are_constant(pieces) { :constant } else { :anything }
 }
+
+pub fn are_constant(pieces: [Piece]) -> Bool { pieces.all(is_constant) }
 
 fn is_constant(piece: Piece) -> Bool { piece is :quoted(_) | :constant }
 
@@ -177,8 +179,19 @@ fn compare(end: End, a: Unread, b: Unread) -> Comparison {
 
 // A uuid has eight hex digits at each end, so neither "pay-" nor "fee-" can start one.
 fn Unread.rules_out_a_uuid(self, end: End) -> Bool {
-  end.nearest(@known, min(@known.size, 8))
-    .any(byte => byte is not '0'..='9' | 'a'..='f' | 'A'..='F')
+  claim result == has_non_hex(end, self, 8)
+
+  var rest = self
+  for count in 0..8 {
+    invariant has_non_hex(end, rest, 8 - count) == has_non_hex(end, self, 8)
+
+    rest = rest.opened(end)
+    if rest.known.is_empty() { return false }
+    if end.item(rest.known, 0) is not '0'..='9' | 'a'..='f' | 'A'..='F' { return true }
+    rest = rest.past_bytes(end, 1)
+  }
+
+  false
 }
 
 fn Unread.next(self, end: End) -> Next {

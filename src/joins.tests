@@ -207,3 +207,24 @@ test "a text is told from a uuid if it can't have eight hex digits at each end" 
     expect may_share(text, "k")
   }
 }
+
+test "those eight digits are counted across pieces" {
+  for text in [`"fee" + "-" + r.id`, `"123" + "" + 4567 + "-" + r.id`, `"" + r.id + "-v" + 2`] {
+    expect not may_share(text, "k")
+  }
+
+  for text in [`"f" + "ee" + r.id`, `"1234" + 5678 + "-" + r.id`, `"1" + n + "-" + r.id`] {
+    expect may_share(text, "k")
+  }
+}
+
+test "a label is never a uuid, even if it's all hex digits and in pieces" {
+  label = each(`"deadbeef"`, `"dead" + "beef"`, `"f" + "ee"`, `"a" + `.repeat(100) + "1")
+  expect not may_share(label, "k")
+  expect may_share(`"" + `.repeat(40) + "r.id" + ` + ""`.repeat(40), "k")
+}
+
+test "a label is told from a position unless it's all digits, in one piece or several" {
+  for label in [`"total"`, `"to" + "tal"`, `"1a1"`, `""`] { expect not may_share(label, "n") }
+  for label in [`"12"`, `"1" + 2`, "12"] { expect may_share(label, "n") }
+}

@@ -93,10 +93,14 @@ pub spec fn are_apart(a: [Role], b: [Role]) -> Bool {
 
 pub spec fn are_unlike(a: Role, b: Role) -> Bool {
   if a is :joined(_) or b is :joined(_) {
-    joins.are_apart(unread(a), unread(b))
+    joins.are_apart(unread(a), unread(b)) or are_label_and_uuid(a, b) or are_label_and_uuid(b, a)
   } else {
     are_distinct(a, b)
   }
+}
+
+spec fn are_label_and_uuid(a: Role, b: Role) -> Bool {
+  joins.never_vary(pieces_in(a)) and b is :fresh(_, _)
 }
 
 spec fn unread(role: Role) -> Unread { Unread { pieces: pieces_in(role) } }
@@ -112,21 +116,31 @@ fn never_equal(a: Role, b: Role) -> Bool {
 // A request or an answer can hold anything, even a label or the uuid of an earlier payment.
 fn are_distinct(a: Role, b: Role) -> Bool {
   match a {
-    :label(text) | :number(text) =>
-      b is :fresh(_, _) or (b is :label(other) | :number(other) and other != text)
+    :label(text) | :number(text) => b is :fresh(_, _)
+      or (b is :label(other) | :number(other) and other != text)
+      or (b is :position(_) and not could_be_position(text))
     :fresh(origin, _) => b is :label(_) | :number(_) or (b is :fresh(other, _) and other != origin)
-    :subject(_) | :identity(_) | :position(_) | :detail | :joined(_) | :unknown => false
+    :position(_) => b is :label(text) | :number(text) and not could_be_position(text)
+    :subject(_) | :identity(_) | :detail | :joined(_) | :unknown => false
   }
 }
 
+fn could_be_position(text: Str) -> Bool {
+  not text.is_empty() and text.bytes.all(byte => byte.is_digit())
+}
+
 fn is_never_joined_from(part: Role, pieces: [Piece]) -> Bool {
-  claim result == joins.are_apart(Unread { pieces }, unread(part))
+  claim result
+    == (joins.are_apart(Unread { pieces }, unread(part))
+      or (part is :fresh(_, _) and joins.never_vary(pieces)))
 
   joined = Unread { pieces }
   match part {
     :label(text) | :number(text) => joins.never_equal(joined, Unread { known: text.bytes })
     :position(depth) => joins.never_equal(joined, Unread { pieces: [:position(depth)] })
+    // A label is never a uuid, however many pieces it's written in.
     :fresh(origin, depth) => joins.never_equal(joined, Unread { pieces: [:uuid(origin, depth)] })
+      or joins.are_constant(pieces)
     :joined(others) => joins.never_equal(joined, Unread { pieces: others.value })
     :subject(_) | :identity(_) | :detail | :unknown => false
   }
@@ -142,8 +156,13 @@ pub spec fn Sending.key(self) -> [Datum] { @parts.map(texts => whole(texts)) }
 // A piece that nothing is known of may be anything at all, even a copy of some uuid.
 pub spec fn fits(sending: Sending, key: [Role], uuids: Uuids) -> Bool {
   sending.parts.size == key.size and every at in 0..key.size {
-    joins.all_fit(pieces_in(key[at]), sending.parts[at], Setting { uuids, path: sending.path })
+    part_fits(pieces_in(key[at]), sending.parts[at], Setting { uuids, path: sending.path })
   }
+}
+
+pub spec fn part_fits(pieces: [Piece], texts: [Datum], setting: Setting) -> Bool {
+  joins.all_fit(pieces, texts, setting)
+    and (not joins.never_vary(pieces) or setting.uuids.draw_of(whole(texts)) is none)
 }
 
 // What `unique` promises: two requests, or two items of one list, differ in that field. And the
@@ -209,12 +228,12 @@ proof fn parts_differ(
   spec one = Setting { uuids, path: a_path }
   spec other = Setting { uuids, path: b_path }
 
-  require joins.all_fit(pieces_in(ours), a, one), joins.all_fit(pieces_in(theirs), b, other)
+  require part_fits(pieces_in(ours), a, one), part_fits(pieces_in(theirs), b, other)
   require are_unlike(ours, theirs)
 
   claim whole(a) != whole(b)
 
-  if ours is :joined(_) or theirs is :joined(_) {
+  if joins.are_apart(unread(ours), unread(theirs)) {
     joins.apart_texts_differ(unread(ours), a, one, unread(theirs), b, other)
   }
 }
