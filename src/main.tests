@@ -868,6 +868,41 @@ test "pieces that could start a uuid, and an item's named field, keep their erro
   })
 }
 
+test "a request's field can't hide an item, even if it's reached through a name" with scenarios {
+  text = `
+    handler salary(run unique id) {
+      let payer = run.payer
+      for line in run.lines unique id {
+        call pix.send(line.amount) key ("salary:" + run.id, "bank:" + payer.bank + ":" + line.id)
+      }
+    }
+    handler bonus(run unique id) {
+      save payer = run.payer
+      for line in run.lines unique id {
+        call pix.send(line.amount) key ("bonus:" + run.id, "bank:" + payer.bank + ":" + line.id)
+      }
+    }
+    handler pension(run unique id) {
+      cache payer = run.payer
+      for line in run.lines unique id {
+        call pix.send(line.amount) key ("pension:" + run.id, "bank:" + payer.bank + ":" + line.id)
+      }
+    }
+    `
+  stdout = """
+    named.flow:1: handler salary is safe to retry
+
+    named.flow:7: handler bonus is safe to retry
+
+    named.flow:13: handler pension is safe to retry
+
+    """
+  with_tool(() => {
+    write_file("named.flow", text)
+    expect run_command("-q named.flow") == CommandResult { stdout }
+  })
+}
+
 test "each example gets the verdict that its comment describes" with scenarios {
   with_tool(() => {
     for (name, contents) in examples { write_file(name, contents) }
