@@ -20,7 +20,10 @@ const texts: List<Text> = [
   "12345678-abcdef12",
 ]
 
-const values: List<Text> = ["k", "k", "own", "n", "m", "r.id", "x.id", "r.amount"]
+const values: List<Text> = [
+  "k", "k", "own", "n", "m", "r.id", "x.id", "y.id", "r.amount", "r.id.bank", "r.payer.id",
+  "r.payer.bank.code", "x.payee.id",
+]
 
 type Speller { rng: random.Rng, definitions: List<Text> = [] }
 
@@ -65,12 +68,19 @@ fn Speller.in_pieces(edit self, text: Str) -> Text {
   @maybe_named(pieces.join(" + "))
 }
 
+// Any step on the way to a field may be named, or be in parentheses.
+fn Speller.in_steps(edit self, path: Str) -> Text {
+  (base, some(field)) = path.cut_last('.') else return @maybe_named(path)
+  start = @in_steps(base)
+  @maybe_named(if @rng.chance(0.2) { "({start}).{field}" } else { "{start}.{field}" })
+}
+
 fn Speller.respelled(edit self, atoms: [Atom]) -> Text {
   var operands = List<Text>()
   for atom in atoms {
     operands.push(match atom {
       :text(text) => @in_pieces(text)
-      :value(value) => value
+      :value(value) => @in_steps(value)
     })
   }
 
