@@ -34,6 +34,8 @@
     is never called stable.
 12. Looking inside joined texts only clears errors. It adds none, and it changes nothing in a run
     that has no joined text.
+13. Writing a fixed text in several pieces, or naming a request's field first, changes no verdict,
+    within README.md's limit on pieces.
 
 ## Other rules that a user would notice
 - Checking stops at the first file that can't be read or understood, and then nothing is reported.

@@ -103,8 +103,8 @@ The partner sees only the text, and a field can hold anything, even your separat
 field, a position or a uuid identifies only if it's clear where that piece starts and ends. The
 checker cuts pieces off both ends of the text, until it has cut that one off or has nothing else
 left. It can cut off a quoted text, a number, a uuid, and a position that comes to a quoted text
-with something other than a digit in it. To tell items apart, it can cut off the request's fields
-and the outer loops' positions too.
+with something other than a digit in it. To tell items apart, it can cut off the outer loops'
+positions too, and the request's fields, even those that are reached through a name.
 
 | Key | Accepted? |
 |-|-|

@@ -363,6 +363,7 @@ proof fn value_relates(
     :fields(base, _) => {
       is_made(base, world, one, a)
       is_made(base, world, other, b)
+      items_share_their_request(base, world, one, a, other, b)
     }
     else => {}
   }
@@ -392,6 +393,30 @@ proof fn values_relate(
     earlier = terms[..terms.size - 1]
     values_relate(earlier, pair, one, a, other, b, depth)
     value_relates(last, pair, one, a, other, b, depth)
+  }
+}
+
+proof fn items_share_their_request(
+  term: Term,
+  world: World,
+  one: Attempt,
+  a: [Int],
+  other: Attempt,
+  b: [Int],
+) {
+  claim if plain.is_in_request(term) and a.get(0) == b.get(0) {
+    world.value(term, one, a) == world.value(term, other, b)
+  }
+
+  match term {
+    :fields(inner, _) => items_share_their_request(inner, world, one, a, other, b)
+    :saved(site, inner) =>
+      items_share_their_request(inner, world, world.saver(site, a), a, world.saver(site, b), b)
+    :cached(site, inner) => {
+      (first, second) = (world.cacher(site, one, a), world.cacher(site, other, b))
+      items_share_their_request(inner, world, first, a, second, b)
+    }
+    else => {}
   }
 }
 

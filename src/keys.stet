@@ -15,7 +15,7 @@ pub type Role =
   | subject(depth: Size)                // the request or the item itself
   | identity(depth: Size)               // its unique field
   | position(depth: Size)               // the item's position in the list
-  | detail                              // any other field of the request
+  | detail                              // any other field of the request, however deep
   | fresh(origin: Origin, depth: Size)  // a uuid(), drawn once for each subject at that depth
   | joined(Frozen<List<Piece>>)
   | unknown

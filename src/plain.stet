@@ -17,6 +17,9 @@ pub spec fn is_stable(term: Term) -> Bool {
 
 // The value that was saved or cached.
 pub spec fn unstored(term: Term) -> Term {
+  claim is_in_request(result) == is_in_request(term)
+  claim result is not :saved(_, _) | :cached(_, _)
+
   if term is :saved(_, inner) | :cached(_, inner) { unstored(inner) } else { term }
 }
 
@@ -27,6 +30,15 @@ pub spec fn as_subject(term: Term) -> Subject? {
     :request(unique_field) => Subject { depth: 0, unique_field }
     :item(_, depth, unique_field) if depth > 0 => Subject { depth, unique_field }
     else => none
+  }
+}
+
+// The request itself or one of its fields, by any number of steps.
+pub spec fn is_in_request(term: Term) -> Bool {
+  match term {
+    :request(_) => true
+    :fields(inner, _) | :saved(_, inner) | :cached(_, inner) => is_in_request(inner)
+    else => false
   }
 }
 
@@ -42,7 +54,7 @@ pub spec fn has_role(term: Term, role: Role) -> Bool {
         and names is [name]
         and subject.unique_field == name {
       role is :identity(of) and of == subject.depth
-    } else if as_subject(base)?.depth == 0 {
+    } else if is_in_request(base) {
       role is :detail
     } else {
       role is :unknown
@@ -69,11 +81,12 @@ pub spec fn piece_of(term: Term) -> Piece {
   match term {
     :label(text) | :number(text) if text.size <= Size.max_items() => :quoted(Frozen.of(text))
     :position(depth) if is_size(depth) => :position(depth)
-    :fields(base, names) if as_subject(base) is some(subject) and is_size(subject.depth) => if names
-          is [name]
+    :fields(base, names) => if as_subject(base) is some(subject)
+        and is_size(subject.depth)
+        and names is [name]
         and subject.unique_field == name {
       :unique(subject.depth)
-    } else if subject.depth == 0 {
+    } else if is_in_request(base) {
       :detail
     } else {
       :anything

@@ -430,9 +430,11 @@ fn Tracer.trace_value(edit self, expression: Expression) -> ValueId {
 fn Tracer.role(self, id: ValueId) -> Role { @flow.values[id].role }
 
 fn Tracer.role_of_fields(self, base: ValueId, names: [Text]) -> Role {
-  :subject(depth) = @role(base) else return :unknown
-  if names is [name] and @scopes[depth].unique_field == name { return :identity(depth) }
-  if depth == 0 { :detail } else { :unknown }
+  match @role(base) {
+    :subject(depth) if names is [name] and @scopes[depth].unique_field == name => :identity(depth)
+    :subject(0) | :identity(0) | :detail => :detail
+    else => :unknown
+  }
 }
 
 fn Tracer.trace_values(edit self, expressions: [Expression]) -> List<ValueId> {
