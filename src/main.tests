@@ -903,6 +903,59 @@ test "a request's field can't hide an item, even if it's reached through a name"
   })
 }
 
+test "a digit beside a position tells two calls apart" with scenarios {
+  text = `
+    handler pay(run unique id) {
+      for n, line in run.lines {
+        call bank.debit(line.amount) key ("salary:" + run.id + ":leg1" + n)
+        call pix.send(line.amount) key ("salary:" + run.id + ":leg2" + n)
+      }
+    }
+    handler prize(run unique id) {
+      for n, line in run.lines {
+        call bank.debit(line.amount) key ("s:" + n + "1:" + run.id)
+        call pix.send(line.amount) key ("s:" + n + "2:" + run.id)
+      }
+    }
+    `
+  stdout = """
+    legs.flow:1: handler pay is safe to retry
+
+    legs.flow:7: handler prize is safe to retry
+
+    """
+  with_tool(() => {
+    write_file("legs.flow", text)
+    expect run_command("-q legs.flow") == CommandResult { stdout }
+  })
+}
+
+test "it doesn't if the position could make up the difference" with scenarios {
+  text = `
+    handler pay(run unique id) {
+      for n, line in run.lines {
+        call bank.debit(line.amount) key ("salary:" + run.id + ":leg1" + n)
+        call pix.send(line.amount) key ("salary:" + run.id + ":leg11" + n)
+      }
+    }
+    `
+  stdout = """
+    bad_legs.flow:1: handler pay is NOT safe to retry
+
+    bad_legs.flow:4:5: error: pix.send could share its key with bank.debit on line 3
+      key:   ("salary:" + run.id + ":leg11" + n)
+      other: ("salary:" + run.id + ":leg1" + n)
+      harm:  whichever is sent second can be ignored as a duplicate, even with no crash
+      fix:   start each key with a label that no other call uses
+      note:  a new key can repeat a call that's in flight, so let open requests finish first
+
+    """
+  with_tool(() => {
+    write_file("bad_legs.flow", text)
+    expect run_command("-q bad_legs.flow") == CommandResult { exit_code: 1, stdout }
+  })
+}
+
 test "each example gets the verdict that its comment describes" with scenarios {
   with_tool(() => {
     for (name, contents) in examples { write_file(name, contents) }
