@@ -181,6 +181,47 @@ test "texts are compared beyond a position, which can be any digits" {
   }
 }
 
+// Every text of 1s and 2s, up to a size.
+fn digit_texts(max_size: Int) -> List<Text> {
+  empty: List<Text> = [""]
+  if max_size == 0 { return empty }
+  shorter = digit_texts(max_size - 1)
+  empty + shorter.map(text => "1{text}") + shorter.map(text => "2{text}")
+}
+
+// Some digits as they're written in a key, and what they can come to.
+data Run { source: Text, texts: Set<Text> }
+
+// A position of five digits can match any of these runs that a longer one can.
+fn short_runs() -> List<Run> {
+  var runs = digit_texts(3).map(text => Run { source: "\"{text}\"", texts: Set.of([text]) })
+  for before in digit_texts(2) {
+    for after in digit_texts(2) {
+      texts = Set.of(digit_texts(5)[1..].map(position => "{before}{position}{after}"))
+      runs.push(Run { source: "\"{before}\" + n + \"{after}\"", texts })
+    }
+  }
+
+  runs
+}
+
+test "two calls whose digits have clear ends get an error just when those digits can be equal" {
+  set_time_limit(120s)
+  shape = each(`"a" + r.id + ":leg" + _`, `"s:" + _ + ":" + r.id`, `"" + _`)
+  runs = short_runs()
+  var misjudged = List<Text>()
+  for one in runs {
+    for other in runs {
+      (first, second) = (shape.replace("_", one.source), shape.replace("_", other.source))
+      calls = "call p.a() key ({first}) call p.b() key ({second})"
+      can_be_equal = one.texts.has_any(other.texts)
+      if problems(calls).has(:shared_key(0)) != can_be_equal { misjudged.push(calls) }
+    }
+  }
+
+  expect misjudged == []
+}
+
 test "texts are compared at a uuid and beyond it" {
   expect not may_share(`"a" + k + r.id`, `"a" + j + r.id`)
   expect not may_share(`"a" + k + "-pay" + r.id`, `"a" + k + "-fee" + r.id`)
