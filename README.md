@@ -123,6 +123,10 @@ position may be any digits. So `"pay-" + order.id` is told from `"fee-" + order.
 and from a uuid. It isn't told from `"pay-fee-" + order.id` or `"pay-" + order.id + "-fee"`, since
 an id could start or end with the difference.
 
+Digits beside a position count too, if it's clear where the digits end. So
+`"s:" + run.id + ":leg1" + n` is told from the same with `leg2`. It isn't told from the same with
+`leg11`, whose key at position 1 is that of `leg1` at position 11.
+
 ## Limits
 
 - **Keys are only compared within a run.** Two files that each use `key (order.id)` are both safe

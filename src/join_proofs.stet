@@ -269,6 +269,8 @@ proof fn run_is_measured(end: End, pieces: [Piece], texts: [Datum], setting: Set
   digits_stop(end, last, whole(end.far(rest, 1)))
 }
 
+// From here to `are_apart`, each function says what one of the loops of joins.stet returns.
+
 // One of the next `count` bytes is known, as are those before it, and isn't a hex digit.
 spec fn has_non_hex(end: End, unread: Unread, count: Int) -> Bool {
   decreases count
@@ -278,7 +280,6 @@ spec fn has_non_hex(end: End, unread: Unread, count: Int) -> Bool {
   not engine.is_hex(end.item(rest.known, 0)) or has_non_hex(end, rest.past_bytes(end, 1), count - 1)
 }
 
-// This and the next two say what `opened`, `past_digits` and `differ_from` return.
 spec fn opening(end: End, unread: Unread) -> Unread {
   claim result.pieces.size <= unread.pieces.size
   claim result.pieces.size < unread.pieces.size or result == unread
@@ -289,21 +290,52 @@ spec fn opening(end: End, unread: Unread) -> Unread {
   opening(end, Unread { known: text.bytes, pieces: end.beyond(unread.pieces, 1) })
 }
 
-spec fn after_digits(end: End, unread: Unread) -> Unread? {
-  claim if result is some(rest) {
-    rest.pieces.size <= unread.pieces.size
-      and (rest.pieces.size < unread.pieces.size or unread.next(end) != :position)
+spec data ExactNumber { tail: Unread, digits: Int = 0, has_position: Bool = false }
+
+spec fn Number.exact(self) -> ExactNumber {
+  ExactNumber { tail: @tail, digits: @digits, has_position: @has_position }
+}
+
+spec fn ExactNumber.is_longer_than(self, other: ExactNumber) -> Bool {
+  @has_position and not other.has_position and @digits >= other.digits
+}
+
+spec fn ExactNumber.lined_up(self, end: End, other: ExactNumber) -> Unread {
+  after_known(end, @tail, @digits - other.digits)
+}
+
+spec fn number_at(end: End, unread: Unread) -> ExactNumber? {
+  number_from(end, unread, ExactNumber { tail: unread })
+}
+
+spec fn number_from(end: End, unread: Unread, so_far: ExactNumber) -> ExactNumber? {
+  claim if result is some(number) {
+    number.tail.pieces.size < unread.pieces.size
+      or (number.tail == so_far.tail and unread.next(end) != :position)
   }
 
   decreases (unread.pieces.size, unread.known.size)
 
   rest = opening(end, unread)
   match rest.next(end) {
-    :digit => after_digits(end, rest.past_bytes(end, 1))
-    :position => after_digits(end, rest.past_piece(end))
-    :non_digit | :nothing => rest
+    :digit =>
+      number_from(end, rest.past_bytes(end, 1), ExactNumber { ..so_far, digits: so_far.digits + 1 })
+    :position => {
+      tail = rest.past_piece(end)
+      number_from(end, tail, ExactNumber { tail, has_position: true })
+    }
+    :non_digit | :nothing => so_far
     :uuid(_) | :anything => none
   }
+}
+
+spec fn after_known(end: End, unread: Unread, count: Int) -> Unread {
+  claim result.pieces.size <= unread.pieces.size
+  decreases count
+
+  rest = opening(end, unread)
+  if count <= 0 or rest.known.is_empty() { return unread }
+  after_known(end, rest.past_bytes(end, 1), count - 1)
 }
 
 spec fn part_ways(end: End, first: Unread, second: Unread) -> Bool {
@@ -320,9 +352,11 @@ spec fn part_ways(end: End, first: Unread, second: Unread) -> Bool {
     :different => true
     :unsure => false
     :uuids => part_ways(end, a.past_piece(end), b.past_piece(end))
-    :numbers => after_digits(end, a) is some(one)
-      and after_digits(end, b) is some(other)
-      and part_ways(end, one, other)
+    :numbers => number_at(end, a) is some(one)
+      and number_at(end, b) is some(other)
+      and (one.is_longer_than(other)
+        or other.is_longer_than(one)
+        or part_ways(end, one.lined_up(end, other), other.lined_up(end, one)))
   }
 }
 
@@ -349,9 +383,9 @@ proof fn either_may_come_first(end: End, first: Unread, second: Unread) {
   } else if compare(end, a, b) == :uuids {
     either_may_come_first(end, a.past_piece(end), b.past_piece(end))
   } else if compare(end, a, b) == :numbers
-      and after_digits(end, a) is some(one)
-      and after_digits(end, b) is some(other) {
-    either_may_come_first(end, one, other)
+      and number_at(end, a) is some(one)
+      and number_at(end, b) is some(other) {
+    either_may_come_first(end, one.lined_up(end, other), other.lined_up(end, one))
   }
 }
 
@@ -406,23 +440,92 @@ proof fn opening_keeps_the_text(reading: Reading, unread: Unread) {
   }
 }
 
-proof fn reads_the_digits(reading: Reading, unread: Unread) {
-  require reading.allows(unread)
-  claim if after_digits(reading.end, unread) is some(rest) {
-    reading.allows(rest) and reading.text(rest) == reading.end.without_digits(reading.text(unread))
+// What's left of the text, once some of it has been read.
+spec fn End.leaves(self, text: Datum, rest: Datum) -> Bool {
+  rest.size <= text.size and rest == @far(text, text.size - rest.size)
+}
+
+// How many bytes are known, up to the first piece that isn't quoted.
+spec fn known_size(end: End, unread: Unread) -> Int {
+  claim result >= 0
+  decreases (unread.pieces.size, unread.known.size)
+
+  rest = opening(end, unread)
+  if rest.known.is_empty() { 0 } else { 1 + known_size(end, rest.past_bytes(end, 1)) }
+}
+
+proof fn skips_the_known(reading: Reading, unread: Unread, count: Int) {
+  require reading.allows(unread), count <= known_size(reading.end, unread)
+
+  spec rest = after_known(reading.end, unread, count)
+  claim reading.allows(rest) and reading.end.leaves(reading.text(unread), reading.text(rest))
+  claim reading.text(rest).size == reading.text(unread).size - max(count, 0)
+
+  decreases count
+
+  if count > 0 {
+    opening_keeps_the_text(reading, unread)
+    skips_the_known(reading, opening(reading.end, unread).past_bytes(reading.end, 1), count - 1)
+  }
+}
+
+// The text starts with the number, and has `beyond` more bytes.
+spec fn Reading.shows(self, text: Datum, number: ExactNumber, beyond: Int) -> Bool {
+  tail = @text(number.tail)
+  @allows(number.tail)
+    and @end.leaves(text, tail)
+    and number.has_position == (tail.size < text.size)
+    and 0 <= number.digits <= known_size(@end, number.tail)
+    and tail.size == number.digits + beyond
+}
+
+proof fn reads_the_number(reading: Reading, text: Datum, unread: Unread, so_far: ExactNumber) {
+  spec end = reading.end
+
+  require reading.allows(unread), end.leaves(text, reading.text(unread))
+  require reading.shows(text, so_far, reading.text(unread).size)
+  require known_size(end, so_far.tail) == so_far.digits + known_size(end, unread)
+
+  claim if number_from(end, unread, so_far) is some(number) {
+    reading.shows(text, number, end.without_digits(reading.text(unread)).size)
   }
 
   decreases (unread.pieces.size, unread.known.size)
 
-  end = reading.end
   rest = opening(end, unread)
   opening_keeps_the_text(reading, unread)
   if rest.next(end) == :digit {
-    reads_the_digits(reading, rest.past_bytes(end, 1))
+    longer = ExactNumber { ..so_far, digits: so_far.digits + 1 }
+    reads_the_number(reading, text, rest.past_bytes(end, 1), longer)
   } else if rest.next(end) == :position {
+    tail = rest.past_piece(end)
     reads_a_piece(reading, rest)
-    digits_go(end, reading.next(rest), reading.text(rest.past_piece(end)))
-    reads_the_digits(reading, rest.past_piece(end))
+    digits_go(end, reading.next(rest), reading.text(tail))
+    reads_the_number(reading, text, tail, ExactNumber { tail, has_position: true })
+  }
+}
+
+// If two texts are the same, then so are the numbers that they start with.
+proof fn numbers_line_up(ours: Reading, a: Unread, theirs: Reading, b: Unread) {
+  spec end = ours.end
+
+  require theirs.end == end, ours.allows(a), theirs.allows(b)
+
+  claim if number_at(end, a) is some(one)
+      and number_at(end, b) is some(other)
+      and ours.text(a) == theirs.text(b) {
+    not one.is_longer_than(other)
+      and not other.is_longer_than(one)
+      and ours.allows(one.lined_up(end, other))
+      and theirs.allows(other.lined_up(end, one))
+      and ours.text(one.lined_up(end, other)) == theirs.text(other.lined_up(end, one))
+  }
+
+  reads_the_number(ours, ours.text(a), a, ExactNumber { tail: a })
+  reads_the_number(theirs, theirs.text(b), b, ExactNumber { tail: b })
+  if number_at(end, a) is some(one) and number_at(end, b) is some(other) {
+    skips_the_known(ours, one.tail, one.digits - other.digits)
+    skips_the_known(theirs, other.tail, other.digits - one.digits)
   }
 }
 
@@ -514,10 +617,11 @@ proof fn parted_texts_differ(ours: Reading, first: Unread, theirs: Reading, seco
     reads_a_piece(theirs, b)
     if part_ways(end, one, other) { parted_texts_differ(ours, one, theirs, other) }
   } else if compare(end, a, b) == :numbers {
-    reads_the_digits(ours, a)
-    reads_the_digits(theirs, b)
-    if after_digits(end, a) is some(one) and after_digits(end, b) is some(other) {
-      parted_texts_differ(ours, one, theirs, other)
+    numbers_line_up(ours, a, theirs, b)
+    if number_at(end, a) is some(one)
+        and number_at(end, b) is some(other)
+        and ours.text(a) == theirs.text(b) {
+      parted_texts_differ(ours, one.lined_up(end, other), theirs, other.lined_up(end, one))
     }
   } else {
     if a.next(end) is :uuid(_) { admits_the_uuid(ours, a, theirs, b) }

@@ -153,8 +153,13 @@ inline fn differ_from(end: End, first: Unread, second: Unread) -> Bool {
         b = b.past_piece(end)
       }
       :numbers => {
-        a = a.past_digits(end) else return false
-        b = b.past_digits(end) else return false
+        one = a.number(end) else return false
+        other = b.number(end) else return false
+        if one.is_longer_than(other) or other.is_longer_than(one) { return true }
+
+        // Equal numbers end together, so go on from the last digits that are known of both.
+        a = one.tail.past_known(end, one.digits - other.digits)
+        b = other.tail.past_known(end, other.digits - one.digits)
       }
     }
   }
@@ -220,22 +225,52 @@ fn Unread.opened(self, end: End) -> Unread {
   rest
 }
 
-// Returns none if it's not clear where the digits end.
-fn Unread.past_digits(self, end: End) -> Unread? {
-  claim result == after_digits(end, self)
+// A run of digits and positions. Its tail is the text beyond its last position, if it has any, and
+// starts with the run's last `digits` digits.
+data Number { tail: Unread, digits: Size = 0, has_position: Bool = false }
 
-  var rest = self
+fn Number.is_longer_than(self, other: Number) -> Bool {
+  @has_position and not other.has_position and @digits >= other.digits
+}
+
+// Reads the number that comes next. Returns none if it's not clear where its digits end.
+fn Unread.number(self, end: End) -> Number? {
+  claim (result is none) == (number_at(end, self) is none)
+  claim if result is some(found) { number_at(end, self) == found.exact() }
+
+  var rest = self, number = Number { tail: self }
   loop {
-    invariant after_digits(end, rest) == after_digits(end, self)
+    invariant number_from(end, rest, number.exact()) == number_at(end, self)
 
     rest = rest.opened(end)
     match rest.next(end) {
-      :digit => rest = rest.past_bytes(end, 1)
-      :position => rest = rest.past_piece(end)
-      :non_digit | :nothing => return rest
+      :digit => {
+        rest = rest.past_bytes(end, 1)
+        number.digits += 1
+      }
+      :position => {
+        rest = rest.past_piece(end)
+        number = Number { tail: rest, has_position: true }
+      }
+      :non_digit | :nothing => return number
       :uuid(_) | :anything => return none
     }
   }
+}
+
+// The bytes may be in several quoted texts.
+fn Unread.past_known(self, end: End, count: Int) -> Unread {
+  claim result == after_known(end, self, count)
+
+  var rest = self, left = count
+  while left > 0 {
+    invariant after_known(end, rest, left) == after_known(end, self, count)
+
+    rest = rest.opened(end).past_bytes(end, 1)
+    left -= 1
+  }
+
+  rest
 }
 
 fn Unread.past_bytes(self, end: End, count: Size) -> Unread {

@@ -47,11 +47,14 @@ expect_exit 1 "$PROGRAM" --quiet stamped.flow
 [ "$(grep -c 'is NOT safe to retry' out)" = 2000 ]
 [ "$(grep -c 'error: a retry could send p.op with other arguments' out)" = 20000 ]
 
-# The same run with joined keys, which differ at the front, at the back or behind a position.
+# The same run with joined keys, which differ at the front, at the back, behind a position or in
+# the digits beside one.
 sed 's/, r.id)/ + "-" + r.id)/' wide.flow > front.flow
 sed 's/key (\(".*"\), r.id)/key ("pay-" + r.id + \1)/' wide.flow > back.flow
 sed '/^call/s/\(.*\))$/for n, x in r.items { \1 + ":" + n) }/' back.flow > behind.flow
-for joined in front.flow back.flow behind.flow; do
+sed 's/"op\([0-9]*\)_\([0-9]\)" + ":" + n/"op\1_\2" + n/' behind.flow > beside.flow
+[ "$(grep -c '[0-9]" + n' beside.flow)" = 20000 ]
+for joined in front.flow back.flow behind.flow beside.flow; do
   [ "$(grep -c ' + r.id' $joined)" = 20000 ]
   expect_exit 0 "$PROGRAM" --quiet $joined
   [ "$(grep -c 'is safe to retry' out)" = 2000 ]
