@@ -1,12 +1,7 @@
 # Notes
 
 ## Open questions
-- Should a joined key be accepted when its pieces can run together? The ticket lets a `unique` field
-  identify from inside a text, but `"pay-" + run.id + ":" + line.id` is one key for the ids `a:b`
-  and `c` and for `a` and `b:c`. Rule 4 outranks the ticket, so such a key keeps its error. To
-  accept it, the language would need a way to promise which characters an id can hold.
-- Does the engine write a position in decimal digits, and a uuid in the standard way? It's assumed
-  that all uuids are the same length, with eight hex digits at each end.
+None.
 
 ## Rules that must always hold
 1. Nobody is paid twice: if a handler is called safe, all attempts at a request send the same calls,

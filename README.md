@@ -137,6 +137,14 @@ Digits beside a position count too, if it's clear where the digits end. So
   isn't known to be one. With the answer saved, it's called safe, though the partner may still act
   on the call when a retry sends it again. Write a fallback as `on refusal`. Whenever the fix for an
   `if` is to save a call's answer, the error ends with a note that says so.
+- **A handler may go on after a failure.** A debit with an empty `on refusal { }`, and then a
+  payout, is called safe, though the payout is sent without the debit.
+- **Asking a partner's status after a timeout can pay twice.** An empty `on timeout { }`, a saved
+  call that asks the status, and a fallback under `if not status.paid` are called safe. But the
+  partner may act just after it says that it hasn't.
+- **Labels that only look alike count as different.** `"pay-"` is told from `"PAY-"`, from `" pay-"`
+  and from a copy with a zero-width space in it, and `"ação"` from the same word with combining
+  accents. A partner that ignores case, or trims or normalizes keys, would drop a payment.
 - **`keeps refusals` is taken on trust.** If the partner refuses a key and later accepts it, a
   fallback that's called safe can pay twice.
 - **A reply isn't classed.** The list has the values with a name, and the conditions, lists and
@@ -153,6 +161,9 @@ Digits beside a position count too, if it's clear where the digits end. So
   `("pay_1", order.id)` take about a second on four cores, in one handler or in thousands. With
   joined keys, or two shared labels before the one that differs, they take two or three. On one core
   it's up to four times as long.
+- **A very long value takes a lot of memory,** which grows with its length times its depth. An
+  `if ... then ... else if` with 900 ways takes 40 to 50 MB, so one in each of 200 handlers, a 10 MB
+  file, takes about 9.5 GB.
 - **Only the language below is read.** SPEC.md gives no syntax, so it was defined here. To read
   another, replace src/tokens.stet and src/syntax.stet.
 
@@ -263,8 +274,10 @@ These are only tested:
   each handler the declarations of its own file, and refusing a block that could go on without its
   call's answer, or that uses it. It also includes finding the operands of a `+`, and that looking
   inside joined texts adds no error.
+- That writing a fixed text in several pieces, or naming a request's field first, changes no
+  verdict, within the limit of 64 pieces.
 - All of a handler's report but its name and its verdict: its file and line, the list of values, and
-  each error, with its place, trace, crash point, harm and fix.
+  each error, with its place, trace, crash point, harm, fix and notes.
 
 Besides examples, the tests run thousands of random files, of one to three handlers, on a model
 engine that shares nothing with the checker or the proofs:
