@@ -234,7 +234,6 @@ proof fn label_is_no_uuid(term: Term, pair: Pair, attempt: Attempt, path: [Int])
     :cached(site, inner) =>
       label_is_no_uuid(inner, pair, pair.world.cacher(site, attempt, path), path)
     :joined(operands) => {
-      joins.abridged_pieces_vary_alike(all_pieces(operands))
       prove every operand in operands {
         if joins.never_vary(pieces_of(operand)) { is_label(operand) }
       } by {
@@ -362,7 +361,7 @@ proof fn value_relates(
     }
     :fields(base, _) => {
       is_made(base, world, one, a)
-      is_made(base, world, other, b)
+      is_made(base, world, other, b)  // the other sending
       items_share_their_request(base, world, one, a, other, b)
     }
     else => {}

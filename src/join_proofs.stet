@@ -134,10 +134,6 @@ pub proof fn abridged_pieces_fit(pieces: [Piece], texts: [Datum], setting: Setti
   claim whole(regrouped(pieces, texts)) == whole(texts)
 }
 
-pub proof fn abridged_pieces_vary_alike(pieces: [Piece]) {
-  claim never_vary(abridgement(pieces)) == never_vary(pieces)
-}
-
 // Two sendings of one joined text, for subjects that first differ at `depth`.
 pub spec data Twice { settings: (Setting, Setting), depth: Int }
 
@@ -262,7 +258,6 @@ proof fn run_is_measured(end: End, pieces: [Piece], texts: [Datum], setting: Set
     == whole(end.near(texts, count)).size + last.size - end.without_digits(last).size
 
   rest = end.far(texts, count)
-  splits(end, texts, count)
   splits(end, rest, 1)
   prove every text in end.near(texts, count) { are_digits(text) }
   digits_go(end, whole(end.near(texts, count)), whole(rest))
@@ -626,6 +621,8 @@ proof fn parted_texts_differ(ours: Reading, first: Unread, theirs: Reading, seco
   } else {
     if a.next(end) is :uuid(_) { admits_the_uuid(ours, a, theirs, b) }
     if b.next(end) is :uuid(_) { admits_the_uuid(theirs, b, ours, a) }  // the other text
+
+    // Each text starts as `compare` took it to.
     sees_the_start(ours, a)
     sees_the_start(theirs, b)
   }

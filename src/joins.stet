@@ -264,8 +264,6 @@ fn Unread.past_known(self, end: End, count: Int) -> Unread {
 
   var rest = self, left = count
   while left > 0 {
-    invariant after_known(end, rest, left) == after_known(end, self, count)
-
     rest = rest.opened(end).past_bytes(end, 1)
     left -= 1
   }

@@ -406,6 +406,7 @@ fn Tracer.trace_value(edit self, expression: Expression) -> ValueId {
     :fields(base, names) => {
       input = @trace_value(base)
       role = @role_of_fields(input, names)
+      prove plain.has_role(term_of(expression, @context()), role)  // This saves a long search.
       :derived([input])
     }
     :sum(operands) => {
