@@ -1,36 +1,28 @@
 # Notes
 
-## Open questions
-None.
-
 ## Rules that must always hold
-1. Nobody is paid twice: if a handler is called safe, all attempts at a request send the same calls,
-   with the same keys and the same arguments, as far as each gets.
-2. A value from the clock, randomness or the outside world is never called stable, unless it was
-   durably saved before it's used. The one exception is whether a call is refused, if it has a
-   stable key and its file declares that its partner keeps refusals. A timeout is never stable.
-3. If a handler is called safe, a retry never takes a different branch to or around a call. A call's
-   failure blocks are branches too: `if TIMED_OUT { ... } else if REFUSED { ... }`, just after it.
-4. No payment is dropped as a duplicate of another: if handlers are called safe, different calls,
+1. Nobody is paid twice. If a handler is called safe, all attempts at a request send the same calls,
+   with the same keys and the same arguments, as far as each gets. So a retry never takes a
+   different branch to or around a call, even by way of a failure block, and one changeable argument
+   of a call with a stable key is an error, wherever it stands.
+2. No fallback pays a second time. If a handler is called safe, no request both has a call acted on
+   and sends a call from that call's failure blocks, for the same item, however its attempts crash
+   and overlap.
+3. No payment is dropped as a duplicate of another. If handlers are called safe, different calls,
    items and requests never share a key. That goes by the text that's sent, however it was joined.
-5. Each report that a retry could send twice, send other arguments or branch differently names a
+4. A value from the clock, randomness or the outside world is never called stable, unless it was
+   durably saved before it's used, and joining never changes a value's class. The one exception is
+   whether a call is refused, if it has a stable key and its file declares that its partner keeps
+   refusals. A timeout is never stable.
+5. A handler is called safe just when it has no error, and the exit code is 0 only if every handler
+   is safe. There are no warnings. A changeable value that neither reaches nor guards a call is no
+   error.
+6. A file that can't be read or understood is never called safe.
+7. Each report that a retry could send twice, send other arguments or branch differently names a
    crash point that leads to it, supposing that any condition can go either way, and that any
    operator's result changes with its operands.
-6. A file that can't be read or understood is never called safe.
-7. A handler with an error is never called safe, and the exit code is 0 only if every handler is.
-8. One changeable argument of a call with a stable key is an error, wherever it stands. There are
-   no warnings.
-9. A handler with no error is called safe. A changeable value that neither reaches nor guards a call
-   is no error.
-10. No fallback pays a second time: if a handler is called safe, no request both has a call acted on
-    and sends a call from that call's failure blocks, for the same item, however its attempts crash
-    and overlap.
-11. Joining never changes a value's class, so a joined key with the clock or an unsaved uuid in it
-    is never called stable.
-12. Looking inside joined texts only clears errors. It adds none, and it changes nothing in a run
-    that has no joined text.
-13. Writing a fixed text in several pieces, or naming a request's field first, changes no verdict,
-    within README.md's limit on pieces.
+8. Writing a fixed text in several pieces, or naming a request's field first, changes no verdict,
+   within README.md's limit on pieces.
 
 ## Other rules that a user would notice
 - Checking stops at the first file that can't be read or understood, and then nothing is reported.
