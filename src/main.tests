@@ -13,51 +13,54 @@ fn with_tool(scene: fn()) {
   scenarios.run(main, autostart: false, files: [("safe.flow", safe)], scene)
 }
 
-test "a safe handler exits with 0, and its values are classified" with scenarios {
+// Runs the command once. The files that it names hold these texts, in order.
+pub fn retrycheck(arguments: Str, texts: [Str]) -> CommandResult {
+  names = arguments.words().filter(word => not word.starts_with("-"))
+  var ended: CommandResult? = none
   with_tool(() => {
-    expect run_command("safe.flow") == CommandResult {
-      stdout: `
-        safe.flow:1: handler pay is safe to retry
-             1  stable      request    order
-             2  stable      key        bank.debit ("debit", order.id)
-
-        `,
-    }
+    for at, name in names { write_file(name, texts[at]) }
+    ended = run_command(arguments)
   })
+
+  ended else panic("the command never ran")
+}
+
+test "a safe handler exits with 0, and its values are classified" with scenarios {
+  stdout = """
+    safe.flow:1: handler pay is safe to retry
+         1  stable      request    order
+         2  stable      key        bank.debit ("debit", order.id)
+
+    """
+  expect retrycheck("safe.flow", [safe]) == CommandResult { stdout }
 }
 
 test "one unsafe handler exits with 1, and --quiet leaves out the values" with scenarios {
-  with_tool(() => {
-    write_file("sms.flow", `handler notify(r) { call sms.send(r.phone) }`)
-    expect run_command("--quiet safe.flow sms.flow") == CommandResult {
-      exit_code: 1,
-      stdout: """
-        safe.flow:1: handler pay is safe to retry
+  sms = `handler notify(r) { call sms.send(r.phone) }`
+  stdout = """
+    safe.flow:1: handler pay is safe to retry
 
-        sms.flow:1: handler notify is NOT safe to retry
+    sms.flow:1: handler notify is NOT safe to retry
 
-        sms.flow:1:21: error: sms.send could be sent twice, because it has no key
-          crash: after sms.send on line 1, once sms has accepted the call, and before the handler replies
-          retry: sends it again, and sms can't tell that it's a duplicate
-          fix:   add `key (...)`, with a label for this call and the request's unique field
+    sms.flow:1:21: error: sms.send could be sent twice, because it has no key
+      crash: after sms.send on line 1, once sms has accepted the call, and before the handler replies
+      retry: sends it again, and sms can't tell that it's a duplicate
+      fix:   add `key (...)`, with a label for this call and the request's unique field
 
-        """,
-    }
-  })
+    """
+  expect retrycheck("--quiet safe.flow sms.flow", [safe, sms])
+    == CommandResult { exit_code: 1, stdout }
 }
 
 test "a key that's shared across files makes both handlers unsafe" with scenarios {
-  with_tool(() => {
-    write_file("twin.flow", safe.replace("pay", "charge"))
-    checked = run_command("-q safe.flow twin.flow")
-    expect checked.exit_code == 1
-    expect checked.stdout.lines().filter(line => line.contains(".flow")) == [
-      "safe.flow:1: handler pay is NOT safe to retry",
-      "safe.flow:2:3: error: bank.debit could share its key with bank.debit in handler charge, at twin.flow:2",
-      "twin.flow:1: handler charge is NOT safe to retry",
-      "twin.flow:2:3: error: bank.debit could share its key with bank.debit in handler pay, at safe.flow:2",
-    ]
-  })
+  checked = retrycheck("-q safe.flow twin.flow", [safe, safe.replace("pay", "charge")])
+  expect checked.exit_code == 1
+  expect checked.stdout.lines().filter(line => line.contains(".flow")) == [
+    "safe.flow:1: handler pay is NOT safe to retry",
+    "safe.flow:2:3: error: bank.debit could share its key with bank.debit in handler charge, at twin.flow:2",
+    "twin.flow:1: handler charge is NOT safe to retry",
+    "twin.flow:2:3: error: bank.debit could share its key with bank.debit in handler pay, at safe.flow:2",
+  ]
 }
 
 test "a debit and a payout that share an unsaved rate are NOT safe, and exit with 1"
@@ -85,10 +88,7 @@ test "a debit and a payout that share an unsaved rate are NOT safe, and exit wit
       fix:   save the value from line 2 before it's used, as in `save NAME = lookup("usd_brl")`
 
     """
-  with_tool(() => {
-    write_file("remit.flow", text)
-    expect run_command("-q remit.flow") == CommandResult { exit_code: 1, stdout }
-  })
+  expect retrycheck("-q remit.flow", [text]) == CommandResult { exit_code: 1, stdout }
 }
 
 test "one save clears both calls, and a value that's only returned is no error" with scenarios {
@@ -110,10 +110,7 @@ test "one save clears both calls, and a value that's only returned is no error" 
          5  changeable  value      finished                        now() on line 5 reads the clock
 
     """
-  with_tool(() => {
-    write_file("saved.flow", text)
-    expect run_command("saved.flow") == CommandResult { stdout }
-  })
+  expect retrycheck("saved.flow", [text]) == CommandResult { stdout }
 }
 
 test "a save between two calls is too late for the first" with scenarios {
@@ -141,10 +138,7 @@ test "a save between two calls is too late for the first" with scenarios {
       fix:   save the value from line 2 before it's used, as in `save NAME = lookup("usd_brl")`
 
     """
-  with_tool(() => {
-    write_file("late.flow", text)
-    expect run_command("late.flow") == CommandResult { exit_code: 1, stdout }
-  })
+  expect retrycheck("late.flow", [text]) == CommandResult { exit_code: 1, stdout }
 }
 
 test "an unsaved answer is found in a call's third argument" with scenarios {
@@ -164,10 +158,7 @@ test "an unsaved answer is found in a call's third argument" with scenarios {
       fix:   save the value from line 2 before it's used, as in `save NAME = call ledger.hold(...)`
 
     """
-  with_tool(() => {
-    write_file("settle.flow", text)
-    expect run_command("-q settle.flow") == CommandResult { exit_code: 1, stdout }
-  })
+  expect retrycheck("-q settle.flow", [text]) == CommandResult { exit_code: 1, stdout }
 }
 
 test "a cached timestamp comes after its call's other error, and leaves the next handler safe"
@@ -203,10 +194,7 @@ test "a cached timestamp comes after its call's other error, and leaves the next
     two.flow:8: handler refund is safe to retry
 
     """
-  with_tool(() => {
-    write_file("two.flow", text)
-    expect run_command("-q two.flow") == CommandResult { exit_code: 1, stdout }
-  })
+  expect retrycheck("-q two.flow", [text]) == CommandResult { exit_code: 1, stdout }
 }
 
 test "a call whose key is missing or changeable isn't reported for its arguments too"
@@ -233,10 +221,7 @@ test "a call whose key is missing or changeable isn't reported for its arguments
       fix:   add `key (...)`, with a label for this call and the request's unique field
 
     """
-  with_tool(() => {
-    write_file("keys.flow", text)
-    expect run_command("-q keys.flow") == CommandResult { exit_code: 1, stdout }
-  })
+  expect retrycheck("-q keys.flow", [text]) == CommandResult { exit_code: 1, stdout }
 }
 
 test "a fallback after a refusal that can change is NOT safe" with scenarios {
@@ -266,10 +251,7 @@ test "a fallback after a refusal that can change is NOT safe" with scenarios {
       fix:   declare `partner pix keeps refusals`, if pix promises that
 
     """
-  with_tool(() => {
-    write_file("pay.flow", text)
-    expect run_command("pay.flow") == CommandResult { exit_code: 1, stdout }
-  })
+  expect retrycheck("pay.flow", [text]) == CommandResult { exit_code: 1, stdout }
 }
 
 test "a block that could go on without its call's answer is refused" with scenarios {
@@ -283,10 +265,7 @@ test "a block that could go on without its call's answer is refused" with scenar
     pay.flow:2:78: error: this block must be certain to return, since `sent` has no value after it
 
     """
-  with_tool(() => {
-    write_file("pay.flow", text)
-    expect run_command("pay.flow") == CommandResult { exit_code: 2, stderr }
-  })
+  expect retrycheck("pay.flow", [text]) == CommandResult { exit_code: 2, stderr }
 }
 
 test "an undo after a kept refusal is safe, and so are blocks that guard no call" with scenarios {
@@ -322,10 +301,7 @@ test "an undo after a kept refusal is safe, and so are blocks that guard no call
         12  changeable  condition  sms.send is refused                   sms.send on line 10 may refuse one attempt and accept another; guards no call
 
     """
-  with_tool(() => {
-    write_file("pay.flow", text)
-    expect run_command("pay.flow") == CommandResult { stdout }
-  })
+  expect retrycheck("pay.flow", [text]) == CommandResult { stdout }
 }
 
 test "a fallback after a timeout is NOT safe, whatever is declared" with scenarios {
@@ -350,10 +326,7 @@ test "a fallback after a timeout is NOT safe, whatever is declared" with scenari
       fix:   remove `on timeout`, so that the handler is retried with the same key
 
     """
-  with_tool(() => {
-    write_file("pay.flow", text)
-    expect run_command("-q pay.flow") == CommandResult { exit_code: 1, stdout }
-  })
+  expect retrycheck("-q pay.flow", [text]) == CommandResult { exit_code: 1, stdout }
 }
 
 test "a timeout block guards the calls of a refusal block that's written before it" with scenarios {
@@ -383,10 +356,7 @@ test "a timeout block guards the calls of a refusal block that's written before 
       fix:   remove `on timeout`, so that the handler is retried with the same key
 
     """
-  with_tool(() => {
-    write_file("pay.flow", text)
-    expect run_command("pay.flow") == CommandResult { exit_code: 1, stdout }
-  })
+  expect retrycheck("pay.flow", [text]) == CommandResult { exit_code: 1, stdout }
 }
 
 test "a declaration holds for its own file alone" with scenarios {
@@ -422,11 +392,8 @@ test "a declaration holds for its own file alone" with scenarios {
       fix:   declare `partner pix keeps refusals`, if pix promises that
 
     """
-  with_tool(() => {
-    write_file("wages.flow", wages)
-    write_file("prizes.flow", prizes)
-    expect run_command("-q wages.flow prizes.flow") == CommandResult { exit_code: 1, stdout }
-  })
+  expect retrycheck("-q wages.flow prizes.flow", [wages, prizes])
+    == CommandResult { exit_code: 1, stdout }
 }
 
 test "a kept refusal can change if its call's key can" with scenarios {
@@ -457,10 +424,7 @@ test "a kept refusal can change if its call's key can" with scenarios {
       fix:   give pix.send a key that can't change
 
     """
-  with_tool(() => {
-    write_file("pay.flow", text)
-    expect run_command("-q pay.flow") == CommandResult { exit_code: 1, stdout }
-  })
+  expect retrycheck("-q pay.flow", [text]) == CommandResult { exit_code: 1, stdout }
 }
 
 test "a fallback can't share its call's key, and no new word is reserved" with scenarios {
@@ -486,10 +450,7 @@ test "a fallback can't share its call's key, and no new word is reserved" with s
       note:  a new key can repeat a call that's in flight, so let open requests finish first
 
     """
-  with_tool(() => {
-    write_file("pay.flow", text)
-    expect run_command("-q pay.flow") == CommandResult { exit_code: 1, stdout }
-  })
+  expect retrycheck("-q pay.flow", [text]) == CommandResult { exit_code: 1, stdout }
 }
 
 test "keys that are joined into one text are accepted, even for a fallback" with scenarios {
@@ -512,10 +473,7 @@ test "keys that are joined into one text are accepted, even for a fallback" with
          7  stable      key        ledger.fee ("fee-" + order.id)
 
     """
-  with_tool(() => {
-    write_file("pay.flow", text)
-    expect run_command("pay.flow") == CommandResult { stdout }
-  })
+  expect retrycheck("pay.flow", [text]) == CommandResult { stdout }
 }
 
 test "a joined key may be made from values that are named, saved or cached" with scenarios {
@@ -540,10 +498,7 @@ test "a joined key may be made from values that are named, saved or cached" with
          7  stable      key        sms.send (note)
 
     """
-  with_tool(() => {
-    write_file("refund.flow", text)
-    expect run_command("refund.flow") == CommandResult { stdout }
-  })
+  expect retrycheck("refund.flow", [text]) == CommandResult { stdout }
 }
 
 test "a payroll's key may be joined from the run's id and a position" with scenarios {
@@ -565,10 +520,7 @@ test "a payroll's key may be joined from the run's id and a position" with scena
          4  stable      key        sms.send ("told:" + run.id, line.id)
 
     """
-  with_tool(() => {
-    write_file("payroll.flow", text)
-    expect run_command("payroll.flow") == CommandResult { stdout }
-  })
+  expect retrycheck("payroll.flow", [text]) == CommandResult { stdout }
 }
 
 test "joined keys are compared across files, and with keys that are in parts" with scenarios {
@@ -589,11 +541,7 @@ test "joined keys are compared across files, and with keys that are in parts" wi
     cancel.flow:1: handler cancel is safe to retry
 
     """
-  with_tool(() => {
-    write_file("charge.flow", charge)
-    write_file("cancel.flow", cancel)
-    expect run_command("-q charge.flow cancel.flow") == CommandResult { stdout }
-  })
+  expect retrycheck("-q charge.flow cancel.flow", [charge, cancel]) == CommandResult { stdout }
 }
 
 test "a joined key with an unsaved uuid can change on a retry" with scenarios {
@@ -614,10 +562,7 @@ test "a joined key with an unsaved uuid can change on a retry" with scenarios {
       fix:   save the value from line 2 before it's used, as in `save NAME = uuid()`
 
     """
-  with_tool(() => {
-    write_file("nonce.flow", text)
-    expect run_command("-q nonce.flow") == CommandResult { exit_code: 1, stdout }
-  })
+  expect retrycheck("-q nonce.flow", [text]) == CommandResult { exit_code: 1, stdout }
 }
 
 test "a joined key that doesn't identify the request or the item gets its error" with scenarios {
@@ -645,10 +590,7 @@ test "a joined key that doesn't identify the request or the item gets its error"
       note:  a new key can repeat a call that's in flight, so let open requests finish first
 
     """
-  with_tool(() => {
-    write_file("lacks.flow", text)
-    expect run_command("-q lacks.flow") == CommandResult { exit_code: 1, stdout }
-  })
+  expect retrycheck("-q lacks.flow", [text]) == CommandResult { exit_code: 1, stdout }
 }
 
 test "a + that doesn't start from a text doesn't join" with scenarios {
@@ -667,10 +609,7 @@ test "a + that doesn't start from a text doesn't join" with scenarios {
       note:  a new key can repeat a call that's in flight, so let open requests finish first
 
     """
-  with_tool(() => {
-    write_file("sum.flow", text)
-    expect run_command("-q sum.flow") == CommandResult { exit_code: 1, stdout }
-  })
+  expect retrycheck("-q sum.flow", [text]) == CommandResult { exit_code: 1, stdout }
 }
 
 test "an if on a call's answer is pointed to on refusal" with scenarios {
@@ -709,10 +648,7 @@ test "an if on a call's answer is pointed to on refusal" with scenarios {
       note:  if this tests whether card.refund failed, use `on refusal` instead, since card may still act on a retry
 
     """
-  with_tool(() => {
-    write_file("fallback.flow", text)
-    expect run_command("-q fallback.flow") == CommandResult { exit_code: 1, stdout }
-  })
+  expect retrycheck("-q fallback.flow", [text]) == CommandResult { exit_code: 1, stdout }
 }
 
 test "a list or an argument from an answer isn't, and nor is any other if" with scenarios {
@@ -755,10 +691,7 @@ test "a list or an argument from an answer isn't, and nor is any other if" with 
     no_note.flow:9: handler screen is safe to retry
 
     """
-  with_tool(() => {
-    write_file("no_note.flow", text)
-    expect run_command("-q no_note.flow") == CommandResult { exit_code: 1, stdout }
-  })
+  expect retrycheck("-q no_note.flow", [text]) == CommandResult { exit_code: 1, stdout }
 }
 
 test "a fix that changes a stable key warns of the calls in flight" with scenarios {
@@ -792,10 +725,7 @@ test "a fix that changes a stable key warns of the calls in flight" with scenari
       fix:   add `key (...)`, with a label for this call and the request's unique field
 
     """
-  with_tool(() => {
-    write_file("rekey.flow", text)
-    expect run_command("-q rekey.flow") == CommandResult { exit_code: 1, stdout }
-  })
+  expect retrycheck("-q rekey.flow", [text]) == CommandResult { exit_code: 1, stdout }
 }
 
 test "a label that's written in pieces is told from a uuid" with scenarios {
@@ -823,10 +753,7 @@ test "a label that's written in pieces is told from a uuid" with scenarios {
     pieces.flow:10: handler refund is safe to retry
 
     """
-  with_tool(() => {
-    write_file("pieces.flow", text)
-    expect run_command("-q pieces.flow") == CommandResult { stdout }
-  })
+  expect retrycheck("-q pieces.flow", [text]) == CommandResult { stdout }
 }
 
 test "pieces that could start a uuid, and an item's named field, keep their errors" with scenarios {
@@ -862,10 +789,7 @@ test "pieces that could start a uuid, and an item's named field, keep their erro
       note:  a new key can repeat a call that's in flight, so let open requests finish first
 
     """
-  with_tool(() => {
-    write_file("still_bad.flow", text)
-    expect run_command("-q still_bad.flow") == CommandResult { exit_code: 1, stdout }
-  })
+  expect retrycheck("-q still_bad.flow", [text]) == CommandResult { exit_code: 1, stdout }
 }
 
 test "a request's field can't hide an item, even if it's reached through a name" with scenarios {
@@ -897,10 +821,7 @@ test "a request's field can't hide an item, even if it's reached through a name"
     named.flow:13: handler pension is safe to retry
 
     """
-  with_tool(() => {
-    write_file("named.flow", text)
-    expect run_command("-q named.flow") == CommandResult { stdout }
-  })
+  expect retrycheck("-q named.flow", [text]) == CommandResult { stdout }
 }
 
 test "a digit beside a position tells two calls apart" with scenarios {
@@ -924,10 +845,7 @@ test "a digit beside a position tells two calls apart" with scenarios {
     legs.flow:7: handler prize is safe to retry
 
     """
-  with_tool(() => {
-    write_file("legs.flow", text)
-    expect run_command("-q legs.flow") == CommandResult { stdout }
-  })
+  expect retrycheck("-q legs.flow", [text]) == CommandResult { stdout }
 }
 
 test "it doesn't if the position could make up the difference" with scenarios {
@@ -950,10 +868,7 @@ test "it doesn't if the position could make up the difference" with scenarios {
       note:  a new key can repeat a call that's in flight, so let open requests finish first
 
     """
-  with_tool(() => {
-    write_file("bad_legs.flow", text)
-    expect run_command("-q bad_legs.flow") == CommandResult { exit_code: 1, stdout }
-  })
+  expect retrycheck("-q bad_legs.flow", [text]) == CommandResult { exit_code: 1, stdout }
 }
 
 test "each example gets the verdict that its comment describes" with scenarios {
