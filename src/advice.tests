@@ -68,7 +68,9 @@ test "doing what the fixes say gives each request and each item a key of its own
   expect List.filled_by(1000, mend).sum() > 1000
 }
 
-test "the same holds for other seeds" (seed: u32) { _ = mend(seed) }
+test "for any seed, following the fixes leaves no key missing or repeated" (seed: u32) {
+  _ = mend(seed)
+}
 
 // Returns each error's paragraph, with the handler that it's about.
 fn errors_in(sample: samples.Sample) -> List<(Text, Handler)> {

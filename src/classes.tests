@@ -68,4 +68,4 @@ test "what's printed as stable is the same on a retry, and what's printed as cha
   expect List.filled_by(2000, check_classes).sum() > 10_000
 }
 
-test "the same holds for other seeds" (seed: u32) { _ = check_classes(seed) }
+test "for any seed, each printed class is true of a retry" (seed: u32) { _ = check_classes(seed) }

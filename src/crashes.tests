@@ -197,4 +197,6 @@ test "crashing where the report says makes the retry do what the report says" {
   expect stories.count(story => story.harm is not none) >= 10
 }
 
-test "the same holds for other seeds" (seed: u32) { _ = act_out(samples.make(seed)) }
+test "for any seed, each crash in the report can be acted out" (seed: u32) {
+  _ = act_out(samples.make(seed))
+}

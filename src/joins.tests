@@ -249,7 +249,7 @@ test "a text is told from a uuid if it can't have eight hex digits at each end" 
   }
 }
 
-test "those eight digits are counted across pieces" {
+test "the eight hex digits at a uuid's end are compared across a text's pieces" {
   for text in [`"fee" + "-" + r.id`, `"123" + "" + 4567 + "-" + r.id`, `"" + r.id + "-v" + 2`] {
     expect not may_share(text, "k")
   }

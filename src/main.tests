@@ -91,7 +91,8 @@ test "a debit and a payout that share an unsaved rate are NOT safe, and exit wit
   expect retrycheck("-q remit.flow", [text]) == CommandResult { exit_code: 1, stdout }
 }
 
-test "one save clears both calls, and a value that's only returned is no error" with scenarios {
+test "a saved rate is a safe argument, and a value that's only returned is no error"
+    with scenarios {
   text = `
     handler remit(order unique id) {
       save rate = lookup("usd_brl")
@@ -113,7 +114,7 @@ test "one save clears both calls, and a value that's only returned is no error" 
   expect retrycheck("saved.flow", [text]) == CommandResult { stdout }
 }
 
-test "a save between two calls is too late for the first" with scenarios {
+test "an argument that's saved between two calls is saved too late for the first" with scenarios {
   text = `
     handler remit(order unique id) {
       let rate = lookup("usd_brl")
@@ -161,8 +162,7 @@ test "an unsaved answer is found in a call's third argument" with scenarios {
   expect retrycheck("-q settle.flow", [text]) == CommandResult { exit_code: 1, stdout }
 }
 
-test "a cached timestamp comes after its call's other error, and leaves the next handler safe"
-    with scenarios {
+test "a cached argument is its call's last error, and leaves the next handler safe" with scenarios {
   text = `
     handler payroll(run unique id) {
       cache paid_at = now()
@@ -254,7 +254,7 @@ test "a fallback after a refusal that can change is NOT safe" with scenarios {
   expect retrycheck("pay.flow", [text]) == CommandResult { exit_code: 1, stdout }
 }
 
-test "a block that could go on without its call's answer is refused" with scenarios {
+test "a failure block that could go on without its call's answer is refused" with scenarios {
   text = `
     handler pay(order unique id) {
       save sent = call pix.send(order.payee, order.amount) key ("pix", order.id) on refusal { }
@@ -427,7 +427,8 @@ test "a kept refusal can change if its call's key can" with scenarios {
   expect retrycheck("-q pay.flow", [text]) == CommandResult { exit_code: 1, stdout }
 }
 
-test "a fallback can't share its call's key, and no new word is reserved" with scenarios {
+test "a fallback can't share its call's key, and `partner`, `timeout` and `on` can be names"
+    with scenarios {
   text = `
     partner pix keeps refusals
     handler pay(order unique id) {
@@ -565,7 +566,7 @@ test "a joined key with an unsaved uuid can change on a retry" with scenarios {
   expect retrycheck("-q nonce.flow", [text]) == CommandResult { exit_code: 1, stdout }
 }
 
-test "a joined key that doesn't identify the request or the item gets its error" with scenarios {
+test "a joined key that doesn't identify the request or the item is an error" with scenarios {
   text = `
     handler pay(order unique id) {
       call pix.send(order.amount) key ("pay-" + order.amount)
@@ -612,7 +613,8 @@ test "a + that doesn't start from a text doesn't join" with scenarios {
   expect retrycheck("-q sum.flow", [text]) == CommandResult { exit_code: 1, stdout }
 }
 
-test "an if on a call's answer is pointed to on refusal" with scenarios {
+test "an if on a call's unsaved answer gets a note to use `on refusal` for a fallback"
+    with scenarios {
   text = `
     handler pay(order unique id) {
       let answer = call pix.send(order.amount) key ("pix-" + order.id)
@@ -651,7 +653,8 @@ test "an if on a call's answer is pointed to on refusal" with scenarios {
   expect retrycheck("-q fallback.flow", [text]) == CommandResult { exit_code: 1, stdout }
 }
 
-test "a list or an argument from an answer isn't, and nor is any other if" with scenarios {
+test "no list or argument gets the fallback note, nor an if that tests no unsaved answer"
+    with scenarios {
   text = `
     handler settle(run unique id) {
       let batch = call bank.open(run.total) key ("open", run.id)
@@ -756,7 +759,8 @@ test "a label that's written in pieces is told from a uuid" with scenarios {
   expect retrycheck("-q pieces.flow", [text]) == CommandResult { stdout }
 }
 
-test "pieces that could start a uuid, and an item's named field, keep their errors" with scenarios {
+test "hex digits in pieces could start a uuid, and an item's named field hides its id"
+    with scenarios {
   text = `
     handler pay(order unique id) {
       save nonce = uuid()
@@ -848,7 +852,8 @@ test "a digit beside a position tells two calls apart" with scenarios {
   expect retrycheck("-q legs.flow", [text]) == CommandResult { stdout }
 }
 
-test "it doesn't if the position could make up the difference" with scenarios {
+test "two calls may share a key if a position could make up for their different digits"
+    with scenarios {
   text = `
     handler pay(run unique id) {
       for n, line in run.lines {

@@ -122,4 +122,6 @@ test "how a key is spelled changes no error" {
   expect 1000 < shared < 9000
 }
 
-test "the same holds for other seeds" (seed: u32) { _ = errors_either_way(seed) }
+test "for any seed, two spellings of a key get the same errors" (seed: u32) {
+  _ = errors_either_way(seed)
+}

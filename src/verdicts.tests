@@ -182,7 +182,7 @@ test "a handler that's called safe does no harm, wherever it crashes" {
   expect safe_with_calls > 500 and with_neighbors > 50 and with_fallbacks > 10 and with_joins > 10
 }
 
-test "the same holds for other seeds" (seed: u32, world: u16) {
+test "for any seed and world, a handler that's called safe does no harm" (seed: u32, world: u16) {
   sample = samples.make(seed)
   expect harm_in(sample, verdicts_on(sample), world) is none
 }
