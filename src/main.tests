@@ -92,6 +92,21 @@ test "a file that can't be read or understood exits with 2, and nothing is repor
   })
 }
 
+test "two handlers with one name exit with 2, even in different files" with scenarios {
+  by_ted = `
+    handler pay(order unique id) {
+      call ted.send(order.amount) key ("ted", order.id)
+    }
+    `
+  by_pix = `
+    handler pay(order unique id) {
+      call pix.send(order.amount) key ("pix", order.id)
+    }
+    `
+  stderr = "new.flow:1:9: error: there's already a handler `pay`, at old.flow:1\n"
+  expect retrycheck("old.flow new.flow", [by_ted, by_pix]) == CommandResult { exit_code: 2, stderr }
+}
+
 test "at least one file is needed" with scenarios {
   with_tool(() => {
     expect run_command("").exit_code == 2

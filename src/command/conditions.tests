@@ -85,3 +85,39 @@ test "no list or argument gets the fallback note, nor an if that tests no unsave
     """
   expect retrycheck("-q no_note.flow", [text]) == CommandResult { exit_code: 1, stdout }
 }
+
+test "an if with two causes gets a fix for the first, and the note only if that's an answer"
+    with scenarios {
+  text = `
+    handler pay(order unique id) {
+      let answer = call pix.send(order.amount) key ("pix", order.id)
+      if answer.failed or now() > order.cutoff {
+        call ted.send(order.amount) key ("ted", order.id)
+      } else {
+        call sms.send(order.phone) key ("sms", order.id)
+      }
+      if now() > order.cutoff or answer.failed { return }
+      call mail.send(order.address) key ("mail", order.id)
+    }
+    `
+  stdout = """
+    causes.flow:1: handler pay is NOT safe to retry
+
+    causes.flow:3:3: error: a retry could take a different branch, because `answer.failed or now() > order.cutoff` can change
+      trace: answer.failed or now() > order.cutoff on line 3 <- answer on line 2 <- pix.send on line 2 may answer a retry differently
+      first: finds it true, and goes on to send ted.send
+      crash: after ted.send on line 4, once ted has accepted the call, and before the handler replies
+      retry: finds it false, and may also send sms.send on line 6
+      fix:   save the value from line 2 before it's used, as in `save NAME = call pix.send(...)`
+      note:  if this tests whether pix.send failed, use `on refusal` instead, since pix may still act on a retry
+
+    causes.flow:8:3: error: a retry could take a different branch, because `now() > order.cutoff or answer.failed` can change
+      trace: now() > order.cutoff or answer.failed on line 8 <- now() on line 8 reads the clock
+      first: finds it false, and goes on to send mail.send
+      crash: after mail.send on line 9, once mail has accepted the call, and before the handler replies
+      retry: finds it true, and may carry on as if mail.send had never been sent
+      fix:   save the value from line 8 before it's used, as in `save NAME = now()`
+
+    """
+  expect retrycheck("-q causes.flow", [text]) == CommandResult { exit_code: 1, stdout }
+}

@@ -117,3 +117,73 @@ test "a fix that changes a stable key warns of the calls in flight" with scenari
     """
   expect retrycheck("-q rekey.flow", [text]) == CommandResult { exit_code: 1, stdout }
 }
+
+test "a uuid that's saved for an item identifies it and its request, but no inner item"
+    with scenarios {
+  text = `
+    handler split(batch) {
+      for sale in batch.sales {
+        save nonce = uuid()
+        for n, seller in sale.sellers {
+          call pix.send(seller.amount) key ("split", nonce, n)
+          call ledger.post(seller.amount) key ("post", nonce)
+          call sms.send(seller.phone)
+        }
+      }
+      call mail.send(batch.owner) key ("mail", batch.id)
+    }
+    `
+  stdout = """
+    splits.flow:1: handler split is NOT safe to retry
+
+    splits.flow:6:7: error: ledger.post could use one key for different items of the loop on line 4
+      key:   ("post", nonce)
+      harm:  ledger ignores the later one as a duplicate, even with no crash
+      fix:   add n to the key, as a part of its own
+      note:  a new key can repeat a call that's in flight, so let open requests finish first
+
+    splits.flow:7:7: error: sms.send could be sent twice, because it has no key
+      crash: after sms.send on line 7, once sms has accepted the call, and before the handler replies
+      retry: sends it again, and sms can't tell that it's a duplicate
+      fix:   add `key (...)`, with a label for this call and the request's unique field
+      fix:   declare `unique FIELD` after the list, and add that field of sale to the key, as a part of its own
+      fix:   add n to the key, as a part of its own
+
+    splits.flow:10:3: error: mail.send could use one key for different requests
+      key:   ("mail", batch.id)
+      harm:  mail ignores the later one as a duplicate, even with no crash
+      fix:   declare `batch unique FIELD`, and add that field to the key, as a part of its own
+      note:  a new key can repeat a call that's in flight, so let open requests finish first
+
+    """
+  expect retrycheck("-q splits.flow", [text]) == CommandResult { exit_code: 1, stdout }
+}
+
+test "a request's id doesn't identify it if it can run into a position or another id"
+    with scenarios {
+  text = `
+    handler salary(run unique id) {
+      for n, line in run.lines unique id {
+        call bank.debit(line.amount) key ("debit:" + run.id + n)
+        call pix.send(line.amount) key ("salary:" + run.id + ":" + line.id)
+      }
+    }
+    `
+  stdout = """
+    blur.flow:1: handler salary is NOT safe to retry
+
+    blur.flow:3:5: error: bank.debit could use one key for different requests
+      key:   ("debit:" + run.id + n)
+      harm:  bank ignores the later one as a duplicate, even with no crash
+      fix:   add run.id to the key, as a part of its own
+      note:  a new key can repeat a call that's in flight, so let open requests finish first
+
+    blur.flow:4:5: error: pix.send could use one key for different requests
+      key:   ("salary:" + run.id + ":" + line.id)
+      harm:  pix ignores the later one as a duplicate, even with no crash
+      fix:   add run.id to the key, as a part of its own
+      note:  a new key can repeat a call that's in flight, so let open requests finish first
+
+    """
+  expect retrycheck("-q blur.flow", [text]) == CommandResult { exit_code: 1, stdout }
+}

@@ -146,3 +146,93 @@ test "two calls may share a key if a position could make up for their different 
     """
   expect retrycheck("-q bad_legs.flow", [text]) == CommandResult { exit_code: 1, stdout }
 }
+
+test "a label is told from a position unless it's all digits" with scenarios {
+  text = `
+    handler salary(run unique id) {
+      call bank.debit(run.total) key ("salary", run.id, "total")
+      for n, line in run.lines {
+        call pix.send(line.amount) key ("salary", run.id, n)
+      }
+      call ledger.fee(run.fee) key ("salary", run.id, "f" + "ee")
+    }
+    handler bonus(run unique id) {
+      call bank.debit(run.total) key ("bonus", run.id, "999")
+      for n, line in run.lines {
+        call pix.send(line.amount) key ("bonus", run.id, n)
+      }
+    }
+    `
+  stdout = """
+    total.flow:1: handler salary is safe to retry
+
+    total.flow:8: handler bonus is NOT safe to retry
+
+    total.flow:11:5: error: pix.send could share its key with bank.debit on line 9
+      key:   ("bonus", run.id, n)
+      other: ("bonus", run.id, "999")
+      harm:  whichever is sent second can be ignored as a duplicate, even with no crash
+      fix:   start each key with a label that no other call uses
+      note:  a new key can repeat a call that's in flight, so let open requests finish first
+
+    """
+  expect retrycheck("-q total.flow", [text]) == CommandResult { exit_code: 1, stdout }
+}
+
+test "a label of hex digits is told from a uuid, but a uuid isn't told from itself" with scenarios {
+  text = `
+    handler pay(order unique id) {
+      save nonce = uuid()
+      call ledger.fee(order.fee) key (order.id, "fee")
+      call pix.send(order.amount) key (order.id, nonce)
+      call ledger.add(order.tax) key (order.id, "a" + "dd")
+      call sms.send(order.phone) key (order.id, nonce)
+    }
+    `
+  stdout = """
+    hex.flow:1: handler pay is NOT safe to retry
+
+    hex.flow:6:3: error: sms.send could share its key with pix.send on line 4
+      key:   (order.id, nonce)
+      other: (order.id, nonce)
+      harm:  whichever is sent second can be ignored as a duplicate, even with no crash
+      fix:   start each key with a label that no other call uses
+      note:  a new key can repeat a call that's in flight, so let open requests finish first
+
+    """
+  expect retrycheck("-q hex.flow", [text]) == CommandResult { exit_code: 1, stdout }
+}
+
+test "two joined keys may be shared if an id could start with their difference" with scenarios {
+  pay = `
+    handler pay(order unique id) {
+      call pix.send(order.amount) key ("pay-" + order.id)
+    }
+    `
+  fee = `
+    handler fee(order unique id) {
+      call ledger.fee(order.fee) key ("pay-fee-" + order.id)
+    }
+    `
+  stdout = """
+    pay.flow:1: handler pay is NOT safe to retry
+
+    pay.flow:2:3: error: pix.send could share its key with ledger.fee in handler fee, at fee.flow:2
+      key:   ("pay-" + order.id)
+      other: ("pay-fee-" + order.id)
+      harm:  whichever is sent second can be ignored as a duplicate, even with no crash
+      fix:   start each key with a label that no other call uses
+      note:  a new key can repeat a call that's in flight, so let open requests finish first
+
+    fee.flow:1: handler fee is NOT safe to retry
+
+    fee.flow:2:3: error: ledger.fee could share its key with pix.send in handler pay, at pay.flow:2
+      key:   ("pay-fee-" + order.id)
+      other: ("pay-" + order.id)
+      harm:  whichever is sent second can be ignored as a duplicate, even with no crash
+      fix:   start each key with a label that no other call uses
+      note:  a new key can repeat a call that's in flight, so let open requests finish first
+
+    """
+  expect retrycheck("-q pay.flow fee.flow", [pay, fee]) == CommandResult { exit_code: 1, stdout }
+}
