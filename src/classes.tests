@@ -1,8 +1,7 @@
 import random
-import ./helpers { flow_of }
+import ./helpers { flow_of, flow_of_file }
 import ./model { Attempt, Engine }
 import ./samples
-import ./tracing
 
 test "each value, condition, list and key has its class and the reason" {
   traced = flow_of(`
@@ -35,7 +34,7 @@ test "each value, condition, list and key has its class and the reason" {
 // Returns how many rows were on those paths.
 fn check_classes(seed: Int) -> Int {
   sample = samples.make(seed)
-  traced = tracing.add_file(Flow {}, "t.flow", sample.text)
+  traced = flow_of_file(sample.text)
   var rng = random.new(seed), checked = 0
   for id, handler in sample.handlers {
     route = List.filled_by(100, _ => rng.chance(0.6))

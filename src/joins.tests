@@ -1,17 +1,7 @@
-import ./helpers { flow_of }
+import ./helpers { errors_in_loops }
 import ./rules { Problem }
 
-// The calls are inside two loops. `k` and `j` are uuids for the request, and `own` is one for `y`.
-fn problems(calls: Str) -> List<Problem> {
-  traced = flow_of("""
-    save k = uuid() save j = uuid()
-    for n, x in r.items unique id \{ for m, y in x.parts unique id \{
-      save own = uuid()
-      {calls}
-    \} \}
-    """)
-  rules.errors(traced).map(found => found.problem)
-}
+fn problems(calls: Str) -> List<Problem> { errors_in_loops(calls).map(found => found.problem) }
 
 // The depths at which a key separates the subjects.
 fn separated_by(key: Str) -> List<Size> {

@@ -1,6 +1,4 @@
-import ./flow { Flow }
-import ./helpers { flow_of }
-import ./tracing
+import ./helpers { flow_of, flow_of_file }
 
 test "a changeable argument under a stable key is an error" {
   body = `
@@ -61,7 +59,7 @@ test "each handler gets its own verdict, whichever kind of error its neighbor ha
     handler b(r unique id) \{ {mistake} \}
     handler c(r) \{\}
     """
-  report = check(tracing.add_file(Flow {}, "t.flow", text), lists_values: false)
+  report = check(flow_of_file(text), lists_values: false)
   expect not report.is_safe
   expect report.sections.map(section => section.cut('\n').0) == [
     "t.flow:1: handler a is safe to retry",
@@ -77,7 +75,7 @@ test "a damaged example is refused or reported, and never panics" {
     for at in 0..contents.size {
       for patch in ["", "\n", `"`, `{`, `}`, "(", ")", ".", "#", "é", " return ", " now() "] {
         text = concat([contents[..at], patch, contents[at + 1..]]).utf8_lossy()
-        traced = tracing.add_file(Flow {}, "t.flow", text) catch mistake {
+        traced = flow_of_file(text) catch mistake {
           expect 1 <= mistake.place.line <= text.count("\n") + 1
           continue
         }

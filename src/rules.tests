@@ -1,4 +1,4 @@
-import ./helpers { flow_of }
+import ./helpers { flow_of, flow_of_file }
 import ./tracing
 
 fn problems(body: Str) -> List<Problem> { errors(flow_of(body)).map(found => found.problem) }
@@ -107,7 +107,7 @@ test "two calls may not share a key, even to different partners" {
 test "two uuids differ, even on one line or at the same place in two files" {
   expect problems_of_keys(`(k, r.id)`, `(j, r.id)`) == []
   text = `handler a(r) { save k = uuid() call p.op() key (k) }`
-  first = tracing.add_file(Flow {}, "a.flow", text)
+  first = flow_of_file(text)
   expect errors(tracing.add_file(first, "b.flow", text.replace(" a(", " b("))) == []
 }
 

@@ -1,6 +1,6 @@
 // Writes random keys in two ways that send the same text, and expects the same errors from both.
 import random
-import ./helpers { flow_of }
+import ./helpers { errors_in_loops }
 import ./rules { Finding }
 
 // A part of a key is one of these, or several that are joined from a text.
@@ -87,16 +87,6 @@ fn Speller.respelled(edit self, atoms: [Atom]) -> Text {
   operands.join(" + ")
 }
 
-fn errors_with(statements: Str) -> List<Finding> {
-  rules.errors(flow_of("""
-    save k = uuid()
-    for n, x in r.items unique id \{ for m, y in x.parts unique id \{
-      save own = uuid()
-      {statements}
-    \} \}
-    """))
-}
-
 fn calls_with(one: Str, other: Str) -> Text { "call p.a() key ({one})\ncall p.b() key ({other})" }
 
 data ErrorsDiffer { plain: Text, respelled: Text }
@@ -108,8 +98,8 @@ fn errors_either_way(seed: Int) -> List<Finding> {
   plain = calls_with(one.map(plainly).join(" + "), other.map(plainly).join(" + "))
   calls = calls_with(speller.respelled(one), speller.respelled(other))
   respelled = "{speller.definitions.join("\n")}\n{calls}"
-  errors = errors_with(plain)
-  if errors_with(respelled) != errors { fail ErrorsDiffer { plain, respelled } }
+  errors = errors_in_loops(plain)
+  if errors_in_loops(respelled) != errors { fail ErrorsDiffer { plain, respelled } }
   errors
 }
 

@@ -1,4 +1,4 @@
-import ./helpers { flow_of }
+import ./helpers { flow_of, flow_of_file }
 
 // Says whether `x` is stable at the end of the body.
 fn is_x_stable(body: Str) -> Bool {
@@ -127,13 +127,13 @@ test "only a refusal is ever stable, and only with its partner's declaration and
       {each("let", "save")} a = call p.op({each("r", "now()")}) {key} on {failure} \{ return \}
     \}
     """
-  traced = add_file(Flow {}, "t.flow", text)
+  traced = flow_of_file(text)
   expect traced.graph.is_stable(traced.decisions[0].value)
     == (failure == "refusal" and declared == "p" and is_key_stable)
 }
 
 test "a partner that keeps refusals may still answer a retry differently" {
   text = `partner p keeps refusals handler h(r) { let a = call p.op() key (r) call p.use(a) }`
-  traced = add_file(Flow {}, "t.flow", text)
+  traced = flow_of_file(text)
   expect not traced.graph.is_stable(traced.calls[1].arguments[0])
 }

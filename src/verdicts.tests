@@ -1,11 +1,10 @@
 // Tests the checker's verdicts on random handlers, against what the model engine really does.
 import random
 import ./flow { Flow }
-import ./helpers { sections_for }
+import ./helpers { flow_of_file, sections_for }
 import ./model { Attempt, Engine, Sent, Spot }
 import ./rules { Finding }
 import ./samples { Handler, Sample }
-import ./tracing
 import ./tree { Source }
 
 // Says whether the printed report calls each handler safe.
@@ -108,12 +107,7 @@ fn harm_in(sample: Sample, verdicts: [Bool], world: Int) -> Text? {
 }
 
 fn has_calls(body: [samples.Statement]) -> Bool {
-  body.any(statement => match statement.action {
-    :call(_, _, _, _) => true
-    :branch(_, yes, no) => has_calls(yes) or has_calls(no)
-    :repeat(_, _, inner) => has_calls(inner)
-    :define(_, _, _) | :stop => false
-  })
+  samples.flattened(body).any(statement => statement.action is :call(_, _, _, _))
 }
 
 fn has_fallback(handler: Handler) -> Bool {
@@ -191,8 +185,8 @@ test "for any seed and world, a handler that's called safe does no harm" (seed: 
 test "joining adds no error, and changes no value's class" {
   for seed in 0..2000 {
     text = samples.make(seed).text
-    joined = tracing.add_file(Flow {}, "t.flow", text)
-    unjoined = tracing.add_file(Flow {}, "t.flow", text.replace(" + ", " - "))
+    joined = flow_of_file(text)
+    unjoined = flow_of_file(text.replace(" + ", " - "))
     expect joined.graph.causes == unjoined.graph.causes
     before = rules.errors(unjoined)
     for found in rules.errors(joined) {
@@ -206,7 +200,7 @@ test "joining adds no error, and changes no value's class" {
 test "every error that's found is printed, under its own handler" {
   for seed in 0..1000 {
     text = samples.make(seed).text
-    errors = rules.errors(tracing.add_file(Flow {}, "t.flow", text))
+    errors = rules.errors(flow_of_file(text))
     for id, section in sections_for(text) {
       expect section.count(": error: ") == errors.count(found => found.handler == id)
     }
@@ -252,7 +246,7 @@ test "the samples have each of the rarer mistakes as a handler's only one" {
   set_time_limit(120s)
   var counts = List.filled(Rarity.all.size, 0)
   for seed in 0..25_000 {
-    traced = tracing.add_file(Flow {}, "t.flow", samples.make(seed).text)
+    traced = flow_of_file(samples.make(seed).text)
     errors = rules.errors(traced)
     for found in errors {
       if errors.count(other => other.handler == found.handler) > 1 { continue }
