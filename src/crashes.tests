@@ -1,26 +1,16 @@
 // Acts out each crash that a report describes, from the words that its reader sees. The attempts
 // are steered down every path that they could need, so nothing depends on luck.
-import ./helpers { sections_for }
 import ./model { Attempt, Engine, Spot }
+import ./paragraphs { Paragraph, line_named_in }
 import ./samples { Handler, Sample }
 
 // A paragraph of the report. Its line is that of the call or the decision that it's about.
 data Story { line: Int, crash_line: Int, first: Text?, retry: Text, harm: Text? }
 
-fn detail(paragraph: Str, label: Str) -> Text? {
-  line = try paragraph.lines().first_where(one => one.starts_with("  {label}:"))
-  line.trim_prefix("  {label}:").trim()
-}
-
-fn line_named_in(text: Str) -> Int {
-  digits = text.cut_text(" on line ").1?.cut(',').0 else panic("no line in: {text}")
-  digits.to_int() else panic("no line in: {text}")
-}
-
 // Returns none for a shared key, which does its harm without a crash.
-fn story_in(paragraph: Str) -> Story? {
-  if detail(paragraph, "harm") is some(harm) and harm.ends_with("with no crash") { return none }
-  crash = detail(paragraph, "crash") else panic("no crash point in:\n{paragraph}")
+fn story_in(paragraph: Paragraph) -> Story? {
+  if paragraph.detail("harm") is some(harm) and harm.ends_with("with no crash") { return none }
+  crash = paragraph.detail("crash") else panic("no crash point in:\n{paragraph.text}")
   crash_line = line_named_in(crash)
   moment = "once p has accepted the call, and before the handler replies"
   if crash != "after p.op{crash_line} on line {crash_line}, {moment}" {
@@ -28,11 +18,11 @@ fn story_in(paragraph: Str) -> Story? {
   }
 
   Story {
-    line: paragraph.split(':').get(1)?.to_int() else panic("no place in:\n{paragraph}"),
+    line: paragraph.line(),
     crash_line,
-    first: detail(paragraph, "first"),
-    retry: detail(paragraph, "retry") else panic("no retry in:\n{paragraph}"),
-    harm: detail(paragraph, "harm"),
+    first: paragraph.detail("first"),
+    retry: paragraph.detail("retry") else panic("no retry in:\n{paragraph.text}"),
+    harm: paragraph.detail("harm"),
   }
 }
 
@@ -175,12 +165,11 @@ fn is_true(handler: Handler, story: Story) -> Bool {
 // Returns the stories, and panics at one that can't happen.
 fn act_out(sample: Sample) -> List<Story> {
   var stories = List<Story>()
-  for id, section in sections_for(sample.text) {
-    for paragraph in section.split_text("\n\n").list()[1..] {
-      story = story_in(paragraph) else continue
-      if not is_true(sample.handlers[id], story) { panic("{paragraph}\nin:\n{sample.text}") }
-      stories.push(story)
-    }
+  for paragraph in paragraphs.printed_for(sample.text) {
+    story = story_in(paragraph) else continue
+    handler = sample.handlers[paragraph.handler]
+    if not is_true(handler, story) { panic("{paragraph.text}\nin:\n{sample.text}") }
+    stories.push(story)
   }
 
   stories
