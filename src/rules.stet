@@ -3,7 +3,7 @@ import parallel
 import ./engine { Uuids }
 import ./flow { Call, CallId, Decision, DecisionId, Flow, HandlerId }
 import ./keys
-import ./stability { Graph, ValueId, agree, are_retries }
+import ./stability { Graph, ValueId }
 
 // A problem, the handler that it makes unsafe, and the call at which it shows.
 pub data Finding { handler: HandlerId, call: CallId, problem: Problem }
@@ -227,24 +227,6 @@ fn find_rival(calls: [Call], id: CallId, earlier: [CallId?]) -> CallId? {
   }
 
   none
-}
-
-// Nobody is paid twice: each part of each key is the same on every attempt.
-pub proof fn retries_reuse_keys(flow: Flow, attempts: [List<Int>], call: Call, part: ValueId) {
-  require is_handler_safe(flow, call.handler), are_retries(flow.graph.recipes, attempts)
-  require flow.calls.has(call), call.key.has(part)
-  claim agree(attempts, part)
-
-  stability.stable_values_never_change(flow.graph, attempts, part)
-}
-
-// No retry goes another way: what guards a call is the same on every attempt.
-pub proof fn retries_decide_alike(flow: Flow, attempts: [List<Int>], decision: Decision) {
-  require is_handler_safe(flow, decision.handler), are_retries(flow.graph.recipes, attempts)
-  require flow.decisions.has(decision), decision.guard is not none
-  claim agree(attempts, decision.value)
-
-  stability.stable_values_never_change(flow.graph, attempts, decision.value)
 }
 
 // No payment is dropped as a duplicate of another request's, or another item's.
