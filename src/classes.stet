@@ -45,7 +45,11 @@ fn row_for(flow: Flow, entry: Entry) -> Row {
         "guards no call"
       }
 
-      kind = decision.kind.name
+      kind = match decision.kind {
+        :condition | :failure(_, _) => "condition"
+        :list => "list"
+      }
+
       Row { line: decision.place.line, kind, text, values: [decision.value], remark }
     }
     :key(id) => {

@@ -1,6 +1,6 @@
 // Words each finding: what's wrong, the crash that shows it, and how to mend it.
 import ./classes { cause_of }
-import ./flow { Call, Decision, Flow }
+import ./flow { Call, Decision, Flow, Guard }
 import ./rules { Finding }
 import ./source { Place }
 import ./stability { ValueId }
@@ -54,52 +54,17 @@ fn changeable_key(flow: Flow, call: Call) -> Explanation {
 
 fn changeable_guard(flow: Flow, decision: Decision) -> Explanation {
   guard = decision.guard else panic("only a guard is reported")
-  call = flow.calls[guard.call]
-  text = flow.decision_text(decision)
-  var details = trace(flow, decision.value, decision.place)
-  summary = match decision.kind {
-    :condition => {
-      instead = if guard.otherwise is some(other) {
-        "may also send {flow.calls[other].name()} on line {flow.calls[other].place.line}"
-      } else {
-        "may carry on as if {call.name()} had never been sent"
-      }
-
-      details += [
-        detail("first", "finds it {guard.outcome}, and goes on to send {call.name()}"),
-        crash_after(call),
-        detail("retry", "finds it {not guard.outcome}, and {instead}"),
-      ]
-      "a retry could take a different branch, because `{text}` can change"
-    }
-    :list => {
-      details += [
-        crash_after(call),
-        detail(
-          "retry",
-          "finds items added, gone or moved, so {call.name()} may be repeated or skipped",
-        ),
-      ]
-      "a retry could loop over different items, because `{text}` can change"
-    }
+  match decision.kind {
+    :condition => changeable_condition(flow, decision, guard)
+    :failure(id, failure) => changeable_failure(flow, decision, guard, flow.calls[id], failure)
+    :list => changeable_list(flow, decision, flow.calls[guard.call])
   }
+}
 
-  if decision.failure is some((id, failure)) {
-    failed = flow.calls[id]
-    if guard.is_in_true_block {
-      harm = "{failed.partner} may act on {failed.name()} even though {call.name()} was sent"
-      details.push(detail("harm", harm))
-    }
-
-    details.push(detail("fix", failure_fix(failed, failure)))
-  } else {
-    details.push(save_first(flow, decision.value))
-    if decision.kind == :condition and answering_call(flow, decision.value) is some(name) {
-      details.push(fallback_note(name))
-    }
-  }
-
-  Explanation { place: decision.place, summary, details }
+fn changeable_condition(flow: Flow, decision: Decision, guard: Guard) -> Explanation {
+  var ending: List<Detail> = [save_first(flow, decision.value)]
+  if answering_call(flow, decision.value) is some(name) { ending.push(fallback_note(name)) }
+  different_branch(flow, decision, guard, ending)
 }
 
 // Once its answer is saved, a fallback is called safe like any other `if`.
@@ -109,6 +74,24 @@ fn fallback_note(call_name: Str) -> Detail {
   detail("note", "if this tests whether {call_name} failed, {advice}")
 }
 
+fn changeable_failure(
+  flow: Flow,
+  decision: Decision,
+  guard: Guard,
+  failed: Call,
+  failure: Failure,
+) -> Explanation {
+  var ending = List<Detail>()
+  if guard.is_in_true_block {
+    fallback = flow.calls[guard.call]
+    harm = "{failed.partner} may act on {failed.name()} even though {fallback.name()} was sent"
+    ending.push(detail("harm", harm))
+  }
+
+  ending.push(detail("fix", failure_fix(failed, failure)))
+  different_branch(flow, decision, guard, ending)
+}
+
 // A save is no help here, since a retry sends the call again.
 fn failure_fix(call: Call, failure: Failure) -> Text {
   match failure {
@@ -116,6 +99,41 @@ fn failure_fix(call: Call, failure: Failure) -> Text {
     :refusal if call.keeps_refusals => "give {call.name()} a key that can't change"
     :refusal => "declare `partner {call.partner} keeps refusals`, if {call.partner} promises that"
   }
+}
+
+// Tells how a retry could go the other way, at an `if` or a failure block.
+fn different_branch(
+  flow: Flow,
+  decision: Decision,
+  guard: Guard,
+  take ending: List<Detail>,
+) -> Explanation {
+  call = flow.calls[guard.call]
+  instead = if guard.otherwise is some(other) {
+    "may also send {flow.calls[other].name()} on line {flow.calls[other].place.line}"
+  } else {
+    "may carry on as if {call.name()} had never been sent"
+  }
+
+  var details = trace(flow, decision.value, decision.place)
+  details += [
+    detail("first", "finds it {guard.outcome}, and goes on to send {call.name()}"),
+    crash_after(call),
+    detail("retry", "finds it {not guard.outcome}, and {instead}"),
+  ]
+
+  text = flow.decision_text(decision)
+  summary = "a retry could take a different branch, because `{text}` can change"
+  Explanation { place: decision.place, summary, details: details + ending }
+}
+
+fn changeable_list(flow: Flow, decision: Decision, call: Call) -> Explanation {
+  var details = trace(flow, decision.value, decision.place)
+  retry = "finds items added, gone or moved, so {call.name()} may be repeated or skipped"
+  details += [crash_after(call), detail("retry", retry), save_first(flow, decision.value)]
+  text = flow.decision_text(decision)
+  summary = "a retry could loop over different items, because `{text}` can change"
+  Explanation { place: decision.place, summary, details }
 }
 
 fn same_key_in_scope(flow: Flow, call: Call, depth: Size) -> Explanation {

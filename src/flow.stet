@@ -60,11 +60,13 @@ pub data Decision {
   kind: DecisionKind,
   value: ValueId,
   place: Place,
-  failure: (CallId, Failure)? = none,  // what a failure block's condition asks about
   guard: Guard? = none,
 }
 
-pub type DecisionKind = condition | list
+pub type DecisionKind =
+  | condition
+  | failure(CallId, Failure)  // whether the call fails in that way
+  | list
 
 // A call that depends on a decision. The opposite outcome may skip it, and send another.
 pub data Guard {
@@ -75,7 +77,7 @@ pub data Guard {
 }
 
 pub fn Flow.decision_text(self, decision: Decision) -> Text {
-  (call, failure) = decision.failure else return @values[decision.value].text
+  :failure(call, failure) = decision.kind else return @values[decision.value].text
   "{@calls[call].name()} {failure.phrase}"
 }
 

@@ -306,14 +306,8 @@ fn Tracer.trace_failure(
   call = @flow.calls[id]
   recipe = recipe_for_failure(@flow.graph, call, failure)
   value = @add(recipe, Value { text: call.name(), place: call.place })
-  decision = @add_decision(Decision {
-    handler: @handler,
-    kind: :condition,
-    value,
-    place: block.place,
-    failure: (id, failure),
-  })
-
+  kind = DecisionKind.failure(id, failure)
+  decision = @add_decision(Decision { handler: @handler, kind, value, place: block.place })
   body = @trace_block(block.body)
   if answer is some(name) and body.may_finish {
     message = "this block must be certain to return, since `{name.text}` has no value after it"
