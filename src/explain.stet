@@ -63,15 +63,14 @@ fn changeable_guard(flow: Flow, decision: Decision) -> Explanation {
 
 fn changeable_condition(flow: Flow, decision: Decision, guard: Guard) -> Explanation {
   var ending: List<Detail> = [save_first(flow, decision.value)]
-  if answering_call(flow, decision.value) is some(name) { ending.push(fallback_note(name)) }
+  if answering_call(flow, decision.value) is some(call) { ending.push(fallback_note(call)) }
   different_branch(flow, decision, guard, ending)
 }
 
 // Once its answer is saved, a fallback is called safe like any other `if`.
-fn fallback_note(call_name: Str) -> Detail {
-  (partner, _) = call_name.cut('.')
-  advice = "use `on refusal` instead, since {partner} may still act on a retry"
-  detail("note", "if this tests whether {call_name} failed, {advice}")
+fn fallback_note(call: Call) -> Detail {
+  advice = "use `on refusal` instead, since {call.partner} may still act on a retry"
+  detail("note", "if this tests whether {call.name()} failed, {advice}")
 }
 
 fn changeable_failure(
@@ -245,13 +244,18 @@ fn trace(flow: Flow, start: ValueId, used: Place) -> List<Detail> {
 fn save_first(flow: Flow, id: ValueId) -> Detail {
   cause = flow.graph.causes[id] else panic("the value is changeable")
   value = flow.values[cause]
-  source = if answering_call(flow, id) is some(name) { "call {name}(...)" } else { value.text }
+  source = if answering_call(flow, id) is some(call) {
+    "call {call.name()}(...)"
+  } else {
+    value.text
+  }
+
   example = "save NAME = {source}"
   detail("fix", "save the value from line {value.place.line} before it's used, as in `{example}`")
 }
 
-// If a call's answer is what makes the value changeable, returns that call's name.
-fn answering_call(flow: Flow, id: ValueId) -> Str? {
+// If a call's answer is what makes the value changeable, returns that call.
+fn answering_call(flow: Flow, id: ValueId) -> read Call? {
   cause = try flow.graph.causes[id]
-  if flow.graph.recipes[cause] == :outside(:answer) { flow.values[cause].text } else { none }
+  flow.calls[try flow.values[cause].answers]
 }

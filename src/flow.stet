@@ -26,6 +26,7 @@ pub data Value {
   is_named: Bool = false,
   storage: Storage? = none,  // This is none unless `let`, `save` or `cache` named the value.
   saved_at: Place? = none,   // where a `save` makes a stable copy of it
+  answers: CallId? = none,   // the call, if this is a partner's answer
 }
 
 pub data Handler { name: Text, file: Text, place: Place, entries: List<Entry> = [] }
