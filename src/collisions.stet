@@ -15,7 +15,7 @@ import ./tree
 pub spec fn never_shares_a_key(sources: [tree.Handler], id: Int) -> Bool {
   0 <= id < sources.size and every other in 0..sources.size {
     every pair: Pair {
-      keeps_apart(plan(id, sources[id]), plan(other, sources[other]), pair)
+      share_no_key(plan(id, sources[id]), plan(other, sources[other]), pair)
     }
   }
 }
@@ -28,7 +28,7 @@ pub spec data Pair {
   attempts: (Attempt, Attempt),
 }
 
-spec fn keeps_apart(ours: [Act], theirs: [Act], pair: Pair) -> Bool {
+spec fn share_no_key(ours: [Act], theirs: [Act], pair: Pair) -> Bool {
   every a in pair.world.sent(ours, pair.requests.0, pair.attempts.0) {
     every b in pair.world.sent(theirs, pair.requests.1, pair.attempts.1) {
       if must_differ(pair, a, b) { a.key != b.key }
@@ -106,20 +106,20 @@ pub proof fn safe_handlers_never_share_a_key(flow: Flow, id: HandlerId) {
 
   prove every other in 0..flow.sources.size {
     every pair: Pair {
-      keeps_apart(plan(id, flow.sources[id]), plan(other, flow.sources[other]), pair)
+      share_no_key(plan(id, flow.sources[id]), plan(other, flow.sources[other]), pair)
     }
   } by {
-    handlers_keep_apart(flow, id, other, pair)
+    handlers_share_no_key(flow, id, other, pair)
   }
 }
 
-proof fn handlers_keep_apart(flow: Flow, id: HandlerId, other: Int, pair: Pair) {
+proof fn handlers_share_no_key(flow: Flow, id: HandlerId, other: Int, pair: Pair) {
   require is_faithful(flow), id < flow.sources.size, 0 <= other < flow.sources.size
   require rules.is_handler_safe(flow, id)
 
   spec ours = plan(id, flow.sources[id])
   spec theirs = plan(other, flow.sources[other])
-  claim keeps_apart(ours, theirs, pair)
+  claim share_no_key(ours, theirs, pair)
 
   Pair { world, requests, attempts, .. } = pair
 

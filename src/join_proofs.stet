@@ -182,13 +182,13 @@ spec fn cut_from(end: End, pieces: [Piece], depth: Size) -> Int? {
   if count < pieces.size and end.pick(pieces, count) is :quoted(_) { count } else { none }
 }
 
-pub spec fn separates(pieces: [Piece], depth: Size) -> Bool {
+pub spec fn part_separates(pieces: [Piece], depth: Size) -> Bool {
   decreases pieces.size
 
   if pieces is [only] { return differs(only, depth) }
   end: End = if cut_from(:front, pieces, depth) is none { :back } else { :front }
   count = cut_from(end, pieces, depth) else return false
-  separates(end.near(pieces, count), depth) or separates(end.far(pieces, count), depth)
+  part_separates(end.near(pieces, count), depth) or part_separates(end.far(pieces, count), depth)
 }
 
 // A text that's said to separate two subjects is never the same for both.
@@ -199,7 +199,7 @@ pub proof fn separated_texts_differ(
   twice: Twice,
   depth: Size,
 ) {
-  require twice.has(pieces, a, b), depth == twice.depth, separates(pieces, depth)
+  require twice.has(pieces, a, b), depth == twice.depth, part_separates(pieces, depth)
   claim whole(a) != whole(b)
   decreases pieces.size
 
@@ -208,7 +208,7 @@ pub proof fn separated_texts_differ(
     splits(end, a, count)
     splits(end, b, count)
     cuts_alike(end, pieces, a, b, twice, depth, count)
-    if separates(end.near(pieces, count), depth) {
+    if part_separates(end.near(pieces, count), depth) {
       separated_texts_differ(
         end.near(pieces, count),
         end.near(a, count),
@@ -264,7 +264,7 @@ proof fn run_is_measured(end: End, pieces: [Piece], texts: [Datum], setting: Set
   digits_stop(end, last, whole(end.far(rest, 1)))
 }
 
-// From here to `are_apart`, each function says what one of the loops of joins.stet returns.
+// From here to `diverge`, each function says what one of the loops of joins.stet returns.
 
 // One of the next `count` bytes is known, as are those before it, and isn't a hex digit.
 spec fn has_non_hex(end: End, unread: Unread, count: Int) -> Bool {
@@ -333,42 +333,42 @@ spec fn after_known(end: End, unread: Unread, count: Int) -> Unread {
   after_known(end, rest.past_bytes(end, 1), count - 1)
 }
 
-spec fn part_ways(end: End, first: Unread, second: Unread) -> Bool {
+spec fn diverge(end: End, first: Unread, second: Unread) -> Bool {
   decreases (first.pieces.size + second.pieces.size, first.known.size)
 
   (a, b) = (opening(end, first), opening(end, second))
   count = min(a.known.size, b.known.size)
   if count > 0 {
     return end.nearest(a.known, count) != end.nearest(b.known, count)
-      or part_ways(end, a.past_bytes(end, count), b.past_bytes(end, count))
+      or diverge(end, a.past_bytes(end, count), b.past_bytes(end, count))
   }
 
   match compare(end, a, b) {
     :different => true
     :unsure => false
-    :uuids => part_ways(end, a.past_piece(end), b.past_piece(end))
+    :uuids => diverge(end, a.past_piece(end), b.past_piece(end))
     :numbers => number_at(end, a) is some(one)
       and number_at(end, b) is some(other)
       and (one.is_longer_than(other)
         or other.is_longer_than(one)
-        or part_ways(end, one.lined_up(end, other), other.lined_up(end, one)))
+        or diverge(end, one.lined_up(end, other), other.lined_up(end, one)))
   }
 }
 
-pub spec fn are_apart(a: Unread, b: Unread) -> Bool {
-  part_ways(:front, a, b) or part_ways(:back, a, b)
+pub spec fn diverge_at_an_end(a: Unread, b: Unread) -> Bool {
+  diverge(:front, a, b) or diverge(:back, a, b)
 }
 
-pub proof fn apartness_is_mutual(a: Unread, b: Unread) {
-  about are_apart
-  claim are_apart(a, b) == are_apart(b, a)
+pub proof fn divergence_is_mutual(a: Unread, b: Unread) {
+  about diverge_at_an_end
+  claim diverge_at_an_end(a, b) == diverge_at_an_end(b, a)
 
   either_may_come_first(:front, a, b)
   either_may_come_first(:back, a, b)  // the other end
 }
 
 proof fn either_may_come_first(end: End, first: Unread, second: Unread) {
-  claim part_ways(end, first, second) == part_ways(end, second, first)
+  claim diverge(end, first, second) == diverge(end, second, first)
   decreases (first.pieces.size + second.pieces.size, first.known.size)
 
   (a, b) = (opening(end, first), opening(end, second))
@@ -566,8 +566,8 @@ proof fn admits_the_uuid(ours: Reading, a: Unread, theirs: Reading, b: Unread) {
   if ours.text(a) == theirs.text(b) { sees_no_non_hex(theirs, b, 8) }
 }
 
-// Texts that are said to be apart are never the same.
-pub proof fn apart_texts_differ(
+// Texts that are said to diverge are never the same.
+pub proof fn diverging_texts_differ(
   first: Unread,
   a: [Datum],
   one: Setting,
@@ -575,12 +575,12 @@ pub proof fn apart_texts_differ(
   b: [Datum],
   other: Setting,
 ) {
-  require first.known.is_empty(), second.known.is_empty(), are_apart(first, second)
+  require first.known.is_empty(), second.known.is_empty(), diverge_at_an_end(first, second)
   require all_fit(first.pieces, a, one), all_fit(second.pieces, b, other), one.uuids == other.uuids
   claim whole(a) != whole(b)
 
-  end: End = if part_ways(:front, first, second) { :front } else { :back }
-  parted_texts_differ(
+  end: End = if diverge(:front, first, second) { :front } else { :back }
+  diverging_readings_differ(
     Reading { end, texts: a, setting: one },
     first,
     Reading { end, texts: b, setting: other },
@@ -588,9 +588,9 @@ pub proof fn apart_texts_differ(
   )
 }
 
-proof fn parted_texts_differ(ours: Reading, first: Unread, theirs: Reading, second: Unread) {
+proof fn diverging_readings_differ(ours: Reading, first: Unread, theirs: Reading, second: Unread) {
   require ours.end == theirs.end, ours.setting.uuids == theirs.setting.uuids
-  require ours.allows(first), theirs.allows(second), part_ways(ours.end, first, second)
+  require ours.allows(first), theirs.allows(second), diverge(ours.end, first, second)
   claim ours.text(first) != theirs.text(second)
   decreases (first.pieces.size + second.pieces.size, first.known.size)
 
@@ -605,18 +605,18 @@ proof fn parted_texts_differ(ours: Reading, first: Unread, theirs: Reading, seco
     // Each text is the bytes that were compared, and then the rest.
     prove ours.text(a) == end.glue(end.nearest(a.known, count), ours.text(one))
       and theirs.text(b) == end.glue(end.nearest(b.known, count), theirs.text(other))
-    if part_ways(end, one, other) { parted_texts_differ(ours, one, theirs, other) }
+    if diverge(end, one, other) { diverging_readings_differ(ours, one, theirs, other) }
   } else if a.next(end) is :uuid(_) and b.next(end) is :uuid(_) {
     (one, other) = (a.past_piece(end), b.past_piece(end))
     reads_a_piece(ours, a)
     reads_a_piece(theirs, b)
-    if part_ways(end, one, other) { parted_texts_differ(ours, one, theirs, other) }
+    if diverge(end, one, other) { diverging_readings_differ(ours, one, theirs, other) }
   } else if compare(end, a, b) == :numbers {
     numbers_line_up(ours, a, theirs, b)
     if number_at(end, a) is some(one)
         and number_at(end, b) is some(other)
         and ours.text(a) == theirs.text(b) {
-      parted_texts_differ(ours, one.lined_up(end, other), theirs, other.lined_up(end, one))
+      diverging_readings_differ(ours, one.lined_up(end, other), theirs, other.lined_up(end, one))
     }
   } else {
     if a.next(end) is :uuid(_) { admits_the_uuid(ours, a, theirs, b) }

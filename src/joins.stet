@@ -61,14 +61,14 @@ fn End.beyond<T>(self, items: [T], count: Size) -> [T] {
 
 // Says whether the text separates the subjects at a depth, when those further out are the same.
 // For that, a piece that separates them has to be cut loose from all the others.
-pub fn tells_apart(pieces: [Piece], depth: Size) -> Bool {
-  claim result == separates(pieces, depth)
+pub fn part_identifies(pieces: [Piece], depth: Size) -> Bool {
+  claim result == part_separates(pieces, depth)
 
   if pieces is [only] { return differs(only, depth) }
   for end in End.all {
     count = sure_cut(end, pieces, depth) else continue
-    return tells_apart(end.nearest(pieces, count), depth)
-      or tells_apart(end.beyond(pieces, count), depth)
+    return part_identifies(end.nearest(pieces, count), depth)
+      or part_identifies(end.beyond(pieces, count), depth)
   }
 
   false
@@ -120,8 +120,8 @@ fn is_digits(piece: Piece) -> Bool {
 pub data Unread { known: [u8] = "", pieces: [Piece] = [] }
 
 // Says whether the texts of two different calls differ, whatever their pieces come to.
-pub fn never_equal(a: Unread, b: Unread) -> Bool {
-  claim result == are_apart(a, b)
+pub fn differ_from_an_end(a: Unread, b: Unread) -> Bool {
+  claim result == diverge_at_an_end(a, b)
 
   differ_from(:front, a, b) or differ_from(:back, a, b)
 }
@@ -129,11 +129,11 @@ pub fn never_equal(a: Unread, b: Unread) -> Bool {
 // Reads both texts in step, until they differ or one comes to a piece that could be anything.
 // It's inline so that each end gets code of its own, which is nearly twice as fast.
 inline fn differ_from(end: End, first: Unread, second: Unread) -> Bool {
-  claim result == part_ways(end, first, second)
+  claim result == diverge(end, first, second)
 
   var a = first, b = second
   loop {
-    invariant part_ways(end, a, b) == part_ways(end, first, second)
+    invariant diverge(end, a, b) == diverge(end, first, second)
 
     a = a.opened(end)
     b = b.opened(end)

@@ -14,18 +14,20 @@ pub spec fn pieces_in(role: Role) -> [Piece] {
 }
 
 pub spec fn separates(key: [Role], depth: Size) -> Bool {
-  any part in key { joins.separates(pieces_in(part), depth) }
+  any part in key { joins.part_separates(pieces_in(part), depth) }
 }
 
-pub spec fn are_apart(a: [Role], b: [Role]) -> Bool {
+pub spec fn are_distinct(a: [Role], b: [Role]) -> Bool {
   a.size != b.size or any at in 0..a.size { are_unlike(a[at], b[at]) }
 }
 
 pub spec fn are_unlike(a: Role, b: Role) -> Bool {
   if a is :joined(_) or b is :joined(_) {
-    joins.are_apart(unread(a), unread(b)) or are_label_and_uuid(a, b) or are_label_and_uuid(b, a)
+    joins.diverge_at_an_end(unread(a), unread(b))
+      or are_label_and_uuid(a, b)
+      or are_label_and_uuid(b, a)
   } else {
-    are_distinct(a, b)
+    plain_parts_differ(a, b)
   }
 }
 
@@ -73,7 +75,7 @@ pub spec fn first_differ_at(a: [Int], b: [Int], depth: Int) -> Bool {
     and every outer in 0..depth { a[outer] == b[outer] }
 }
 
-// A key that tells subjects apart at every depth is never sent for two requests, or two items.
+// A key that separates the subjects at every depth is never sent for two requests, or two items.
 pub proof fn subjects_never_share(key: [Role], a: Sending, b: Sending, uuids: Uuids) {
   require fits(a, key, uuids), fits(b, key, uuids), identities_differ(key, a, b)
   require a.path.size == b.path.size, a.path.size <= Size.max_items(), a.path != b.path
@@ -87,25 +89,25 @@ pub proof fn subjects_never_share(key: [Role], a: Sending, b: Sending, uuids: Uu
   }
 
   prove every at in 0..key.size {
-    if joins.separates(pieces_in(key[at]), depth) { a.key()[at] != b.key()[at] }
+    if joins.part_separates(pieces_in(key[at]), depth) { a.key()[at] != b.key()[at] }
   } by {
     joins.separated_texts_differ(pieces_in(key[at]), a.parts[at], b.parts[at], twice, depth)
   }
 }
 
-// Keys that are apart are never the same, for any requests and items.
+// Two calls' keys that are distinct are never the same, for any requests and items.
 pub proof fn calls_never_share(ours: [Role], a: Sending, theirs: [Role], b: Sending, uuids: Uuids) {
-  require fits(a, ours, uuids), fits(b, theirs, uuids), are_apart(ours, theirs)
+  require fits(a, ours, uuids), fits(b, theirs, uuids), are_distinct(ours, theirs)
   claim a.key() != b.key()
 
   prove every at in 0..min(ours.size, theirs.size) {
     if are_unlike(ours[at], theirs[at]) { a.key()[at] != b.key()[at] }
   } by {
-    parts_differ(ours[at], a.parts[at], a.path, theirs[at], b.parts[at], b.path, uuids)
+    unlike_parts_differ(ours[at], a.parts[at], a.path, theirs[at], b.parts[at], b.path, uuids)
   }
 }
 
-proof fn parts_differ(
+proof fn unlike_parts_differ(
   ours: Role,
   a: [Datum],
   a_path: [Int],
@@ -122,8 +124,8 @@ proof fn parts_differ(
 
   claim whole(a) != whole(b)
 
-  if joins.are_apart(unread(ours), unread(theirs)) {
-    joins.apart_texts_differ(unread(ours), a, one, unread(theirs), b, other)
+  if joins.diverge_at_an_end(unread(ours), unread(theirs)) {
+    joins.diverging_texts_differ(unread(ours), a, one, unread(theirs), b, other)
   }
 }
 

@@ -1,4 +1,6 @@
-// Decides whether keys are sure to differ, from what's known about each of their parts.
+// Answers two questions, from what's known about each part of a key:
+// - Does one call's key identify its subjects, which are the requests or the items of a loop?
+// - May the keys of two different calls match?
 //
 // A depth names a scope around a call: 0 is the request, 1 its outermost loop, and so on.
 part key_proofs
@@ -50,39 +52,39 @@ fn pieces_of(role: Role) -> List<Piece> {
 }
 
 // Says whether the key separates the subjects at a depth, when those further out are the same.
-pub fn tells_apart(key: [Role], depth: Size) -> Bool {
+pub fn identifies(key: [Role], depth: Size) -> Bool {
   claim result == separates(key, depth)
 
   key.any(part => match part {
     :identity(of) | :position(of) => of == depth
     :fresh(_, drawn_at) => drawn_at >= depth
-    :joined(pieces) => joins.tells_apart(pieces.value, depth)
+    :joined(pieces) => joins.part_identifies(pieces.value, depth)
     :label(_) | :number(_) | :subject(_) | :detail | :unknown => false
   })
 }
 
 // Says whether the keys of two different calls might be equal, for any requests and items.
 pub fn may_match(a: [Role], b: [Role]) -> Bool {
-  claim result == not are_apart(a, b)
+  claim result == not are_distinct(a, b)
 
   if a.size != b.size { return false }
   for at, part in a {
-    if never_equal(part, b[at]) { return false }
+    if parts_differ(part, b[at]) { return false }
   }
 
   true
 }
 
-fn never_equal(a: Role, b: Role) -> Bool {
+fn parts_differ(a: Role, b: Role) -> Bool {
   claim result == are_unlike(a, b)
 
   if a is :joined(pieces) { return is_never_joined_from(b, pieces.value) }
   if b is :joined(pieces) { return is_never_joined_from(a, pieces.value) }
-  are_distinct(a, b)
+  plain_parts_differ(a, b)
 }
 
 // A request or an answer can hold anything, even a label or the uuid of an earlier payment.
-fn are_distinct(a: Role, b: Role) -> Bool {
+fn plain_parts_differ(a: Role, b: Role) -> Bool {
   match a {
     :label(text) | :number(text) => b is :fresh(_, _)
       or (b is :label(other) | :number(other) and other != text)
@@ -99,17 +101,18 @@ fn could_be_position(text: Str) -> Bool {
 
 fn is_never_joined_from(part: Role, pieces: [Piece]) -> Bool {
   claim result
-    == (joins.are_apart(Unread { pieces }, unread(part))
+    == (joins.diverge_at_an_end(Unread { pieces }, unread(part))
       or (part is :fresh(_, _) and joins.never_vary(pieces)))
 
   joined = Unread { pieces }
   match part {
-    :label(text) | :number(text) => joins.never_equal(joined, Unread { known: text.bytes })
-    :position(depth) => joins.never_equal(joined, Unread { pieces: [:position(depth)] })
+    :label(text) | :number(text) => joins.differ_from_an_end(joined, Unread { known: text.bytes })
+    :position(depth) => joins.differ_from_an_end(joined, Unread { pieces: [:position(depth)] })
     // A label is never a uuid, however many pieces it's written in.
-    :fresh(origin, depth) => joins.never_equal(joined, Unread { pieces: [:uuid(origin, depth)] })
-      or joins.are_constant(pieces)
-    :joined(others) => joins.never_equal(joined, Unread { pieces: others.value })
+    :fresh(origin, depth) => joins.differ_from_an_end(joined, Unread {
+      pieces: [:uuid(origin, depth)],
+    }) or joins.are_constant(pieces)
+    :joined(others) => joins.differ_from_an_end(joined, Unread { pieces: others.value })
     :subject(_) | :identity(_) | :detail | :unknown => false
   }
 }

@@ -2,8 +2,8 @@ fn on_line(line: Int) -> Origin { Origin { handler: 0, place: Place { line, colu
 
 test "an identity separates its own depth, and a uuid those outside it too" {
   key: List<Role> = [:label("a"), :subject(0), :identity(1), :unknown]
-  expect [0, 1, 2].map(depth => tells_apart(key, depth)) == [false, true, false]
-  expect [0, 1, 2].map(depth => tells_apart([:fresh(on_line(7), 1)], depth)) == [true, true, false]
+  expect [0, 1, 2].map(depth => identifies(key, depth)) == [false, true, false]
+  expect [0, 1, 2].map(depth => identifies([:fresh(on_line(7), 1)], depth)) == [true, true, false]
 }
 
 test "keys differ in their size, or in a label or a uuid at the same position" {

@@ -126,10 +126,10 @@ fn guard_changes(flow: Flow) -> List<Finding> {
 }
 
 spec fn separates_subjects(flow: Flow, handler: Int) -> Bool {
-  every call in flow.calls { call.handler != handler or tells_subjects_apart(call) }
+  every call in flow.calls { call.handler != handler or separates_every_scope(call) }
 }
 
-spec fn tells_subjects_apart(call: Call) -> Bool {
+spec fn separates_every_scope(call: Call) -> Bool {
   call.key.size == 0 or every depth in 0..call.scopes.size { keys.separates(call.roles, depth) }
 }
 
@@ -142,13 +142,13 @@ fn keys_repeated_in_scope(flow: Flow) -> List<Finding> {
 }
 
 fn blind_spots(id: CallId, call: Call) -> List<Finding> {
-  claim result.is_empty() == tells_subjects_apart(call)
+  claim result.is_empty() == separates_every_scope(call)
   claim every found in result { found.handler == call.handler }
 
   var found = List<Finding>()
   if call.key.is_empty() { return found }
   for depth in 0..call.scopes.size {
-    if not keys.tells_apart(call.roles, depth) {
+    if not keys.identifies(call.roles, depth) {
       found.push(Finding { handler: call.handler, call: id, problem: :same_key_in_scope(depth) })
     }
   }
@@ -170,7 +170,7 @@ spec fn is_rival(calls: [Call], id: Int, other: Int) -> Bool {
     and 0 <= other < calls.size
     and calls[id].key.size > 0
     and (other < id or calls[other].handler != calls[id].handler)
-    and not keys.are_apart(calls[id].roles, calls[other].roles)
+    and not keys.are_distinct(calls[id].roles, calls[other].roles)
 }
 
 fn shared_keys(calls: [Call]) -> List<Finding> {
@@ -201,10 +201,10 @@ fn earlier_matches(calls: [Call]) -> List<CallId?> {
 spec fn are_earlier_matches(calls: [Call], matches: [CallId?]) -> Bool {
   matches.size == calls.size and every id, call in calls {
     (every other in 0..(matches[id] else id).clamp(0, id) {
-      keys.are_apart(call.roles, calls[other].roles)
+      keys.are_distinct(call.roles, calls[other].roles)
     })
       and if matches[id] is some(other) {
-        other < id and not keys.are_apart(call.roles, calls[other].roles)
+        other < id and not keys.are_distinct(call.roles, calls[other].roles)
       } else {
         true
       }
