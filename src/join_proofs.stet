@@ -159,7 +159,7 @@ pub proof fn abridged_pieces_relate(pieces: [Piece], a: [Datum], b: [Datum], twi
 }
 
 // Returns where the pieces that are only digits end, going on from `from`.
-spec fn digit_run(end: End, pieces: [Piece], from: Int) -> Int {
+spec fn end_of_digits(end: End, pieces: [Piece], from: Int) -> Int {
   require 0 <= from <= pieces.size
   claim from <= result <= pieces.size
   claim every at in from..result { is_digits(end.pick(pieces, at)) }
@@ -167,7 +167,7 @@ spec fn digit_run(end: End, pieces: [Piece], from: Int) -> Int {
   decreases pieces.size - from
 
   if from < pieces.size and is_digits(end.pick(pieces, from)) {
-    digit_run(end, pieces, from + 1)
+    end_of_digits(end, pieces, from + 1)
   } else {
     from
   }
@@ -178,7 +178,7 @@ spec fn cut_from(end: End, pieces: [Piece], depth: Size) -> Int? {
 
   if pieces.size < 2 { return none }
   if keeps_length(end.pick(pieces, 0), depth) { return 1 }
-  count = digit_run(end, pieces, 0)
+  count = end_of_digits(end, pieces, 0)
   if count < pieces.size and end.pick(pieces, count) is :quoted(_) { count } else { none }
 }
 
@@ -250,7 +250,9 @@ proof fn cuts_alike(
 
 // A text starts with the digits of the run, and then those of the quoted text that ends it.
 proof fn run_is_measured(end: End, pieces: [Piece], texts: [Datum], setting: Setting, count: Int) {
-  require all_fit(pieces, texts, setting), count == digit_run(end, pieces, 0), count < pieces.size
+  require all_fit(pieces, texts, setting),
+    count == end_of_digits(end, pieces, 0),
+    count < pieces.size
   require end.pick(pieces, count) is :quoted(_)
 
   spec last = end.pick(texts, count)
@@ -285,39 +287,43 @@ spec fn opening(end: End, unread: Unread) -> Unread {
   opening(end, Unread { known: text.bytes, pieces: end.beyond(unread.pieces, 1) })
 }
 
-spec data ExactNumber { tail: Unread, digits: Int = 0, has_position: Bool = false }
+spec data ExactRun { tail: Unread, known_digits: Int = 0, has_position: Bool = false }
 
-spec fn Number.exact(self) -> ExactNumber {
-  ExactNumber { tail: @tail, digits: @digits, has_position: @has_position }
+spec fn DigitRun.exact(self) -> ExactRun {
+  ExactRun { tail: @tail, known_digits: @known_digits, has_position: @has_position }
 }
 
-spec fn ExactNumber.is_longer_than(self, other: ExactNumber) -> Bool {
-  @has_position and not other.has_position and @digits >= other.digits
+// As many known digits are enough, since the position adds at least one.
+spec fn ExactRun.is_longer_than(self, other: ExactRun) -> Bool {
+  @has_position and not other.has_position and @known_digits >= other.known_digits
 }
 
-spec fn ExactNumber.lined_up(self, end: End, other: ExactNumber) -> Unread {
-  after_known(end, @tail, @digits - other.digits)
+// Only the run with more known digits skips any. The other's count is 0 or less, which skips none.
+spec fn ExactRun.lined_up(self, end: End, other: ExactRun) -> Unread {
+  after_known(end, @tail, @known_digits - other.known_digits)
 }
 
-spec fn number_at(end: End, unread: Unread) -> ExactNumber? {
-  number_from(end, unread, ExactNumber { tail: unread })
+spec fn run_at(end: End, unread: Unread) -> ExactRun? {
+  run_from(end, unread, ExactRun { tail: unread })
 }
 
-spec fn number_from(end: End, unread: Unread, so_far: ExactNumber) -> ExactNumber? {
-  claim if result is some(number) {
-    number.tail.pieces.size < unread.pieces.size
-      or (number.tail == so_far.tail and unread.next(end) != :position)
+spec fn run_from(end: End, unread: Unread, so_far: ExactRun) -> ExactRun? {
+  claim if result is some(run) {
+    run.tail.pieces.size < unread.pieces.size
+      or (run.tail == so_far.tail and unread.next(end) != :position)
   }
 
   decreases (unread.pieces.size, unread.known.size)
 
   rest = opening(end, unread)
   match rest.next(end) {
-    :digit =>
-      number_from(end, rest.past_bytes(end, 1), ExactNumber { ..so_far, digits: so_far.digits + 1 })
+    :digit => run_from(end, rest.past_bytes(end, 1), ExactRun {
+      ..so_far,
+      known_digits: so_far.known_digits + 1,
+    })
     :position => {
       tail = rest.past_piece(end)
-      number_from(end, tail, ExactNumber { tail, has_position: true })
+      run_from(end, tail, ExactRun { tail, has_position: true })
     }
     :non_digit | :nothing => so_far
     :uuid(_) | :anything => none
@@ -347,8 +353,8 @@ spec fn diverge(end: End, first: Unread, second: Unread) -> Bool {
     :different => true
     :unsure => false
     :uuids => diverge(end, a.past_piece(end), b.past_piece(end))
-    :numbers => number_at(end, a) is some(one)
-      and number_at(end, b) is some(other)
+    :digit_runs => run_at(end, a) is some(one)
+      and run_at(end, b) is some(other)
       and (one.is_longer_than(other)
         or other.is_longer_than(one)
         or diverge(end, one.lined_up(end, other), other.lined_up(end, one)))
@@ -377,9 +383,9 @@ proof fn either_may_come_first(end: End, first: Unread, second: Unread) {
     either_may_come_first(end, a.past_bytes(end, count), b.past_bytes(end, count))
   } else if compare(end, a, b) == :uuids {
     either_may_come_first(end, a.past_piece(end), b.past_piece(end))
-  } else if compare(end, a, b) == :numbers
-      and number_at(end, a) is some(one)
-      and number_at(end, b) is some(other) {
+  } else if compare(end, a, b) == :digit_runs
+      and run_at(end, a) is some(one)
+      and run_at(end, b) is some(other) {
     either_may_come_first(end, one.lined_up(end, other), other.lined_up(end, one))
   }
 }
@@ -464,25 +470,25 @@ proof fn skips_the_known(reading: Reading, unread: Unread, count: Int) {
   }
 }
 
-// The text starts with the number, and has `beyond` more bytes.
-spec fn Reading.shows(self, text: Datum, number: ExactNumber, beyond: Int) -> Bool {
-  tail = @text(number.tail)
-  @allows(number.tail)
+// The text starts with the run, and has `beyond` more bytes.
+spec fn Reading.shows(self, text: Datum, run: ExactRun, beyond: Int) -> Bool {
+  tail = @text(run.tail)
+  @allows(run.tail)
     and @end.leaves(text, tail)
-    and number.has_position == (tail.size < text.size)
-    and 0 <= number.digits <= known_size(@end, number.tail)
-    and tail.size == number.digits + beyond
+    and run.has_position == (tail.size < text.size)
+    and 0 <= run.known_digits <= known_size(@end, run.tail)
+    and tail.size == run.known_digits + beyond
 }
 
-proof fn reads_the_number(reading: Reading, text: Datum, unread: Unread, so_far: ExactNumber) {
+proof fn reads_the_run(reading: Reading, text: Datum, unread: Unread, so_far: ExactRun) {
   spec end = reading.end
 
   require reading.allows(unread), end.leaves(text, reading.text(unread))
   require reading.shows(text, so_far, reading.text(unread).size)
-  require known_size(end, so_far.tail) == so_far.digits + known_size(end, unread)
+  require known_size(end, so_far.tail) == so_far.known_digits + known_size(end, unread)
 
-  claim if number_from(end, unread, so_far) is some(number) {
-    reading.shows(text, number, end.without_digits(reading.text(unread)).size)
+  claim if run_from(end, unread, so_far) is some(run) {
+    reading.shows(text, run, end.without_digits(reading.text(unread)).size)
   }
 
   decreases (unread.pieces.size, unread.known.size)
@@ -490,24 +496,24 @@ proof fn reads_the_number(reading: Reading, text: Datum, unread: Unread, so_far:
   rest = opening(end, unread)
   opening_keeps_the_text(reading, unread)
   if rest.next(end) == :digit {
-    longer = ExactNumber { ..so_far, digits: so_far.digits + 1 }
-    reads_the_number(reading, text, rest.past_bytes(end, 1), longer)
+    longer = ExactRun { ..so_far, known_digits: so_far.known_digits + 1 }
+    reads_the_run(reading, text, rest.past_bytes(end, 1), longer)
   } else if rest.next(end) == :position {
     tail = rest.past_piece(end)
     reads_a_piece(reading, rest)
     digits_go(end, reading.next(rest), reading.text(tail))
-    reads_the_number(reading, text, tail, ExactNumber { tail, has_position: true })
+    reads_the_run(reading, text, tail, ExactRun { tail, has_position: true })
   }
 }
 
-// If two texts are the same, then so are the numbers that they start with.
-proof fn numbers_line_up(ours: Reading, a: Unread, theirs: Reading, b: Unread) {
+// If two texts are the same, then so are the runs that they start with.
+proof fn runs_line_up(ours: Reading, a: Unread, theirs: Reading, b: Unread) {
   spec end = ours.end
 
   require theirs.end == end, ours.allows(a), theirs.allows(b)
 
-  claim if number_at(end, a) is some(one)
-      and number_at(end, b) is some(other)
+  claim if run_at(end, a) is some(one)
+      and run_at(end, b) is some(other)
       and ours.text(a) == theirs.text(b) {
     not one.is_longer_than(other)
       and not other.is_longer_than(one)
@@ -516,11 +522,11 @@ proof fn numbers_line_up(ours: Reading, a: Unread, theirs: Reading, b: Unread) {
       and ours.text(one.lined_up(end, other)) == theirs.text(other.lined_up(end, one))
   }
 
-  reads_the_number(ours, ours.text(a), a, ExactNumber { tail: a })
-  reads_the_number(theirs, theirs.text(b), b, ExactNumber { tail: b })
-  if number_at(end, a) is some(one) and number_at(end, b) is some(other) {
-    skips_the_known(ours, one.tail, one.digits - other.digits)
-    skips_the_known(theirs, other.tail, other.digits - one.digits)
+  reads_the_run(ours, ours.text(a), a, ExactRun { tail: a })
+  reads_the_run(theirs, theirs.text(b), b, ExactRun { tail: b })
+  if run_at(end, a) is some(one) and run_at(end, b) is some(other) {
+    skips_the_known(ours, one.tail, one.known_digits - other.known_digits)
+    skips_the_known(theirs, other.tail, other.known_digits - one.known_digits)
   }
 }
 
@@ -611,10 +617,10 @@ proof fn diverging_readings_differ(ours: Reading, first: Unread, theirs: Reading
     reads_a_piece(ours, a)
     reads_a_piece(theirs, b)
     if diverge(end, one, other) { diverging_readings_differ(ours, one, theirs, other) }
-  } else if compare(end, a, b) == :numbers {
-    numbers_line_up(ours, a, theirs, b)
-    if number_at(end, a) is some(one)
-        and number_at(end, b) is some(other)
+  } else if compare(end, a, b) == :digit_runs {
+    runs_line_up(ours, a, theirs, b)
+    if run_at(end, a) is some(one)
+        and run_at(end, b) is some(other)
         and ours.text(a) == theirs.text(b) {
       diverging_readings_differ(ours, one.lined_up(end, other), theirs, other.lined_up(end, one))
     }

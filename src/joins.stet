@@ -94,7 +94,7 @@ fn sure_cut(end: End, pieces: [Piece], depth: Size) -> Size? {
   var count = 0
   while count < pieces.size and is_digits(end.item(pieces, count)) {
     invariant 0 <= count <= pieces.size
-      and digit_run(end, pieces, count) == digit_run(end, pieces, 0)
+      and end_of_digits(end, pieces, count) == end_of_digits(end, pieces, 0)
 
     count += 1
   }
@@ -152,14 +152,12 @@ inline fn differ_from(end: End, first: Unread, second: Unread) -> Bool {
         a = a.past_piece(end)
         b = b.past_piece(end)
       }
-      :numbers => {
-        one = a.number(end) else return false
-        other = b.number(end) else return false
+      :digit_runs => {
+        one = a.digit_run(end) else return false
+        other = b.digit_run(end) else return false
         if one.is_longer_than(other) or other.is_longer_than(one) { return true }
-
-        // Equal numbers end together, so go on from the last digits that are known of both.
-        a = one.tail.past_known(end, one.digits - other.digits)
-        b = other.tail.past_known(end, other.digits - one.digits)
+        a = one.lined_up(end, other)
+        b = other.lined_up(end, one)
       }
     }
   }
@@ -167,14 +165,14 @@ inline fn differ_from(end: End, first: Unread, second: Unread) -> Bool {
 
 type Next = digit | non_digit | position | uuid(Origin) | nothing | anything
 
-// Both texts may go on with a uuid, or with a number, and can then be compared beyond it.
-type Comparison = different | unsure | uuids | numbers
+// Both texts may go on with a uuid, or with a run of digits, and can then be compared beyond it.
+type Comparison = different | unsure | uuids | digit_runs
 
 fn compare(end: End, a: Unread, b: Unread) -> Comparison {
   match (a.next(end), b.next(end)) {
     (:anything, _) | (_, :anything) | (:nothing, :nothing) => :unsure
     (:nothing, _) | (_, :nothing) | (:position, :non_digit) | (:non_digit, :position) => :different
-    (:position, :position | :digit) | (:digit, :position) => :numbers
+    (:position, :position | :digit) | (:digit, :position) => :digit_runs
     (:uuid(one), :uuid(other)) => if one == other { :uuids } else { :different }
     (:uuid(_), _) if b.rules_out_a_uuid(end) => :different
     (_, :uuid(_)) if a.rules_out_a_uuid(end) => :different
@@ -225,41 +223,56 @@ fn Unread.opened(self, end: End) -> Unread {
   rest
 }
 
-// A run of digits and positions. Its tail is the text beyond its last position, if it has any, and
-// starts with the run's last `digits` digits.
-data Number { tail: Unread, digits: Size = 0, has_position: Bool = false }
-
-fn Number.is_longer_than(self, other: Number) -> Bool {
-  @has_position and not other.has_position and @digits >= other.digits
+// Digits and positions that stand together. Only the digits beyond its last position count as
+// known, since only they are a fixed distance from its far end. Read from the front,
+// `"1" + n + "23:x"` has two known digits, and the tail "23:x". In a run with no position, all the
+// digits are known.
+data DigitRun {
+  tail: Unread,  // the known digits, and the text beyond them
+  known_digits: Size = 0,
+  has_position: Bool = false,
 }
 
-// Reads the number that comes next. Returns none if it's not clear where its digits end.
-fn Unread.number(self, end: End) -> Number? {
-  claim (result is none) == (number_at(end, self) is none)
-  claim if result is some(found) { number_at(end, self) == found.exact() }
+// Says whether a run with a position is sure to have more digits than a run with none.
+fn DigitRun.is_longer_than(self, other: DigitRun) -> Bool {
+  fewest_digits = @known_digits + 1  // A position has at least one digit of its own.
+  @has_position and not other.has_position and fewest_digits > other.known_digits
+}
 
-  var rest = self, number = Number { tail: self }
+// Equal runs end together, so two runs can be compared by as many last digits as are known of both.
+// Returns the text from the first of those.
+fn DigitRun.lined_up(self, end: End, other: DigitRun) -> Unread {
+  known_of_both = min(@known_digits, other.known_digits)
+  @tail.past_known(end, @known_digits - known_of_both)
+}
+
+// Reads the run that comes next. Returns none if it's not clear where its digits end.
+fn Unread.digit_run(self, end: End) -> DigitRun? {
+  claim (result is none) == (run_at(end, self) is none)
+  claim if result is some(found) { run_at(end, self) == found.exact() }
+
+  var rest = self, run = DigitRun { tail: self }
   loop {
-    invariant number_from(end, rest, number.exact()) == number_at(end, self)
+    invariant run_from(end, rest, run.exact()) == run_at(end, self)
 
     rest = rest.opened(end)
     match rest.next(end) {
       :digit => {
         rest = rest.past_bytes(end, 1)
-        number.digits += 1
+        run.known_digits += 1
       }
       :position => {
         rest = rest.past_piece(end)
-        number = Number { tail: rest, has_position: true }
+        run = DigitRun { tail: rest, has_position: true }
       }
-      :non_digit | :nothing => return number
+      :non_digit | :nothing => return run
       :uuid(_) | :anything => return none
     }
   }
 }
 
-// The bytes may be in several quoted texts.
-fn Unread.past_known(self, end: End, count: Int) -> Unread {
+// Skips bytes that are known to come next. They may be in several quoted texts.
+fn Unread.past_known(self, end: End, count: Size) -> Unread {
   claim result == after_known(end, self, count)
 
   var rest = self, left = count
