@@ -3,11 +3,11 @@ import ./engine { Attempt, Datum, Draw, Sent, Uuids, World }
 import ./fidelity { is_faithful }
 import ./flow { Flow, HandlerId }
 import ./joins { Piece, Setting, all_fit, all_relate, whole }
-import ./keys { Role, Sending, first_differ_at }
+import ./keys { Part, Sending, first_differ_at }
 import ./meaning {
   Act, Context, Effect, Term, act_of, acts_of, all_effects, effects_in, effects_of, plan,
 }
-import ./plain { has_role, pieces_of, unstored }
+import ./plain { pieces_of, unstored }
 import ./rules
 import ./tree
 
@@ -163,12 +163,12 @@ proof fn keys_differ(flow: Flow, pair: Pair, a: Sent, b: Sent) {
       and effects.find(b.effect) is some(second) {
     ours = sending(a, pair.world, pair.attempts.0)
     theirs = sending(b, pair.world, pair.attempts.1)
-    key_fits(a, flow.calls[first].roles, pair, pair.attempts.0)
-    key_fits(b, flow.calls[second].roles, pair, pair.attempts.1)
+    key_fits(a, flow.calls[first].parts, pair, pair.attempts.0)
+    key_fits(b, flow.calls[second].parts, pair, pair.attempts.1)
     if a.effect != b.effect {
       rules.calls_have_own_keys(flow, first, second, ours, theirs, pair.uuids)
     } else {
-      keys_relate(a, b, flow.calls[first].roles, pair)
+      keys_relate(a, b, flow.calls[first].parts, pair)
       rules.items_have_own_keys(flow, flow.calls[first], ours, theirs, pair.uuids)
     }
   }
@@ -200,24 +200,21 @@ spec fn all_texts(terms: [Term], world: World, attempt: Attempt, path: [Int]) ->
   terms.flat_map(term => texts_of(term, world, attempt, path))
 }
 
-spec fn has_roles(key: [Term], roles: [Role]) -> Bool {
-  roles.size == key.size and every at, part in key { has_role(part, roles[at]) }
+spec fn has_parts(key: [Term], parts: [Part]) -> Bool {
+  parts.size == key.size and every at, part in key { parts[at].pieces == pieces_of(part) }
 }
 
-proof fn key_fits(sent: Sent, roles: [Role], pair: Pair, attempt: Attempt) {
-  require has_roles(sent.effect.key, roles), is_sent_by(sent, pair.world, attempt)
+proof fn key_fits(sent: Sent, parts: [Part], pair: Pair, attempt: Attempt) {
+  require has_parts(sent.effect.key, parts), is_sent_by(sent, pair.world, attempt)
   require every part in sent.effect.key { has_true_uuids(part, pair, attempt, sent.path) }
 
   spec cut = sending(sent, pair.world, attempt)
-  claim keys.fits(cut, roles, pair.uuids) and cut.key() == sent.key
+  claim keys.fits(cut, parts, pair.uuids) and cut.key() == sent.key
 
   prove every at, part in sent.effect.key {
-    keys.part_fits(keys.pieces_in(roles[at]), cut.parts[at], Setting {
-      uuids: pair.uuids,
-      path: sent.path,
-    }) and whole(cut.parts[at]) == sent.key[at]
+    keys.part_fits(parts[at].pieces, cut.parts[at], Setting { uuids: pair.uuids, path: sent.path })
+      and whole(cut.parts[at]) == sent.key[at]
   } by {
-    plain.roles_have_their_pieces(part, roles[at])
     value_fits(part, pair, attempt, sent.path)
     label_is_no_uuid(part, pair, attempt, sent.path)
   }
@@ -280,8 +277,8 @@ proof fn values_fit(terms: [Term], pair: Pair, attempt: Attempt, path: [Int]) {
   }
 }
 
-proof fn keys_relate(a: Sent, b: Sent, roles: [Role], pair: Pair) {
-  require has_roles(a.effect.key, roles),
+proof fn keys_relate(a: Sent, b: Sent, parts: [Part], pair: Pair) {
+  require has_parts(a.effect.key, parts),
     a.effect == b.effect,
     a.path != b.path,
     must_differ(pair, a, b)
@@ -289,13 +286,12 @@ proof fn keys_relate(a: Sent, b: Sent, roles: [Role], pair: Pair) {
 
   spec ours = sending(a, pair.world, pair.attempts.0)
   spec theirs = sending(b, pair.world, pair.attempts.1)
-  claim keys.identities_differ(roles, ours, theirs)
+  claim keys.identities_differ(parts, ours, theirs)
 
   depth = keys.first_difference(a.path, b.path, 0)
   prove every at, part in a.effect.key {
-    all_relate(keys.pieces_in(roles[at]), ours.parts[at], theirs.parts[at], depth)
+    all_relate(parts[at].pieces, ours.parts[at], theirs.parts[at], depth)
   } by {
-    plain.roles_have_their_pieces(part, roles[at])
     value_relates(part, pair, pair.attempts.0, a.path, pair.attempts.1, b.path, depth)
   }
 }

@@ -36,9 +36,9 @@ pub spec fn makes(flow: Flow, call: Call, effect: Effect) -> Bool {
     and call.arguments.size == effect.arguments.size
     and (every at, argument in effect.arguments { describes(flow, call.arguments[at], argument) })
     and call.key.size == effect.key.size
-    and call.roles.size == effect.key.size
+    and call.parts.size == effect.key.size
     and every at, part in effect.key {
-      describes(flow, call.key[at], part) and plain.has_role(part, call.roles[at])
+      describes(flow, call.key[at], part) and call.parts[at].pieces == plain.pieces_of(part)
     }
 }
 

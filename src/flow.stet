@@ -1,5 +1,5 @@
 // What the handlers do, with each name traced to its value. The rules work on this.
-import ./keys { Role }
+import ./keys { Part, Role }
 import ./source { Place }
 import ./stability { Graph, ValueId }
 import ./tree { Failure, Storage }
@@ -22,7 +22,7 @@ pub data Flow {
 pub data Value {
   text: Text,  // its name, or else its expression
   place: Place,
-  role: Role = :unknown,
+  role: Role = :other(:anything),
   is_named: Bool = false,
   storage: Storage? = none,  // This is none unless `let`, `save` or `cache` named the value.
   saved_at: Place? = none,   // where a `save` makes a stable copy of it
@@ -42,7 +42,7 @@ pub data Call {
   place: Place,
   arguments: List<ValueId>,
   key: List<ValueId>,   // This is empty if the call has no key.
-  roles: List<Role>,    // There's one for each part of the key.
+  parts: List<Part>,    // what's known of each part of the key
   scopes: List<Scope>,  // the request, and then each loop around the call
 }
 

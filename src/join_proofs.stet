@@ -361,14 +361,16 @@ spec fn diverge(end: End, first: Unread, second: Unread) -> Bool {
   }
 }
 
-pub spec fn diverge_at_an_end(a: Unread, b: Unread) -> Bool {
+pub spec fn diverge_at_an_end(one: [Piece], other: [Piece]) -> Bool {
+  (a, b) = (Unread { pieces: one }, Unread { pieces: other })
   diverge(:front, a, b) or diverge(:back, a, b)
 }
 
-pub proof fn divergence_is_mutual(a: Unread, b: Unread) {
+pub proof fn divergence_is_mutual(one: [Piece], other: [Piece]) {
   about diverge_at_an_end
-  claim diverge_at_an_end(a, b) == diverge_at_an_end(b, a)
+  claim diverge_at_an_end(one, other) == diverge_at_an_end(other, one)
 
+  (a, b) = (Unread { pieces: one }, Unread { pieces: other })
   either_may_come_first(:front, a, b)
   either_may_come_first(:back, a, b)  // the other end
 }
@@ -574,17 +576,18 @@ proof fn admits_the_uuid(ours: Reading, a: Unread, theirs: Reading, b: Unread) {
 
 // Texts that are said to diverge are never the same.
 pub proof fn diverging_texts_differ(
-  first: Unread,
+  ours: [Piece],
   a: [Datum],
   one: Setting,
-  second: Unread,
+  theirs: [Piece],
   b: [Datum],
   other: Setting,
 ) {
-  require first.known.is_empty(), second.known.is_empty(), diverge_at_an_end(first, second)
-  require all_fit(first.pieces, a, one), all_fit(second.pieces, b, other), one.uuids == other.uuids
+  require diverge_at_an_end(ours, theirs)
+  require all_fit(ours, a, one), all_fit(theirs, b, other), one.uuids == other.uuids
   claim whole(a) != whole(b)
 
+  (first, second) = (Unread { pieces: ours }, Unread { pieces: theirs })
   end: End = if diverge(:front, first, second) { :front } else { :back }
   diverging_readings_differ(
     Reading { end, texts: a, setting: one },

@@ -7,12 +7,12 @@ import ./keys { Origin, first_differ_at }
 
 // What's known of the text that a piece is written out as.
 pub type Piece =
-  | quoted(Frozen<Text>)
+  | quoted(Frozen<Text>)               // just this: a quoted text, or a whole number
   | constant                           // anything, but always the same
   | detail                             // anything, but the same throughout a request
   | unique(depth: Size)                // anything, but different for each subject at that depth
   | position(depth: Size)              // one or more digits
-  | uuid(origin: Origin, depth: Size)  // All are the same length.
+  | uuid(origin: Origin, depth: Size)  // one for each subject at that depth, all the same length
   | anything
 
 // Sixty names that each join the last to itself would have more pieces than memory can hold.
@@ -117,12 +117,13 @@ fn is_digits(piece: Piece) -> Bool {
 }
 
 // What's left of a text that's being read from one end: some known bytes, and the pieces beyond.
-pub data Unread { known: [u8] = "", pieces: [Piece] = [] }
+data Unread { known: [u8] = "", pieces: [Piece] = [] }
 
 // Says whether the texts of two different calls differ, whatever their pieces come to.
-pub fn differ_from_an_end(a: Unread, b: Unread) -> Bool {
-  claim result == diverge_at_an_end(a, b)
+pub fn differ_from_an_end(one: [Piece], other: [Piece]) -> Bool {
+  claim result == diverge_at_an_end(one, other)
 
+  (a, b) = (Unread { pieces: one }, Unread { pieces: other })
   differ_from(:front, a, b) or differ_from(:back, a, b)
 }
 

@@ -3,39 +3,27 @@ part of keys
 
 pub spec fn pieces_in(role: Role) -> [Piece] {
   match role {
-    :label(text) | :number(text) => [:quoted(Frozen.of(text))]
-    :identity(depth) => [:unique(depth)]
-    :position(depth) => [:position(depth)]
-    :detail => [:detail]
-    :fresh(origin, depth) => [:uuid(origin, depth)]
-    :joined(pieces) => pieces.value
-    :subject(_) | :unknown => [:anything]
+    :subject(_) => [:anything]
+    :text(pieces) => pieces.value
+    :other(piece) => [piece]
   }
 }
 
-pub spec fn separates(key: [Role], depth: Size) -> Bool {
-  any part in key { joins.part_separates(pieces_in(part), depth) }
+pub spec fn separates(key: [Part], depth: Size) -> Bool {
+  any part in key { joins.part_separates(part.pieces, depth) }
 }
 
-pub spec fn are_distinct(a: [Role], b: [Role]) -> Bool {
-  a.size != b.size or any at in 0..a.size { are_unlike(a[at], b[at]) }
+pub spec fn are_distinct(a: [Part], b: [Part]) -> Bool {
+  a.size != b.size or any at in 0..a.size { are_unlike(a[at].pieces, b[at].pieces) }
 }
 
-pub spec fn are_unlike(a: Role, b: Role) -> Bool {
-  if a is :joined(_) or b is :joined(_) {
-    joins.diverge_at_an_end(unread(a), unread(b))
-      or are_label_and_uuid(a, b)
-      or are_label_and_uuid(b, a)
-  } else {
-    plain_parts_differ(a, b)
-  }
+pub spec fn are_unlike(a: [Piece], b: [Piece]) -> Bool {
+  joins.diverge_at_an_end(a, b) or are_label_and_uuid(a, b) or are_label_and_uuid(b, a)
 }
 
-spec fn are_label_and_uuid(a: Role, b: Role) -> Bool {
-  joins.never_vary(pieces_in(a)) and b is :fresh(_, _)
+spec fn are_label_and_uuid(a: [Piece], b: [Piece]) -> Bool {
+  joins.never_vary(a) and b is [:uuid(_, _)]
 }
-
-spec fn unread(role: Role) -> Unread { Unread { pieces: pieces_in(role) } }
 
 // One sending of a call. Its path has a number for the request, and then its position in each loop.
 // Each part of its key has a text for each of its pieces.
@@ -45,9 +33,9 @@ pub spec data Sending { path: List<Int>, parts: List<List<Datum>> }
 pub spec fn Sending.key(self) -> [Datum] { @parts.map(texts => whole(texts)) }
 
 // A piece that nothing is known of may be anything at all, even a copy of some uuid.
-pub spec fn fits(sending: Sending, key: [Role], uuids: Uuids) -> Bool {
+pub spec fn fits(sending: Sending, key: [Part], uuids: Uuids) -> Bool {
   sending.parts.size == key.size and every at in 0..key.size {
-    part_fits(pieces_in(key[at]), sending.parts[at], Setting { uuids, path: sending.path })
+    part_fits(key[at].pieces, sending.parts[at], Setting { uuids, path: sending.path })
   }
 }
 
@@ -58,14 +46,9 @@ pub spec fn part_fits(pieces: [Piece], texts: [Datum], setting: Setting) -> Bool
 
 // What `unique` promises: two requests, or two items of one list, differ in that field. And the
 // items of one request have its fields in common.
-pub spec fn identities_differ(key: [Role], a: Sending, b: Sending) -> Bool {
+pub spec fn identities_differ(key: [Part], a: Sending, b: Sending) -> Bool {
   a.parts.size == key.size and b.parts.size == key.size and every at in 0..key.size {
-    joins.all_relate(
-      pieces_in(key[at]),
-      a.parts[at],
-      b.parts[at],
-      first_difference(a.path, b.path, 0),
-    )
+    joins.all_relate(key[at].pieces, a.parts[at], b.parts[at], first_difference(a.path, b.path, 0))
   }
 }
 
@@ -76,7 +59,7 @@ pub spec fn first_differ_at(a: [Int], b: [Int], depth: Int) -> Bool {
 }
 
 // A key that separates the subjects at every depth is never sent for two requests, or two items.
-pub proof fn subjects_never_share(key: [Role], a: Sending, b: Sending, uuids: Uuids) {
+pub proof fn subjects_never_share(key: [Part], a: Sending, b: Sending, uuids: Uuids) {
   require fits(a, key, uuids), fits(b, key, uuids), identities_differ(key, a, b)
   require a.path.size == b.path.size, a.path.size <= Size.max_items(), a.path != b.path
   require every depth in 0..a.path.size { separates(key, depth) }
@@ -89,29 +72,37 @@ pub proof fn subjects_never_share(key: [Role], a: Sending, b: Sending, uuids: Uu
   }
 
   prove every at in 0..key.size {
-    if joins.part_separates(pieces_in(key[at]), depth) { a.key()[at] != b.key()[at] }
+    if joins.part_separates(key[at].pieces, depth) { a.key()[at] != b.key()[at] }
   } by {
-    joins.separated_texts_differ(pieces_in(key[at]), a.parts[at], b.parts[at], twice, depth)
+    joins.separated_texts_differ(key[at].pieces, a.parts[at], b.parts[at], twice, depth)
   }
 }
 
 // Two calls' keys that are distinct are never the same, for any requests and items.
-pub proof fn calls_never_share(ours: [Role], a: Sending, theirs: [Role], b: Sending, uuids: Uuids) {
+pub proof fn calls_never_share(ours: [Part], a: Sending, theirs: [Part], b: Sending, uuids: Uuids) {
   require fits(a, ours, uuids), fits(b, theirs, uuids), are_distinct(ours, theirs)
   claim a.key() != b.key()
 
   prove every at in 0..min(ours.size, theirs.size) {
-    if are_unlike(ours[at], theirs[at]) { a.key()[at] != b.key()[at] }
+    if are_unlike(ours[at].pieces, theirs[at].pieces) { a.key()[at] != b.key()[at] }
   } by {
-    unlike_parts_differ(ours[at], a.parts[at], a.path, theirs[at], b.parts[at], b.path, uuids)
+    unlike_parts_differ(
+      ours[at].pieces,
+      a.parts[at],
+      a.path,
+      theirs[at].pieces,
+      b.parts[at],
+      b.path,
+      uuids,
+    )
   }
 }
 
 proof fn unlike_parts_differ(
-  ours: Role,
+  ours: [Piece],
   a: [Datum],
   a_path: [Int],
-  theirs: Role,
+  theirs: [Piece],
   b: [Datum],
   b_path: [Int],
   uuids: Uuids,
@@ -119,13 +110,13 @@ proof fn unlike_parts_differ(
   spec one = Setting { uuids, path: a_path }
   spec other = Setting { uuids, path: b_path }
 
-  require part_fits(pieces_in(ours), a, one), part_fits(pieces_in(theirs), b, other)
+  require part_fits(ours, a, one), part_fits(theirs, b, other)
   require are_unlike(ours, theirs)
 
   claim whole(a) != whole(b)
 
-  if joins.diverge_at_an_end(unread(ours), unread(theirs)) {
-    joins.diverging_texts_differ(unread(ours), a, one, unread(theirs), b, other)
+  if joins.diverge_at_an_end(ours, theirs) {
+    joins.diverging_texts_differ(ours, a, one, theirs, b, other)
   }
 }
 

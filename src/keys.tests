@@ -1,17 +1,23 @@
-fn on_line(line: Int) -> Origin { Origin { handler: 0, place: Place { line, column: 1 } } }
+fn lone(piece: Piece) -> Part { Part.of(:other(piece)) }
 
-test "an identity separates its own depth, and a uuid those outside it too" {
-  key: List<Role> = [:label("a"), :subject(0), :identity(1), :unknown]
+fn label(text: Text) -> Part { lone(:quoted(Frozen.of(text))) }
+
+fn uuid_on(line: Int, depth: Size = 0) -> Part {
+  lone(:uuid(Origin { handler: 0, place: Place { line, column: 1 } }, depth))
+}
+
+test "a unique field identifies at its own depth, and a uuid at those outside it too" {
+  key: List<Part> = [label("a"), Part.of(:subject(0)), lone(:unique(1)), lone(:anything)]
   expect [0, 1, 2].map(depth => identifies(key, depth)) == [false, true, false]
-  expect [0, 1, 2].map(depth => identifies([:fresh(on_line(7), 1)], depth)) == [true, true, false]
+  expect [0, 1, 2].map(depth => identifies([uuid_on(7, depth: 1)], depth)) == [true, true, false]
 }
 
 test "keys differ in their size, or in a label or a uuid at the same position" {
-  expect not may_match([:unknown], [:unknown, :unknown])
-  expect not may_match([:unknown, :label("a")], [:unknown, :label("b")])
-  expect not may_match([:fresh(on_line(1), 0)], [:fresh(on_line(2), 0)])
-  expect not may_match([:fresh(on_line(1), 0)], [:label("a")])
-  expect may_match([:label("a"), :identity(0)], [:identity(0), :label("b")])
-  expect may_match([:fresh(on_line(1), 0)], [:fresh(on_line(1), 0)])
-  expect may_match([:fresh(on_line(1), 0)], [:identity(0)])
+  expect not may_match([lone(:anything)], [lone(:anything), lone(:anything)])
+  expect not may_match([lone(:anything), label("a")], [lone(:anything), label("b")])
+  expect not may_match([uuid_on(1)], [uuid_on(2)])
+  expect not may_match([uuid_on(1)], [label("a")])
+  expect may_match([label("a"), lone(:unique(0))], [lone(:unique(0)), label("b")])
+  expect may_match([uuid_on(1)], [uuid_on(1)])
+  expect may_match([uuid_on(1)], [lone(:unique(0))])
 }

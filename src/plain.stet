@@ -44,26 +44,10 @@ pub spec fn is_in_request(term: Term) -> Bool {
 
 pub spec fn has_role(term: Term, role: Role) -> Bool {
   match unstored(term) {
-    :label(text) => role is :label(label) and label == text
-    :number(text) => role is :number(number) and number == text
-    :joined(_) => role is :joined(pieces) and pieces.value == pieces_of(term)
     :request(_) => role is :subject(0)
     :item(_, depth, _) => role is :subject(of) and of == depth and depth > 0
-    :position(depth) => role is :position(of) and of == depth
-    :fields(base, names) => if as_subject(base) is some(subject)
-        and names is [name]
-        and subject.unique_field == name {
-      role is :identity(of) and of == subject.depth
-    } else if is_in_request(base) {
-      role is :detail
-    } else {
-      role is :unknown
-    }
-    :outside(:uuid, site) => role is :fresh(origin, depth)
-      and origin.handler == site.handler
-      and origin.place == site.place
-      and depth == site.depth
-    else => role is :unknown
+    :label(_) | :joined(_) => role is :text(pieces) and pieces.value == pieces_of(term)
+    else => role is :other(piece) and piece == piece_of(unstored(term))
   }
 }
 
@@ -102,7 +86,7 @@ spec fn is_size(number: Int) -> Bool { 0 <= number <= 1 << 56 }
 pub proof fn roles_have_their_pieces(term: Term, role: Role) {
   require has_role(term, role)
   claim keys.pieces_in(role) == pieces_of(term)
-  claim meaning.is_text(term) == (role is :label(_) | :joined(_))
+  claim meaning.is_text(term) == (role is :text(_))
 
   if term is :saved(_, inner) | :cached(_, inner) { roles_have_their_pieces(inner, role) }
 }
@@ -110,13 +94,11 @@ pub proof fn roles_have_their_pieces(term: Term, role: Role) {
 pub proof fn operands_have_their_pieces(terms: [Term], roles: [Role]) {
   require terms.size == roles.size, every at, term in terms { has_role(term, roles[at]) }
   claim roles.flat_map(role => keys.pieces_in(role)) == terms.flat_map(term => pieces_of(term))
-  claim if not terms.is_empty() {
-    meaning.is_text(terms[0]) == (roles[0] is :label(_) | :joined(_))
-  }
+  claim if not terms.is_empty() { meaning.is_text(terms[0]) == (roles[0] is :text(_)) }
 
   prove every at, term in terms {
     keys.pieces_in(roles[at]) == pieces_of(term)
-      and meaning.is_text(term) == (roles[at] is :label(_) | :joined(_))
+      and meaning.is_text(term) == (roles[at] is :text(_))
   } by {
     roles_have_their_pieces(term, roles[at])
   }

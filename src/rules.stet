@@ -130,7 +130,7 @@ spec fn separates_subjects(flow: Flow, handler: Int) -> Bool {
 }
 
 spec fn separates_every_scope(call: Call) -> Bool {
-  call.key.size == 0 or every depth in 0..call.scopes.size { keys.separates(call.roles, depth) }
+  call.key.size == 0 or every depth in 0..call.scopes.size { keys.separates(call.parts, depth) }
 }
 
 fn keys_repeated_in_scope(flow: Flow) -> List<Finding> {
@@ -148,7 +148,7 @@ fn blind_spots(id: CallId, call: Call) -> List<Finding> {
   var found = List<Finding>()
   if call.key.is_empty() { return found }
   for depth in 0..call.scopes.size {
-    if not keys.identifies(call.roles, depth) {
+    if not keys.identifies(call.parts, depth) {
       found.push(Finding { handler: call.handler, call: id, problem: :same_key_in_scope(depth) })
     }
   }
@@ -170,16 +170,17 @@ spec fn is_rival(calls: [Call], id: Int, other: Int) -> Bool {
     and 0 <= other < calls.size
     and calls[id].key.size > 0
     and (other < id or calls[other].handler != calls[id].handler)
-    and not keys.are_distinct(calls[id].roles, calls[other].roles)
+    and not keys.are_distinct(calls[id].parts, calls[other].parts)
 }
 
 fn shared_keys(calls: [Call]) -> List<Finding> {
   claim every handler: HandlerId { clears(result, handler) == separates_calls(calls, handler) }
 
   earlier = earlier_matches(calls)
+  rivals = parallel.filled_by(calls.size, id => find_rival(calls, id, earlier))
   var found = List<Finding>()
-  for id in 0..calls.size {
-    if find_rival(calls, id, earlier) is some(other) {
+  for id, rival in rivals {
+    if rival is some(other) {
       found.push(Finding { handler: calls[id].handler, call: id, problem: :shared_key(other) })
     }
   }
@@ -192,19 +193,21 @@ fn shared_keys(calls: [Call]) -> List<Finding> {
 fn earlier_matches(calls: [Call]) -> List<CallId?> {
   claim are_earlier_matches(calls, result)
 
+  // A copy has the keys close together in memory, where they're quicker to read again and again.
+  all_keys = calls.map(call => call.parts)
   parallel.filled_by(calls.size, id => {
-    roles = calls[id].roles
-    calls[..id].find_where(other => keys.may_match(roles, other.roles))
+    key = all_keys[id]
+    all_keys[..id].find_where(other => keys.may_match(key, other))
   })
 }
 
 spec fn are_earlier_matches(calls: [Call], matches: [CallId?]) -> Bool {
   matches.size == calls.size and every id, call in calls {
     (every other in 0..(matches[id] else id).clamp(0, id) {
-      keys.are_distinct(call.roles, calls[other].roles)
+      keys.are_distinct(call.parts, calls[other].parts)
     })
       and if matches[id] is some(other) {
-        other < id and not keys.are_distinct(call.roles, calls[other].roles)
+        other < id and not keys.are_distinct(call.parts, calls[other].parts)
       } else {
         true
       }
@@ -223,7 +226,7 @@ fn find_rival(calls: [Call], id: CallId, earlier: [CallId?]) -> CallId? {
   if earlier[id] is some(other) { return other }
   for other in id + 1..calls.size {
     if earlier[other] is none or calls[other].handler == call.handler { continue }
-    if keys.may_match(call.roles, calls[other].roles) { return other }
+    if keys.may_match(call.parts, calls[other].parts) { return other }
   }
 
   none
@@ -238,13 +241,13 @@ pub proof fn items_have_own_keys(
   uuids: Uuids,
 ) {
   require is_handler_safe(flow, call.handler), flow.calls.has(call)
-  require keys.fits(a, call.roles, uuids),
-    keys.fits(b, call.roles, uuids),
-    keys.identities_differ(call.roles, a, b)
+  require keys.fits(a, call.parts, uuids),
+    keys.fits(b, call.parts, uuids),
+    keys.identities_differ(call.parts, a, b)
   require a.path.size == call.scopes.size, b.path.size == call.scopes.size, a.path != b.path
   claim a.key() != b.key()
 
-  keys.subjects_never_share(call.roles, a, b, uuids)
+  keys.subjects_never_share(call.parts, a, b, uuids)
 }
 
 // No payment is dropped as a duplicate of another call, even in a handler that isn't safe.
@@ -258,9 +261,9 @@ pub proof fn calls_have_own_keys(
 ) {
   require first < flow.calls.size, second < flow.calls.size, first != second
   require is_handler_safe(flow, flow.calls[first].handler)
-  require keys.fits(a, flow.calls[first].roles, uuids),
-    keys.fits(b, flow.calls[second].roles, uuids)
+  require keys.fits(a, flow.calls[first].parts, uuids),
+    keys.fits(b, flow.calls[second].parts, uuids)
   claim a.key() != b.key()
 
-  keys.calls_never_share(flow.calls[first].roles, a, flow.calls[second].roles, b, uuids)
+  keys.calls_never_share(flow.calls[first].parts, a, flow.calls[second].parts, b, uuids)
 }

@@ -10,7 +10,8 @@ import ./flow {
 import ./fidelity {
   describes, has_calls, is_faithful, keeps_decisions, keeps_values, marks, outlines, outlines_one,
 }
-import ./keys { Origin, Role }
+import ./joins { Piece }
+import ./keys { Origin, Part, Role }
 import ./meaning {
   Act, Binding, Context, Effect, Term, act_of, acts_of, acts_on_failure, acts_on_refusal, effect_of,
   effects_in, effects_of, term_named, term_of, term_of_failure,
@@ -244,7 +245,11 @@ fn Tracer.trace_call(edit self, call: tree.Call) -> CallId {
   arguments = @trace_values(call.arguments)
   key = @trace_values(call.key)
   tree.Call { partner, operation, place, .. } = call
-  roles = key.map(part => @role(part))
+  parts = key.map(part => Part.of(@role(part)))
+  prove every at, term in effect.key { parts[at].pieces == plain.pieces_of(term) } by {
+    plain.roles_have_their_pieces(term, @role(key[at]))
+  }
+
   id = @flow.calls.size
   @flow.calls.push(Call {
     handler: @handler,
@@ -254,7 +259,7 @@ fn Tracer.trace_call(edit self, call: tree.Call) -> CallId {
     place,
     arguments,
     key,
-    roles,
+    parts,
     scopes: @scopes,
   })
 
@@ -368,7 +373,7 @@ fn Tracer.trace_loop(edit self, each_item: tree.Loop, place: Place) -> Step {
   @scopes.push(scope_for(each_item.item, each_item.position))
   if each_item.position is some(name) {
     // Every attempt counts 0, 1, 2. If an item can move, that's reported of the list.
-    position = @add(:derived([]), named(name, :position(depth)))
+    position = @add(:derived([]), named(name, :other(:position(depth))))
     @define(name, position, proof_only(:position(depth)))
     @list(:value(position))
   }
@@ -387,20 +392,20 @@ fn Tracer.trace_value(edit self, expression: Expression) -> ValueId {
     @adds_values_to(old self) and @holds(result, term_of(expression, @context()))
   }
 
-  var role = Role.unknown
+  var role = Role.other(:anything)
   recipe: Recipe = match expression.form {
     :name(name) => return @find(name, expression.place)
     :label(text) => {
-      role = :label(text)
+      role = :text(Frozen.of([:quoted(Frozen.of(text))]))
       :derived([])
     }
     :number(text) => {
-      role = :number(text)
+      role = :other(:quoted(Frozen.of(text)))
       :derived([])
     }
     :fields(base, names) => {
       input = @trace_value(base)
-      role = @role_of_fields(input, names)
+      role = :other(@piece_of_fields(input, names))
       prove plain.has_role(term_of(expression, @context()), role)  // This saves a long search.
       :derived([input])
     }
@@ -415,7 +420,7 @@ fn Tracer.trace_value(edit self, expression: Expression) -> ValueId {
     :outside(source, arguments) => {
       _ = @trace_values(arguments)
       origin = Origin { handler: @handler, place: expression.place }
-      if source == :uuid { role = :fresh(origin, @scopes.size - 1) }
+      if source == :uuid { role = :other(:uuid(origin, @scopes.size - 1)) }
       :outside(source)
     }
   }
@@ -425,11 +430,11 @@ fn Tracer.trace_value(edit self, expression: Expression) -> ValueId {
 
 fn Tracer.role(self, id: ValueId) -> Role { @flow.values[id].role }
 
-fn Tracer.role_of_fields(self, base: ValueId, names: [Text]) -> Role {
+fn Tracer.piece_of_fields(self, base: ValueId, names: [Text]) -> Piece {
   match @role(base) {
-    :subject(depth) if names is [name] and @scopes[depth].unique_field == name => :identity(depth)
-    :subject(0) | :identity(0) | :detail => :detail
-    else => :unknown
+    :subject(depth) if names is [name] and @scopes[depth].unique_field == name => :unique(depth)
+    :subject(0) | :other(:unique(0) | :detail) => :detail
+    else => :anything
   }
 }
 

@@ -234,8 +234,8 @@ fn is_case_of(rarity: Rarity, traced: Flow, found: Finding) -> Bool {
     :guard_from_answer => is_guard_from(:answer, traced, found)
     :guard_from_refusal => is_guard_from(:refusal, traced, found)
     :guard_from_timeout => is_guard_from(:timeout, traced, found)
-    :uuid_from_outside_loop =>
-      found.problem is :same_key_in_scope(_) and call.roles.any(role => role is :fresh(_, _))
+    :uuid_from_outside_loop => found.problem is :same_key_in_scope(_)
+      and call.parts.any(part => part.pieces is [:uuid(_, _)])
     :argument_after_second => found.problem == :changeable_arguments
       and call.arguments.first_items(2).all(argument => traced.graph.is_stable(argument))
   }
