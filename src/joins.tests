@@ -259,3 +259,11 @@ test "a label is told from a position unless it's all digits, in one piece or se
   for label in [`"total"`, `"to" + "tal"`, `"1a1"`, `""`] { expect not may_share(label, "n") }
   for label in [`"12"`, `"1" + 2`, "12"] { expect may_share(label, "n") }
 }
+
+test "a position is taken to be any digits, even with a leading 0" {
+  expect may_share(`"a" + r.id + ":leg1" + n`, `"a" + r.id + ":leg10" + n`)
+}
+
+test "a uuid that's joined to an empty text isn't told from a label of hex digits" {
+  expect may_share(`"" + k`, each(`"fee"`, `"f" + "ee"`))
+}
