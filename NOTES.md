@@ -25,7 +25,7 @@
    within README.md's limit on pieces.
 
 ## Other rules that a user would notice
-- Checking stops at the first file that can't be read or understood, and then nothing is reported.
+- Checking stops at the first file that can't be read or understood.
 - A file with no handler is refused, and so are two handlers with one name, even in different files.
 - A number can't start with 0, an unknown function is refused, and a comment can't hold a lone CR.
 - A field, a partner or an operation may be named by a keyword, but not at the start of a line.
@@ -42,7 +42,6 @@
   error has a `harm:` line just when the call on its `first:` line is in that block, however deep.
 - The fix for a timeout is to remove the block. For a refusal it's the declaration, if that's
   missing, and otherwise a stable key.
-- A `+` joins if its left side is a quoted text or a joined one, even through `let`, `save` or
-  `cache`. A number doesn't start a join, and nor does an `if` that chooses between texts.
+- A number doesn't start a join, and nor does an `if` that chooses between texts.
 - `* / %` bind tighter than `+`, and a leading `not` or `-` tighter still. A value with any other
   operator outside parentheses, such as `"a" + r.id - 1`, isn't a joined text.
