@@ -1,5 +1,5 @@
-// Decides what can be told from a joined text, whose pieces may run into each other: "1" + "23" is
-// the same key as "12" + "3".
+// Decides what can be told of a text from its pieces. If there are several, they may run into each
+// other: "1" + "23" is the same key as "12" + "3".
 part join_proofs
 
 import ./engine { Datum, Uuids }

@@ -42,8 +42,7 @@ fn pieces_of(role: Role) -> List<Piece> {
   }
 }
 
-// A part of a key is judged by the pieces that it's written out from. If it isn't joined, it has
-// one.
+// A part of a key, known by the pieces that it's written out from. Only a joined one has several.
 pub type Part { pub readonly pieces: List<Piece>, hash: u64? }
   claim @hash == hash_of(@pieces)
 
@@ -88,7 +87,8 @@ pub fn may_match(a: [Part], b: [Part]) -> Bool {
   true
 }
 
-// Says whether a part of one call's key is sure to differ from a part of another's.
+// Says whether a part of one call's key is sure to differ from a part of another's. A request
+// or an answer can hold anything, even a label or the uuid of an earlier payment.
 fn parts_differ(a: [Piece], b: [Piece]) -> Bool {
   claim result == are_unlike(a, b)
 
