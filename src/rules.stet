@@ -180,6 +180,11 @@ fn shared_keys(calls: [Call]) -> List<Finding> {
   rivals = parallel.filled_by(calls.size, id => find_rival(calls, id, earlier))
   var found = List<Finding>()
   for id, rival in rivals {
+    invariant every handler: HandlerId {
+      clears(found, handler)
+        == every done in 0..id { calls[done].handler != handler or not has_rival(calls, done) }
+    }
+
     if rival is some(other) {
       found.push(Finding { handler: calls[id].handler, call: id, problem: :shared_key(other) })
     }
