@@ -4,7 +4,8 @@ part of keys
 pub spec fn pieces_in(role: Role) -> [Piece] {
   match role {
     :subject(_) => [:anything]
-    :text(pieces) => pieces.value
+    :quoted(text) => [:quoted(text)]
+    :joined(pieces) => pieces.value
     :other(piece) => [piece]
   }
 }

@@ -15,21 +15,22 @@ pub data Origin { handler: Size, place: Place }
 
 // What a value is known to be. Naming, saving or caching it keeps that, and computing loses it.
 pub type Role =
-  | subject(depth: Size)       // the request or the item itself
-  | text(Frozen<List<Piece>>)  // a quoted or joined text, after which a `+` joins
-  | other(Piece)
+  | subject(depth: Size)  // the request or the item itself
+  | quoted(Frozen<Text>)  // A `+` joins after this, or after a joined text.
+  | joined(Frozen<List<Piece>>)
+  | other(Piece)  // any other value, even a number
 
 // If the first `+` joins then so do the others, and if it doesn't then none does.
 pub fn role_of_sum(operands: [Role]) -> Role {
-  claim if operands is [:text(_), ..] {
-    result is :text(pieces)
+  claim if operands is [:quoted(_) | :joined(_), ..] {
+    result is :joined(pieces)
       and pieces.value == joins.abridgement(operands.flat_map(operand => pieces_in(operand)))
   } else {
     result is :other(:anything)
   }
 
-  if operands is not [:text(_), ..] { return :other(:anything) }
-  :text(Frozen.of(joins.abridged(operands.flat_map(pieces_of))))
+  if operands is not [:quoted(_) | :joined(_), ..] { return :other(:anything) }
+  :joined(Frozen.of(joins.abridged(operands.flat_map(pieces_of))))
 }
 
 fn pieces_of(role: Role) -> List<Piece> {
@@ -37,7 +38,8 @@ fn pieces_of(role: Role) -> List<Piece> {
 
   match role {
     :subject(_) => [:anything]
-    :text(pieces) => pieces.value
+    :quoted(text) => [:quoted(text)]
+    :joined(pieces) => pieces.value
     :other(piece) => [piece]
   }
 }

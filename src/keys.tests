@@ -1,6 +1,6 @@
 fn lone(piece: Piece) -> Part { Part.of(:other(piece)) }
 
-fn label(text: Text) -> Part { lone(:quoted(Frozen.of(text))) }
+fn label(text: Text) -> Part { Part.of(:quoted(Frozen.of(text))) }
 
 fn uuid_on(line: Int, depth: Size = 0) -> Part {
   lone(:uuid(Origin { handler: 0, place: Place { line, column: 1 } }, depth))

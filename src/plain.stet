@@ -46,7 +46,8 @@ pub spec fn has_role(term: Term, role: Role) -> Bool {
   match unstored(term) {
     :request(_) => role is :subject(0)
     :item(_, depth, _) => role is :subject(of) and of == depth and depth > 0
-    :label(_) | :joined(_) => role is :text(pieces) and pieces.value == pieces_of(term)
+    :label(text) => role is :quoted(quoted) and quoted.value == text
+    :joined(_) => role is :joined(pieces) and pieces.value == pieces_of(term)
     else => role is :other(piece) and piece == piece_of(unstored(term))
   }
 }
@@ -86,7 +87,7 @@ spec fn is_size(number: Int) -> Bool { 0 <= number <= 1 << 56 }
 pub proof fn roles_have_their_pieces(term: Term, role: Role) {
   require has_role(term, role)
   claim keys.pieces_in(role) == pieces_of(term)
-  claim meaning.is_text(term) == (role is :text(_))
+  claim meaning.is_text(term) == (role is :quoted(_) | :joined(_))
 
   if term is :saved(_, inner) | :cached(_, inner) { roles_have_their_pieces(inner, role) }
 }
@@ -94,11 +95,13 @@ pub proof fn roles_have_their_pieces(term: Term, role: Role) {
 pub proof fn operands_have_their_pieces(terms: [Term], roles: [Role]) {
   require terms.size == roles.size, every at, term in terms { has_role(term, roles[at]) }
   claim roles.flat_map(role => keys.pieces_in(role)) == terms.flat_map(term => pieces_of(term))
-  claim if not terms.is_empty() { meaning.is_text(terms[0]) == (roles[0] is :text(_)) }
+  claim if not terms.is_empty() {
+    meaning.is_text(terms[0]) == (roles[0] is :quoted(_) | :joined(_))
+  }
 
   prove every at, term in terms {
     keys.pieces_in(roles[at]) == pieces_of(term)
-      and meaning.is_text(term) == (roles[at] is :text(_))
+      and meaning.is_text(term) == (roles[at] is :quoted(_) | :joined(_))
   } by {
     roles_have_their_pieces(term, roles[at])
   }

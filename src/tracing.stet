@@ -396,7 +396,7 @@ fn Tracer.trace_value(edit self, expression: Expression) -> ValueId {
   recipe: Recipe = match expression.form {
     :name(name) => return @find(name, expression.place)
     :label(text) => {
-      role = :text(Frozen.of([:quoted(Frozen.of(text))]))
+      role = :quoted(Frozen.of(text))
       :derived([])
     }
     :number(text) => {
