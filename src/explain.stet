@@ -257,5 +257,5 @@ fn save_first(flow: Flow, id: ValueId) -> Detail {
 // If a call's answer is what makes the value changeable, returns that call.
 fn answering_call(flow: Flow, id: ValueId) -> read Call? {
   cause = try flow.graph.causes[id]
-  flow.calls[try flow.values[cause].answers]
+  flow.calls[try flow.answering_calls.get(cause)]
 }

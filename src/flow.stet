@@ -15,6 +15,7 @@ pub data Flow {
   values: List<Value> = [],  // There's one for each value in the graph.
   handlers: List<Handler> = [],
   calls: List<Call> = [],
+  answering_calls: Map<ValueId, CallId> = Map(),  // for each value that's a partner's answer
   decisions: List<Decision> = [],
   sources: ProofOnly<List<tree.Handler>> = proof_only([]),  // what the handlers were traced from
 }
@@ -26,7 +27,6 @@ pub data Value {
   is_named: Bool = false,
   storage: Storage? = none,  // This is none unless `let`, `save` or `cache` named the value.
   saved_at: Place? = none,   // where a `save` makes a stable copy of it
-  answers: CallId? = none,   // the call, if this is a partner's answer
 }
 
 pub data Handler { name: Text, file: Text, place: Place, entries: List<Entry> = [] }

@@ -214,8 +214,8 @@ fn Tracer.trace_statement(edit self, statement: Statement) -> Step? {
     :call(call, answer) => {
       id = @trace_call(call)
       (storage, name) = answer else return :call(id, @trace_failures(id, call, none))
-      value = Value { text: @flow.calls[id].name(), place: call.place, answers: id }
-      input = @add(:outside(:answer), value)
+      input = @add(:outside(:answer), Value { text: @flow.calls[id].name(), place: call.place })
+      @flow.answering_calls[input] = id
       @check_unused(name)
       @store(storage, name, input, proof_only(:outside(:answer, @context().site(call.place))))
       @unanswered.add(name.text)
