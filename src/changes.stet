@@ -30,6 +30,7 @@ pub proof fn changeable_values_can_change(terms: [Term], path: [Int]) {
     (world.value(term, attempt(false), path) == world.value(term, attempt(true), path))
       == is_stable(term)
   } by {
+    // Both attempts get the planned values, and only the retry's changeable ones are marked.
     is_as_planned(term, false, path, world, asked)
     is_as_planned(term, true, path, world, asked)
     only_changes_are_marked(term, false, path)
@@ -111,21 +112,7 @@ spec fn marks(world: World, asked: [Question]) -> Bool {
   }
 }
 
-proof fn world_marks(asked: [Question]) {
-  spec world = world_for(asked)
-  claim marks(world, asked)
-
-  prove every question: Question {
-    if asked.has(question) and is_marked(question) {
-      world.datum(question) == [mark] and world.number(question) == 1
-    } else {
-      world.datum(question) == [] and world.number(question) == 0
-    }
-  } by {
-    unfold world.datum(question)
-    unfold world.number(question)
-  }
-}
+proof fn world_marks(asked: [Question]) { claim marks(world_for(asked), asked) }
 
 proof fn only_changes_are_marked(term: Term, is_retry: Bool, path: [Int]) {
   require can_be_written(term)
